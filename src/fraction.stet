@@ -75,6 +75,14 @@ pub fn Fraction.exceeds(self, other: Fraction) -> Bool {
 
 pub fn Fraction.is_zero(self) -> Bool { @numerator.is_zero() }
 
+// The whole number at or below this one, or none if that's too large.
+pub fn Fraction.floor(self) -> Size? {
+  claim if result is some(whole) { whole * @bottom() <= @top() < (whole + 1) * @bottom() }
+
+  division = @numerator.div_rem(@denominator) else panic("a denominator isn't zero")
+  Size.of(try division.quotient.to_u64())
+}
+
 // Writes a whole number as "12", and any other as "37/3".
 pub Fraction is Shown {
   fn text(self) -> Text {

@@ -1,0 +1,82 @@
+// Lengths of time as funders state them, such as "18 months", and the funder's final rounding.
+//
+// Months and years come from the calendar, so a length is only a number of days once it has a
+// starting date. That keeps a fifth anniversary exactly five years, however many leap days it took.
+import json { Json }
+import time { Date }
+import ./fraction { Fraction }
+
+pub table Unit | singular: Str {
+  days         | "day"
+  months       | "month"
+  years        | "year"
+}
+
+pub data Length { count: u32, unit: Unit }
+
+// The calendar repeats every 400 years.
+const months_per_cycle = 4800
+const days_per_cycle = 146_097
+
+// A month that's too short for the starting day ends on its last day.
+pub fn Length.days_from(self, start: Date) -> Size {
+  count = Int(@count)
+  match @unit {
+    :days => count
+    :months => days_in_months(start, count)
+    :years => days_in_months(start, count * 12)
+  }
+}
+
+// This counts in the calendar's first cycles, so that a length can run past the year 9999.
+fn days_in_months(start: Date, months: Size) -> Size {
+  first = Date.of(start.year % 400, start.month, start.day) else panic("the calendar repeats")
+  last = first.plus_months(months % months_per_cycle) else panic("that's before the year 800")
+  months / months_per_cycle * days_per_cycle + time.days_between(first, last)
+}
+
+pub Length is Shown {
+  fn text(self) -> Text {
+    "{@count} {if @count == 1 { @unit.singular } else { @unit.name }}"
+  }
+}
+
+pub Length is FromText {
+  misfit = "must be a whole number of days, months or years, such as 18 months"
+
+  fn read(text: Str) -> Length? {
+    (digits, some(word)) = text.cut(' ') else return none
+    unit = try Unit.all.first_where(unit => word == unit.name or word == unit.singular)
+    Length { count: try u32.of(try digits.to_u64()), unit }
+  }
+}
+
+// `nearest` takes an exact half up.
+pub type Direction = down | up | nearest
+pub data Rounding is Json { direction: Direction, unit: Unit }
+
+// Lays `days` out on the calendar from `start`, and rounds them to whole units.
+pub fn Rounding.apply(self, days: Fraction, start: Date) -> Length {
+  below = whole_units(days, @unit, start)
+  above = Length { ..below, count: below.count + 1 }
+  rounds_up = match @direction {
+    :down => false
+    :up => days.exceeds(Fraction.whole(below.days_from(start)))
+    :nearest => {
+      twice_the_midpoint = Fraction.whole(below.days_from(start) + above.days_from(start))
+      not twice_the_midpoint.exceeds(days.times(2))
+    }
+  }
+
+  if rounds_up { above } else { below }
+}
+
+// The longest length in this unit that fits in `days`.
+fn whole_units(days: Fraction, unit: Unit, start: Date) -> Length {
+  whole_days = days.floor() else panic("an age fits in the calendar")
+  if unit is :days { return Length { count: u32(whole_days), unit } }
+
+  var count: u32 = 0
+  while (Length { count: count + 1, unit }).days_from(start) <= whole_days { count += 1 }
+  Length { count, unit }
+}
