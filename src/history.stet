@@ -1,0 +1,55 @@
+// A researcher's dated history of jobs, leave and children. Entries may overlap, and come in any
+// order. Both `from` and `to` are included in an entry's days.
+import json { Json }
+import time { Date }
+import ./fraction { Fraction }
+
+// The share of full time that a job takes. Time without any work is a leave.
+pub type Workload = Fraction
+  where not it.is_zero() and not it.exceeds(Fraction.one()), "must be above 0 and at most 1"
+
+// A job with no `to` goes on through every future round.
+pub data Job is Json { title: Text, from: Date, to: Date?, fraction: Workload }
+  where from <= (to else from), "ends before it starts"
+
+pub table LeaveKind | label: Str {
+  parental          | "parental leave"
+  illness           | "illness"
+  caregiving        | "caregiving leave"
+  unemployment      | "unemployment"
+}
+
+// Whole days away from research. It needs an end, or it would keep someone eligible forever.
+pub data Leave is Json { kind: LeaveKind, from: Date, to: Date, child: Text? }
+  where from <= to, "ends before it starts",
+    (kind is :parental) == (child is not none), "must name a child if, and only if, it's parental"
+
+// Many funders give a longer extension to the parent who gave birth.
+pub type Role = birth_parent | other_parent
+
+// For an adopted child, `born` is the day that they joined the family.
+pub data Child is Json { name: Text, born: Date, role: Role }
+
+pub data Researcher is Json {
+  name: Text,
+  doctorate: Date,
+  jobs: List<Job> = [],
+  leaves: List<Leave> = [],
+  children: List<Child> = [],
+}
+  where has_distinct_names(children), "has two children with the same name",
+    leaves.all(leave => is_child_listed(leave, children)), "has leave for an unlisted child"
+
+fn has_distinct_names(children: [Child]) -> Bool {
+  children.all(child => children.count(other => other.name == child.name) == 1)
+}
+
+fn is_child_listed(leave: Leave, children: [Child]) -> Bool {
+  leave.child is none or children.any(child => leave.is_for(child.name))
+}
+
+pub fn Leave.is_for(self, child_name: Str) -> Bool { @child is some(name) and name == child_name }
+
+pub fn Leave.description(self) -> Text {
+  if @child is some(name) { "{@kind.label} for {name}" } else { "{@kind.label}" }
+}

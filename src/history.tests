@@ -1,0 +1,41 @@
+const sample = `
+  {
+    "name": "Ines", "doctorate": "2019-06-01",
+    "jobs": [{"title": "Postdoc", "from": "2019-09-01", "to": "2022-08-31", "fraction": 0.6}],
+    "leaves": [{"kind": "parental", "child": "Ada", "from": "2021-01-01", "to": "2021-06-30"}],
+    "children": [
+      {"name": "Ada", "born": "2021-01-10", "role": "birth_parent"},
+      {"name": "Ben", "born": "2023-02-01", "role": "other_parent"}
+    ]
+  }
+  `
+
+fn refusal(written: Str, mistake: Str) -> Text {
+  _ = json.decode_strict<Researcher>(sample.replace(written, mistake)) catch e { return "{e}" }
+  "accepted"
+}
+
+test "a history is read, with its fraction exact" {
+  researcher = json.decode_strict<Researcher>(sample)
+  expect "{researcher.jobs[0].fraction}" == "3/5"
+  expect researcher.leaves[0].description() == "parental leave for Ada"
+}
+
+test "a job has to have some work, and no more than full time" {
+  expect refusal("0.6", each("0", "60", `"101%"`))
+    == `"jobs[0].fraction": must be above 0 and at most 1`
+}
+
+test "an entry can last one day, but can't end before it starts" {
+  expect refusal("2021-06-30", "2021-01-01") == "accepted"
+  expect refusal("2021-06-30", "2020-12-31") == `"leaves[0]": ends before it starts`
+  expect refusal("2022-08-31", "2019-08-31") == `"jobs[0]": ends before it starts`
+}
+
+test "parental leave belongs to exactly one listed child" {
+  wrong_child = `"leaves[0]": must name a child if, and only if, it's parental`
+  expect refusal(`"child": "Ada",`, "") == wrong_child
+  expect refusal(`"parental"`, `"illness"`) == wrong_child
+  expect refusal(`"child": "Ada"`, `"child": "Eve"`) == "has leave for an unlisted child"
+  expect refusal("Ben", "Ada") == "has two children with the same name"
+}
