@@ -13,6 +13,8 @@ pub spec fn Fraction.equals(self, top: Int, bottom: Int) -> Bool {
   @top() * bottom == top * @bottom()
 }
 
+pub spec fn Fraction.is_at_most(self, whole: Int) -> Bool { @top() <= whole * @bottom() }
+
 pub fn Fraction.whole(count: Size) -> Fraction {
   claim result.top() == count and result.bottom() == 1
 
@@ -42,11 +44,25 @@ fn divide_exactly(number: Nat, divisor: Nat) -> Nat {
   division.quotient
 }
 
+pub spec fn Fraction.is_sum(self, a: Fraction, b: Fraction) -> Bool {
+  @equals(a.top() * b.bottom() + b.top() * a.bottom(), a.bottom() * b.bottom())
+}
+
 pub fn Fraction.plus(self, other: Fraction) -> Fraction {
-  claim result.equals(@top() * other.bottom() + other.top() * @bottom(), @bottom() * other.bottom())
+  claim result.is_sum(self, other)
 
   sum = @numerator.mul(other.denominator).add(other.numerator.mul(@denominator))
   in_lowest_terms(sum, @denominator.mul(other.denominator))
+}
+
+pub proof fn bounds_add(sum: Fraction, a: Fraction, a_bound: Int, b: Fraction, b_bound: Int) {
+  require sum.is_sum(a, b), a.is_at_most(a_bound), b.is_at_most(b_bound)
+  claim sum.is_at_most(a_bound + b_bound)
+
+  mul_monotonic(a.top(), a_bound * a.bottom(), b.bottom() * sum.bottom())
+  mul_monotonic(b.top(), b_bound * b.bottom(), a.bottom() * sum.bottom())
+  prove sum.top() * (a.bottom() * b.bottom())
+    <= (a_bound + b_bound) * sum.bottom() * (a.bottom() * b.bottom())
 }
 
 // How much larger this is than `other`, which is zero if it's no larger.

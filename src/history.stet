@@ -53,3 +53,10 @@ pub fn Leave.is_for(self, child_name: Str) -> Bool { @child is some(name) and na
 pub fn Leave.description(self) -> Text {
   if @child is some(name) { "{@kind.label} for {name}" } else { "{@kind.label}" }
 }
+
+// These take a day as its `Date.day_number`.
+pub fn Job.covers(self, day: Int) -> Bool {
+  @from.day_number() <= day and (@to is not some(to) or day <= to.day_number())
+}
+
+pub fn Leave.covers(self, day: Int) -> Bool { @from.day_number() <= day <= @to.day_number() }

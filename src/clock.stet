@@ -1,0 +1,102 @@
+// The career clock. It cuts a stretch of the calendar into spans in which nothing starts or ends,
+// and runs through each at one speed. A day is in just one span, so it can't be taken off twice.
+import time { Date, DayNumber }
+import ./fraction { Fraction }
+import ./history { Job, Leave }
+
+// The days from `start` up to but not including `end`, and the entries that cover all of them.
+pub data Span { start: DayNumber, end: DayNumber, jobs: List<Job>, leaves: List<Leave> }
+  where start < end
+
+pub data Timeline { spans: List<Span>, days_away: Fraction }
+
+pub fn Span.first_day(self) -> Date { Date.from_day_number(@start) }
+pub fn Span.last_day(self) -> Date { Date.from_day_number(@end - 1) }
+
+// The part of each day that doesn't count. Jobs held together add up, as far as full time. A day
+// with nothing on record counts in full, so a hole in a history earns nothing.
+pub fn Span.share_away(self) -> Fraction {
+  claim result.top() <= result.bottom()
+  claim if not @leaves.is_empty() { result.equals(1, 1) }
+
+  if not @leaves.is_empty() { return Fraction.one() }
+  if @jobs.is_empty() { return Fraction.zero() }
+
+  var workload = Fraction.zero()
+  for job in @jobs { workload = workload.plus(job.fraction) }
+  Fraction.one().excess_over(workload)
+}
+
+pub fn Span.days_away(self) -> Fraction {
+  claim result.is_at_most(@end - @start)
+
+  @share_away().times(@end - @start)
+}
+
+// Runs the clock from `start` up to but not including `end`. Every job and leave given is counted.
+pub fn run(jobs: [Job], leaves: [Leave], start: DayNumber, end: DayNumber) -> Timeline {
+  require start <= end
+
+  // Whatever overlaps, no more days are taken off than have passed.
+  claim result.days_away.is_at_most(end - start)
+  claim tiles(result.spans, start, end)
+  claim every span in result.spans { is_accurate(span, jobs, leaves) }
+
+  var spans = List<Span>(), days_away = Fraction.zero(), day = start
+  while day < end {
+    invariant start <= day <= end and days_away.is_at_most(day - start)
+    invariant tiles(spans, start, day)
+    invariant every span in spans { is_accurate(span, jobs, leaves) }
+
+    span = span_from(day, jobs, leaves, end)
+    in_span = span.days_away()
+    spec before = days_away
+    days_away = days_away.plus(in_span)
+    proof fraction.bounds_add(days_away, before, day - start, in_span, span.end - day)
+    day = span.end
+    spans.push(span)
+  }
+
+  Timeline { spans, days_away }
+}
+
+// The span that begins on `start`, and lasts until an entry starts or ends, or until `limit`.
+fn span_from(start: DayNumber, jobs: [Job], leaves: [Leave], limit: DayNumber) -> Span {
+  require start < limit
+  claim result.start == start and result.end <= limit
+  claim is_accurate(result, jobs, leaves)
+
+  var end = limit
+  for job in jobs { end = cut_short(start, end, job.from, job.to) }
+  for leave in leaves { end = cut_short(start, end, leave.from, leave.to) }
+
+  Span {
+    start,
+    end,
+    jobs: jobs.filter(job => job.covers(start)),
+    leaves: leaves.filter(leave => leave.covers(start)),
+  }
+}
+
+// Where a span has to end for the entry `from` .. `to` to cover all of it or none of it.
+fn cut_short(start: DayNumber, end: DayNumber, from: Date, to: Date?) -> DayNumber {
+  if start < from.day_number() { return min(end, from.day_number()) }
+  if to is some(last) and start <= last.day_number() { return min(end, last.day_number() + 1) }
+  end
+}
+
+// The spans follow one another from `start` to `end`, with no gap and no overlap.
+pub spec fn tiles(spans: [Span], start: Int, end: Int) -> Bool {
+  if spans.is_empty() { return start == end }
+  spans[0].start == start
+    and spans[spans.size - 1].end == end
+    and every at in 1..spans.size { spans[at].start == spans[at - 1].end }
+}
+
+// On each of its days, a span has exactly the entries that cover that day.
+pub spec fn is_accurate(span: Span, jobs: [Job], leaves: [Leave]) -> Bool {
+  every day in span.start..span.end {
+    span.jobs == jobs.filter(job => job.covers(day))
+      and span.leaves == leaves.filter(leave => leave.covers(day))
+  }
+}
