@@ -71,6 +71,7 @@ pub fn Fraction.excess_over(self, other: Fraction) -> Fraction {
     max(@top() * other.bottom() - other.top() * @bottom(), 0),
     @bottom() * other.bottom(),
   )
+  claim result.top() * @bottom() <= @top() * result.bottom()
 
   difference = @numerator.mul(other.denominator).checked_sub(other.numerator.mul(@denominator))
     else return Fraction.zero()
