@@ -1,5 +1,6 @@
 // A researcher's career age at one round.
 import time { Date }
+import ./children
 import ./clock { Timeline }
 import ./fraction { Fraction }
 import ./grounds { Grounds }
@@ -8,12 +9,21 @@ import ./length { Length }
 import ./policy { Fellowship }
 
 pub data CareerAge {
-  claimed: Grounds,
+  claimed: Grounds,  // What's left once each child has the extension or the leave.
   timeline: Timeline,
   is_capped: Bool,  // Whether the policy's `max_discount` cut what was earned.
   days: Fraction,   // The exact age.
   rounded: Length,  // The age as the funder sees it.
   is_eligible: Bool,
+}
+
+// The clock never stops for the leave of a child who earned an extension.
+pub spec fn CareerAge.earns_once_per_child(self) -> Bool {
+  every span in @timeline.spans {
+    every leave in span.leaves {
+      every extension in @claimed.extensions { leave.child != extension.child }
+    }
+  }
 }
 
 // Returns none if the round is before the doctorate.
@@ -23,21 +33,32 @@ pub fn at_round(researcher: Researcher, fellowship: Fellowship, round: Date) -> 
     age.days.is_at_most(time.days_between(researcher.doctorate, round))
   }
 
+  claim if result is some(age) and not fellowship.child_extension.adds_to_leave {
+    age.earns_once_per_child()
+  }
+
   on_grounds(try grounds.offered(researcher, fellowship, round), fellowship)
 }
 
 pub fn on_grounds(offered: Grounds, fellowship: Fellowship) -> CareerAge {
   claim result.days.is_at_most(offered.calendar_days())
+  claim fellowship.child_extension.adds_to_leave or result.earns_once_per_child()
 
   doctorate = offered.doctorate
-  timeline = offered.timeline()
-  earned = timeline.days_away
+  claimed = if fellowship.child_extension.adds_to_leave {
+    offered
+  } else {
+    children.choose(offered)
+  }
+
+  timeline = claimed.timeline()
+  earned = timeline.days_away.plus(claimed.extension_days())
   discount = capped(earned, fellowship.max_discount, doctorate)
   days = Fraction.whole(offered.calendar_days()).excess_over(discount)
   rounded = fellowship.rounding.apply(days, doctorate)
 
   CareerAge {
-    claimed: offered,
+    claimed,
     timeline,
     is_capped: earned.exceeds(discount),
     days,

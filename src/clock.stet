@@ -41,12 +41,14 @@ pub fn run(jobs: [Job], leaves: [Leave], start: DayNumber, end: DayNumber) -> Ti
   claim result.days_away.is_at_most(end - start)
   claim tiles(result.spans, start, end)
   claim every span in result.spans { is_accurate(span, jobs, leaves) }
+  claim every span in result.spans { span.leaves.all(leave => leaves.has(leave)) }
 
   var spans = List<Span>(), days_away = Fraction.zero(), day = start
   while day < end {
     invariant start <= day <= end and days_away.is_at_most(day - start)
     invariant tiles(spans, start, day)
     invariant every span in spans { is_accurate(span, jobs, leaves) }
+    invariant every span in spans { span.leaves.all(leave => leaves.has(leave)) }
 
     span = span_from(day, jobs, leaves, end)
     in_span = span.days_away()
@@ -65,6 +67,7 @@ fn span_from(start: DayNumber, jobs: [Job], leaves: [Leave], limit: DayNumber) -
   require start < limit
   claim result.start == start and result.end <= limit
   claim is_accurate(result, jobs, leaves)
+  claim result.leaves.all(leave => leaves.has(leave))
 
   var end = limit
   for job in jobs { end = cut_short(start, end, job.from, job.to) }

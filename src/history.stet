@@ -60,3 +60,5 @@ pub fn Job.covers(self, day: Int) -> Bool {
 }
 
 pub fn Leave.covers(self, day: Int) -> Bool { @from.day_number() <= day <= @to.day_number() }
+
+pub fn Leave.overlaps(self, other: Leave) -> Bool { @from <= other.to and other.from <= @to }

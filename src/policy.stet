@@ -1,7 +1,7 @@
 // A fellowship's rounds, and its funder's policy on career age.
 import json { Json }
 import time { Date }
-import ./history { LeaveKind }
+import ./history { LeaveKind, Role }
 import ./length { Length, Rounding }
 
 pub data Discount is Json { documents: List<Text> = [] }
@@ -15,6 +15,16 @@ pub data Discounts is Json {
   part_time: Discount? = none,
 }
 
+// A fixed allowance for each child. If the policy also discounts parental leave, each child earns
+// one or the other, unless the extension `adds_to_leave`.
+pub data ChildExtension is Json {
+  birth_parent: Length? = none,
+  other_parent: Length? = none,
+  before_doctorate: Bool = false,  // Whether a child born before the doctorate earns it.
+  adds_to_leave: Bool = false,
+  documents: List<Text> = [],
+}
+
 pub data Fellowship is Json {
   name: Text,
   limit: Length,  // The greatest career age that's still eligible, after rounding.
@@ -22,6 +32,7 @@ pub data Fellowship is Json {
   rounds: List<Date>,          // The day on which each competition measures career age.
   documents: List<Text> = [],  // What every applicant sends.
   discounts: Discounts = Discounts {},
+  child_extension: ChildExtension = ChildExtension {},
   max_discount: Length? = none,  // The most that's taken off in all.
 } where not rounds.is_empty(), "has no rounds"
 
@@ -31,5 +42,12 @@ pub fn Discounts.for_leave(self, kind: LeaveKind) -> read Discount? {
     :illness => @illness
     :caregiving => @caregiving
     :unemployment => @unemployment
+  }
+}
+
+pub fn ChildExtension.for_role(self, role: Role) -> Length? {
+  match role {
+    :birth_parent => @birth_parent
+    :other_parent => @other_parent
   }
 }

@@ -1,9 +1,9 @@
 // Short ways to write values in tests.
 import time { Date }
 import ./fraction { Fraction }
-import ./history { Job, Leave, LeaveKind, Researcher }
+import ./history { Child, Job, Leave, LeaveKind, Researcher }
 import ./length { Length, Rounding }
-import ./policy { Discount, Discounts, Fellowship }
+import ./policy { ChildExtension, Discount, Discounts, Fellowship }
 
 pub fn date(text: Str) -> Date { Date.read(text) else panic("that's a date") }
 pub fn exactly(text: Str) -> Fraction { Fraction.read(text) else panic("that's a fraction") }
@@ -17,12 +17,20 @@ pub fn leave(kind: LeaveKind, from: Str, to: Str) -> Leave {
   Leave { kind, from: date(from), to: date(to), child: none }
 }
 
-// Her doctorate is on 2020-01-01.
-pub fn ines(jobs: [Job] = [], leaves: [Leave] = []) -> Researcher {
-  Researcher { name: "Ines", doctorate: date("2020-01-01"), jobs, leaves }
+pub fn parental(name: Str, from: Str, to: Str) -> Leave {
+  Leave { kind: :parental, from: date(from), to: date(to), child: name }
 }
 
-// A five-year limit, with every discount but unemployment.
+pub fn child(name: Str, born: Str) -> Child {
+  Child { name, born: date(born), role: :birth_parent }
+}
+
+// Her doctorate is on 2020-01-01.
+pub fn ines(jobs: [Job] = [], leaves: [Leave] = [], children: [Child] = []) -> Researcher {
+  Researcher { name: "Ines", doctorate: date("2020-01-01"), jobs, leaves, children }
+}
+
+// A five-year limit, with every discount but unemployment, and 100 days for giving birth.
 pub fn aurora() -> Fellowship {
   Fellowship {
     name: "Aurora",
@@ -35,6 +43,10 @@ pub fn aurora() -> Fellowship {
       illness: Discount { documents: ["Doctor's note"] },
       caregiving: Discount { documents: ["Carer's statement"] },
       part_time: Discount { documents: ["Contract"] },
+    },
+    child_extension: ChildExtension {
+      birth_parent: length_of("100 days"),
+      documents: ["Birth certificate"],
     },
   }
 }
