@@ -1,6 +1,7 @@
 import ./length { Rounding }
+import ./model { random_case }
 import ./policy { Discounts }
-import ./samples { aurora, date, ines, job, leave, length_of }
+import ./samples { aurora, date, exactly, ines, job, leave, length_of }
 
 fn age_on(round: Str, researcher: Researcher, fellowship: Fellowship = aurora()) -> CareerAge {
   at_round(researcher, fellowship, date(round)) else panic("that's after the doctorate")
@@ -46,4 +47,27 @@ test "a cap limits what's taken off" {
   age = age_on("2021-01-01", ines([], [leave(:illness, "2020-03-01", last_day)]), fellowship)
   expect "{age.days}" == "335"
   expect age.is_capped == (last_day == "2020-04-01")
+}
+
+test "ages match a model that walks the calendar" (seed: u64) {
+  case = random_case(seed)
+  for round in case.fellowship.rounds {
+    age = at_round(case.researcher, case.fellowship, round) else continue
+    expect age.days == exactly("{case.age(round)}/{model.parts_per_day}")
+    expect age.rounded.count == case.rounded_age(round)
+    expect age.is_eligible == case.is_eligible(round)
+  }
+}
+
+test "reporting another leave or child never makes a researcher older" (seed: u64) {
+  case = random_case(seed)
+  round = case.fellowship.rounds[0]
+  full = at_round(case.researcher, case.fellowship, round) else return
+
+  var partial = copy case.researcher, previous = full.days
+  while partial.leaves.pop() is not none or partial.children.pop() is not none {
+    days = age_on("{round}", partial, case.fellowship).days
+    expect not previous.exceeds(days)
+    previous = days
+  }
 }

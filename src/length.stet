@@ -18,6 +18,9 @@ pub data Length { count: u32, unit: Unit }
 const months_per_cycle = 4800
 const days_per_cycle = 146_097
 
+// Dates run from the year 0 to 9999, so no age is longer than this.
+const days_in_calendar = 25 * days_per_cycle
+
 // A month that's too short for the starting day ends on its last day.
 pub fn Length.days_from(self, start: Date) -> Size {
   count = Int(@count)
@@ -57,6 +60,8 @@ pub data Rounding is Json { direction: Direction, unit: Unit }
 
 // Lays `days` out on the calendar from `start`, and rounds them to whole units.
 pub fn Rounding.apply(self, days: Fraction, start: Date) -> Length {
+  require not days.exceeds(Fraction.whole(days_in_calendar))
+
   below = whole_units(days, @unit, start)
   above = Length { ..below, count: below.count + 1 }
   rounds_up = match @direction {
