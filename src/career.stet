@@ -1,15 +1,20 @@
-// The library's way in: a researcher's career age at each round of a fellowship, and the last round
-// that they can enter.
+// The library's way in: a researcher's career age at each round of a fellowship, the last round
+// that they can enter, and the documents that it takes.
 import time { Date }
 import ./age { CareerAge }
+import ./evidence { Evidence }
+import ./grounds
 import ./history { Researcher }
 import ./policy { Fellowship }
 
 // A round before the doctorate has no age.
 pub data Round { date: Date, age: CareerAge? }
 
-// The rounds are in date order.
-pub data Outlook { rounds: List<Round>, last_eligible: Round? }
+pub data Outlook {
+  rounds: List<Round>,  // In date order.
+  last_eligible: Round?,
+  evidence: List<Evidence>,  // What it takes to claim that round, or empty if there's none.
+}
 
 pub fn Round.is_eligible(self) -> Bool { @age is some(found) and found.is_eligible }
 
@@ -26,5 +31,18 @@ pub fn assess(researcher: Researcher, fellowship: Fellowship) -> Outlook {
   rounds = fellowship.rounds.sorted()
     .map(date => Round { date, age: age.at_round(researcher, fellowship, date) })
   last_eligible = copy rounds.last_where(round => round.is_eligible())
-  Outlook { rounds, last_eligible }
+  Outlook {
+    rounds,
+    evidence: if last_eligible is some(last) {
+      evidence_for(researcher, fellowship, last.date)
+    } else {
+      []
+    },
+    last_eligible,
+  }
+}
+
+fn evidence_for(researcher: Researcher, fellowship: Fellowship, eligible: Date) -> List<Evidence> {
+  offered = grounds.offered(researcher, fellowship, eligible) else panic("that round has an age")
+  evidence.needed(offered, fellowship)
 }

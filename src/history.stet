@@ -54,6 +54,8 @@ pub fn Leave.description(self) -> Text {
   if @child is some(name) { "{@kind.label} for {name}" } else { "{@kind.label}" }
 }
 
+pub fn Job.is_part_time(self) -> Bool { Fraction.one().exceeds(@fraction) }
+
 // These take a day as its `Date.day_number`.
 pub fn Job.covers(self, day: Int) -> Bool {
   @from.day_number() <= day and (@to is not some(to) or day <= to.day_number())

@@ -81,7 +81,10 @@ fn whole_units(days: Fraction, unit: Unit, start: Date) -> Length {
   whole_days = days.floor() else panic("an age fits in the calendar")
   if unit is :days { return Length { count: u32(whole_days), unit } }
 
-  var count: u32 = 0
-  while (Length { count: count + 1, unit }).days_from(start) <= whole_days { count += 1 }
-  Length { count, unit }
+  for count in 0..=u32(whole_days) {
+    next = Length { count: count + 1, unit }
+    if next.days_from(start) > whole_days { return Length { count, unit } }
+  }
+
+  panic("no unit is shorter than a day")
 }

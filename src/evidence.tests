@@ -1,0 +1,83 @@
+import ./career
+import ./history { Researcher }
+import ./model { Case, random_case }
+import ./samples { aurora, child, date, ines, job, leave, parental }
+
+// Without any discount, Ines is eligible until 2025-01-01.
+fn documents(round: Str, researcher: Researcher) -> List<Text> {
+  outlook = career.assess(researcher, Fellowship { ..aurora(), rounds: [date(round)] })
+  outlook.evidence.flat_map(evidence => evidence.documents)
+}
+
+test "more documents are asked for as more time is needed, and the doctor's note last" {
+  researcher = ines(
+    [job("2020-01-01", "2020-01-20", "1/2"), job("2020-01-21", "2024-12-31", "1")],
+    [leave(:illness, "2022-01-01", "2022-01-10")],
+    [child("Ada", "2021-01-01")],
+  )
+  expect documents("2025-01-01", researcher) == ["Diploma"]
+  expect documents("2025-04-11", researcher) == ["Diploma", "Birth certificate"]
+  expect documents("2025-04-21", researcher) == ["Diploma", "Contract", "Birth certificate"]
+  expect documents("2025-05-01", researcher)
+    == ["Diploma", "Doctor's note", "Contract", "Birth certificate"]
+  expect documents("2025-05-02", researcher).is_empty()
+}
+
+test "parental leave stands in for an illness that it overlaps" {
+  leaves = [
+    leave(:illness, "2021-01-01", "2021-06-30"),
+    parental("Ada", "2021-01-01", "2021-06-30"),
+  ]
+  researcher = ines([], leaves, [child("Ada", "2021-01-01")])
+  expect documents("2025-07-01", researcher) == ["Diploma", "Employer's letter"]
+  expect documents("2025-07-02", researcher) == ["Diploma", "Doctor's note", "Birth certificate"]
+}
+
+test "two jobs held together are both documented" {
+  jobs = [job("2021-01-01", "2021-12-31", "1/2"), job("2021-01-01", "2021-12-31", "1/4")]
+  expect documents("2025-01-02", ines(jobs)) == ["Diploma", "Contract", "Contract"]
+}
+
+test "a job that tops up a part-time one to full time is documented too" {
+  jobs = [job("2021-01-01", "2021-12-31", "1/2"), job("2021-06-01", "2021-06-30", "0.7")]
+  expect documents("2025-01-02", ines(jobs)) == ["Diploma", "Contract", "Contract"]
+}
+
+// The case as a funder sees it, who's only shown these documents.
+fn as_documented(case: Case, shown: [Evidence]) -> Case {
+  var seen = copy case
+  seen.researcher.jobs.retain(job => shown.any(each => each.subject == :part_time(job)))
+  seen.researcher.leaves =
+    shown.filter_map(each => if each.subject is :leave(leave) { leave } else { none })
+
+  // A child who isn't born yet earns no extension, but can still have leave.
+  for edit child in seen.researcher.children {
+    is_shown = shown.any(each => each.subject is :extension(given) and given.child == child.name)
+    if not is_shown { child.born = date("9999-12-31") }
+  }
+
+  seen
+}
+
+test "the model accepts the round on the documents alone, and needs each leave and child" (
+  seed: u64,
+) {
+  case = random_case(seed)
+  outlook = career.assess(case.researcher, case.fellowship)
+  round = outlook.last_eligible?.date else return
+  expect as_documented(case, outlook.evidence).is_eligible(round)
+
+  for spare in outlook.evidence {
+    if spare.subject is :application | :part_time(_) { continue }
+    expect not as_documented(case, outlook.evidence.filter(each => each != spare))
+      .is_eligible(round)
+  }
+}
+
+test "an illness is only disclosed if the round is lost without any" (seed: u64) {
+  var case = random_case(seed)
+  outlook = career.assess(case.researcher, case.fellowship)
+  round = outlook.last_eligible?.date else return
+  case.fellowship.discounts.illness = none
+  expect outlook.evidence.any(each => each.documents.has("illness")) == not case.is_eligible(round)
+}
