@@ -8,6 +8,15 @@ import ./policy { Fellowship }
 
 pub type Subject = application | leave(Leave) | part_time(Job) | extension(Extension)
 
+pub fn Subject.description(self) -> Text {
+  match self {
+    :application => "every application"
+    :leave(leave) => "{leave.description()}, {leave.from} to {leave.to}"
+    :part_time(job) => "{job.description()}, from {job.from}"
+    :extension(extension) => extension.description()
+  }
+}
+
 // One thing to claim, and the documents that the funder wants for it.
 pub data Evidence { subject: Subject, documents: List<Text> }
 

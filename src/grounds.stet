@@ -8,6 +8,8 @@ import ./policy { ChildExtension, Fellowship }
 
 pub data Extension { child: Text, length: Length, days: Size }
 
+pub fn Extension.description(self) -> Text { "extension of {@length} for {@child}" }
+
 // The clock runs from `doctorate` up to, but not including, the day of the round.
 pub data Grounds {
   doctorate: Date,

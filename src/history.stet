@@ -54,6 +54,10 @@ pub fn Leave.description(self) -> Text {
   if @child is some(name) { "{@kind.label} for {name}" } else { "{@kind.label}" }
 }
 
+pub fn Job.description(self) -> Text {
+  "{@title} at {if @is_part_time() { "{@fraction}" } else { "full" }} time"
+}
+
 pub fn Job.is_part_time(self) -> Bool { Fraction.one().exceeds(@fraction) }
 
 // These take a day as its `Date.day_number`.

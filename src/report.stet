@@ -1,0 +1,105 @@
+// An outlook as text for a person to read.
+import printf
+import unicode
+import ./age { CareerAge }
+import ./career { Outlook, Round }
+import ./clock { Span }
+import ./evidence { Evidence }
+import ./history { Researcher }
+import ./policy { Fellowship }
+
+pub fn text(researcher: Researcher, fellowship: Fellowship, outlook: Outlook) -> Text {
+  var lines = heading(researcher, fellowship) + [""] + round_table(outlook.rounds) + [""]
+  if outlook.last_eligible is some(Round { date, age: some(found) }) {
+    is_final = outlook.rounds.all(round => round.date <= date)
+    lines.push(
+      "Last eligible round: {date}{if is_final { " (no later round is listed)" } else { "" }}"
+    )
+    lines.append(workings(found, fellowship))
+    lines.append(["", "Documents needed:"])
+    lines.append(document_list(outlook.evidence))
+  } else {
+    lines.push("No listed round is eligible.")
+  }
+
+  // Names come from the input files, and mustn't be able to forge a line or drive the terminal.
+  lines.map(line => printf.replace_control_chars(line) + "\n").join("")
+}
+
+fn heading(researcher: Researcher, fellowship: Fellowship) -> List<Text> {
+  limit = fellowship.limit
+  in_days = limit.days_from(researcher.doctorate)
+  unit = fellowship.rounding.unit
+  rounding = match fellowship.rounding.direction {
+    :down => "down to whole {unit.name}"
+    :up => "up to whole {unit.name}"
+    :nearest => "to the nearest {unit.singular}"
+  }
+
+  [
+    "== {researcher.name}: {fellowship.name} ==",
+    "Doctorate on {researcher.doctorate}. The limit is {limit} ({in_days} days), with ages rounded {rounding}.",
+  ]
+}
+
+fn round_table(rounds: [Round]) -> List<Text> {
+  var rows: List<List<Text>> = [["Round", "Career age", "Exact days", "Eligible"]]
+  for round in rounds {
+    rows.push(match round.age {
+      some(found) => [
+        "{round.date}",
+        "{found.rounded}",
+        found.days.mixed_text(),
+        if found.is_eligible { "yes" } else { "no" },
+      ]
+      none => ["{round.date}", "-", "-", "no, before the doctorate"]
+    })
+  }
+
+  indented(rows, [:left, :right])
+}
+
+// The sum that leads from the calendar to the exact career age.
+fn workings(found: CareerAge, fellowship: Fellowship) -> List<Text> {
+  var rows: List<List<Text>> = [["{found.claimed.calendar_days()}", "days since the doctorate"]]
+  for span in found.timeline.spans {
+    if span.days_away().is_zero() { continue }
+    rows.push([
+      "-{span.days_away().mixed_text()}",
+      "{span.first_day()} to {span.last_day()}, {cause(span)}",
+    ])
+  }
+
+  for extension in found.claimed.extensions {
+    rows.push(["-{extension.days}", extension.description()])
+  }
+
+  if found.is_capped and fellowship.max_discount is some(cap) {
+    rows.push([
+      "",
+      "but no more than {cap} ({cap.days_from(found.claimed.doctorate)} days) is taken off",
+    ])
+  }
+
+  rows.push(["= {found.days.mixed_text()}", "days of career age"])
+  indented(rows, [:right])
+}
+
+fn cause(span: Span) -> Text {
+  if not span.leaves.is_empty() {
+    return span.leaves.map(leave => leave.description()).join(" and ")
+  }
+
+  span.jobs.map(job => job.description()).join(" and ")
+}
+
+fn document_list(evidence: [Evidence]) -> List<Text> {
+  lines = evidence.flat_map(
+    item => item.documents.map(name => "  - {name} ({item.subject.description()})")
+  )
+  if lines.is_empty() { ["  none that the policy lists"] } else { lines }
+}
+
+fn indented(rows: [List<Text>], alignments: [unicode.Align]) -> List<Text> {
+  unicode.format_table(rows, alignments).lines().map(line => "  {line}")
+}
