@@ -15,6 +15,8 @@ pub spec fn Fraction.equals(self, top: Int, bottom: Int) -> Bool {
 
 pub spec fn Fraction.is_at_most(self, whole: Int) -> Bool { @top() <= whole * @bottom() }
 
+pub spec fn Fraction.is_at_least(self, whole: Int) -> Bool { @top() >= whole * @bottom() }
+
 pub fn Fraction.whole(count: Size) -> Fraction {
   claim result.top() == count and result.bottom() == 1
 

@@ -23,6 +23,8 @@ const days_in_calendar = 25 * days_per_cycle
 
 // A month that's too short for the starting day ends on its last day.
 pub fn Length.days_from(self, start: Date) -> Size {
+  claim if @unit is :days { result == @count }
+
   count = Int(@count)
   match @unit {
     :days => count
@@ -30,6 +32,9 @@ pub fn Length.days_from(self, start: Date) -> Size {
     :years => days_in_months(start, count * 12)
   }
 }
+
+fn Length.next(self) -> Length { Length { ..self, count: @count + 1 } }
+fn Length.previous(self) -> Length { Length { ..self, count: @count - 1 } }
 
 // This counts in the calendar's first cycles, so that a length can run past the year 9999.
 fn days_in_months(start: Date, months: Size) -> Size {
@@ -61,9 +66,21 @@ pub data Rounding is Json { direction: Direction, unit: Unit }
 // Lays `days` out on the calendar from `start`, and rounds them to whole units.
 pub fn Rounding.apply(self, days: Fraction, start: Date) -> Length {
   require not days.exceeds(Fraction.whole(days_in_calendar))
+  claim result.unit == @unit
+  claim if @direction is :down {
+    days.is_at_least(result.days_from(start))
+      and not days.is_at_least(result.next().days_from(start))
+  }
 
-  below = whole_units(days, @unit, start)
-  above = Length { ..below, count: below.count + 1 }
+  claim if @direction is :up and not days.equals(result.days_from(start), 1) {
+    result.count > 0
+      and days.is_at_most(result.days_from(start))
+      and not days.is_at_most(result.previous().days_from(start))
+  }
+
+  whole_days = days.floor() else panic("an age fits in the calendar")
+  below = whole_units(whole_days, @unit, start)
+  above = below.next()
   rounds_up = match @direction {
     :down => false
     :up => days.exceeds(Fraction.whole(below.days_from(start)))
@@ -77,13 +94,18 @@ pub fn Rounding.apply(self, days: Fraction, start: Date) -> Length {
 }
 
 // The longest length in this unit that fits in `days`.
-fn whole_units(days: Fraction, unit: Unit, start: Date) -> Length {
-  whole_days = days.floor() else panic("an age fits in the calendar")
-  if unit is :days { return Length { count: u32(whole_days), unit } }
+fn whole_units(days: Size, unit: Unit, start: Date) -> Length {
+  require days <= days_in_calendar
+  claim result.unit == unit
+  claim result.days_from(start) <= days < result.next().days_from(start)
 
-  for count in 0..=u32(whole_days) {
-    next = Length { count: count + 1, unit }
-    if next.days_from(start) > whole_days { return Length { count, unit } }
+  if unit is :days { return Length { count: u32(days), unit } }
+
+  for count in 0..=u32(days) {
+    invariant (Length { count, unit }).days_from(start) <= days
+
+    length = Length { count, unit }
+    if length.next().days_from(start) > days { return length }
   }
 
   panic("no unit is shorter than a day")
