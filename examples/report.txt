@@ -15,7 +15,7 @@ Last eligible round: 2027-10-15
         -549  extension of 18 months for Ada
   = 1710 1/3  days of career age
 
-Documents needed:
+Documents needed, for just the time that this round depends on:
   - Doctoral diploma (every application)
   - Employment contract (Research associate at 2/3 time, from 2023-09-05)
   - Birth or adoption certificate (extension of 18 months for Ada)
@@ -36,6 +36,6 @@ Last eligible round: 2026-02-01 (no later round is listed)
           but no more than 2 years (730 days) is taken off
   = 1327  days of career age
 
-Documents needed:
+Documents needed, for just the time that this round depends on:
   - Record of employment (parental leave for Ada, 2022-03-01 to 2023-02-28)
   - Birth or adoption certificate (extension of 1 year for Ada)

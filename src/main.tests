@@ -26,6 +26,15 @@ test "a researcher with no eligible round is told so, and a name can't forge a l
   })
 }
 
+test "the workings say why a large extension stops at zero" with scenarios {
+  with_tool(() => {
+    child = `{"name": "Ada", "born": "2028-02-01", "role": "birth_parent"}`
+    write_file("r", `[{"name": "Ines", "doctorate": "2028-01-01", "children": [` + child + "]}]")
+    expect run_command("f r").stdout
+      .contains("an age is never below zero\n   = 0  days of career age")
+  })
+}
+
 test "a mistake in a file is named, and nothing is reported" with scenarios {
   with_tool(() => {
     write_file("typo", fellowships.replace("part_time", "parttime"))

@@ -16,7 +16,7 @@ pub fn text(researcher: Researcher, fellowship: Fellowship, outlook: Outlook) ->
       "Last eligible round: {date}{if is_final { " (no later round is listed)" } else { "" }}"
     )
     lines.append(workings(found, fellowship))
-    lines.append(["", "Documents needed:"])
+    lines.append(["", "Documents needed, for just the time that this round depends on:"])
     lines.append(document_list(outlook.evidence))
   } else {
     lines.push("No listed round is eligible.")
@@ -79,6 +79,10 @@ fn workings(found: CareerAge, fellowship: Fellowship) -> List<Text> {
       "",
       "but no more than {cap} ({cap.days_from(found.claimed.doctorate)} days) is taken off",
     ])
+  }
+
+  if found.days.is_zero() and not found.claimed.extensions.is_empty() {
+    rows.push(["", "an age is never below zero"])
   }
 
   rows.push(["= {found.days.mixed_text()}", "days of career age"])
