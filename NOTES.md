@@ -21,3 +21,23 @@
 5. Reporting another leave or another child never makes me older.
 6. The documents that I'm told to bring are enough to claim that round, and I'm not asked to
    disclose an illness that I don't need to.
+
+## Other rules
+- An entry's `from` and `to` are both among its days. An age counts the day of the doctorate, and
+  not the day of the round, so an uninterrupted career meets a five-year limit on its anniversary.
+- A round before the doctorate has no age, and isn't eligible.
+- A day with no job on record counts in full. Time out of work only counts as `unemployment` leave.
+- Jobs held together add up, as far as full time. A job's fraction is above 0 and at most 1.
+- A job with no `to` goes on through every future round. A leave needs a `to`, even if it's a plan.
+- A leave is whole days. Partial leave is recorded as a part-time job.
+- A child earns the whole extension at any round on or after their birth, even if that reopens a
+  window that had closed.
+- A leave is compared with the extension by the days that it adds before the round, beyond what
+  illness, part-time work or another child's leave already takes off. A tie goes to the extension.
+- Twins can share a leave. At most one of them earns its days, and the other can have the extension.
+- A month that's too short for the starting day ends on its last day. `nearest` takes a half up.
+- When several sets of documents would do, illness is left out first, then other leave from the
+  shortest up, then part-time work, and then extensions from the youngest child up.
+- If part-time work is needed at all, every part-time job between the doctorate and the round is
+  documented, along with any job held beside one.
+- The report's ages and workings use every discount, even those that the documents leave out.
