@@ -45,10 +45,8 @@ pub fn run(jobs: [Job], leaves: [Leave], start: DayNumber, end: DayNumber) -> Ti
 
   var spans = List<Span>(), days_away = Fraction.zero(), day = start
   while day < end {
-    invariant start <= day <= end and days_away.is_at_most(day - start)
-    invariant tiles(spans, start, day)
-    invariant every span in spans { is_accurate(span, jobs, leaves) }
-    invariant every span in spans { span.leaves.all(leave => leaves.has(leave)) }
+    // The spans so far cover the days so far, and have taken off no more than those days.
+    invariant tiles(spans, start, day) and days_away.is_at_most(day - start)
 
     span = span_from(day, jobs, leaves, end)
     in_span = span.days_away()

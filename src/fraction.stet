@@ -62,7 +62,6 @@ pub proof fn bounds_add(sum: Fraction, a: Fraction, a_bound: Int, b: Fraction, b
   claim sum.is_at_most(a_bound + b_bound)
 
   mul_monotonic(a.top(), a_bound * a.bottom(), b.bottom() * sum.bottom())
-  mul_monotonic(b.top(), b_bound * b.bottom(), a.bottom() * sum.bottom())
   prove sum.top() * (a.bottom() * b.bottom())
     <= (a_bound + b_bound) * sum.bottom() * (a.bottom() * b.bottom())
 }

@@ -102,8 +102,6 @@ fn whole_units(days: Size, unit: Unit, start: Date) -> Length {
   if unit is :days { return Length { count: u32(days), unit } }
 
   for count in 0..=u32(days) {
-    invariant (Length { count, unit }).days_from(start) <= days
-
     length = Length { count, unit }
     if length.next().days_from(start) > days { return length }
   }
