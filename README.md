@@ -83,8 +83,9 @@ also double with each child whose leave overlaps all the others'.
 
 ## What's proved, and what's tested
 Proved, for every history and policy:
-- Each day since the doctorate is in exactly one span of the clock, which has just the counted jobs
-  and leave that cover that day. A span never takes off more days than it has.
+- Each day that the clock runs through is in exactly one span, with the jobs and leave that cover
+  that day. No span, and no run of the clock, takes off more days than it has. Picking the entries
+  that the clock is given is only tested.
 - The exact career age is never negative, and never more than the days since the doctorate.
 - Unless the policy grants both, the clock never stops for the leave of a child who earned an
   extension.
