@@ -1,5 +1,5 @@
 import ./length { Rounding }
-import ./model { random_case }
+import ./model { Case, crowded_case, long_case }
 import ./policy { Discounts }
 import ./samples { aurora, date, exactly, ines, job, leave, length_of }
 
@@ -49,8 +49,7 @@ test "a cap limits what's taken off" {
   expect age.is_capped == (last_day == "2020-04-01")
 }
 
-test "ages match a model that walks the calendar" (seed: u64) {
-  case = random_case(seed)
+fn check_ages(case: Case) {
   for round in case.fellowship.rounds {
     age = at_round(case.researcher, case.fellowship, round) else continue
     expect age.days == exactly("{case.age(round)}/{model.parts_per_day}")
@@ -59,8 +58,11 @@ test "ages match a model that walks the calendar" (seed: u64) {
   }
 }
 
-test "reporting another leave or child never makes a researcher older" (seed: u64) {
-  case = random_case(seed)
+test "ages match a model that walks the calendar" (seed: u64) { check_ages(crowded_case(seed)) }
+
+test "ages match the model over many years" (seed: u64) { check_ages(long_case(seed)) }
+
+fn check_never_older(case: Case) {
   round = case.fellowship.rounds[0]
   full = at_round(case.researcher, case.fellowship, round) else return
 
@@ -70,4 +72,12 @@ test "reporting another leave or child never makes a researcher older" (seed: u6
     expect not previous.exceeds(days)
     previous = days
   }
+}
+
+test "reporting another leave or child never makes a researcher older" (seed: u64) {
+  check_never_older(crowded_case(seed))
+}
+
+test "another leave or child never makes a researcher older over many years" (seed: u64) {
+  check_never_older(long_case(seed))
 }

@@ -1,4 +1,4 @@
-import ./model { random_case }
+import ./model { Case, crowded_case, long_case }
 import ./samples { aurora, child, date, ines }
 
 fn with_rounds(dates: [Str]) -> Fellowship { Fellowship { ..aurora(), rounds: dates.map(date) } }
@@ -20,8 +20,13 @@ test "a birth can reopen a window that had closed" {
   expect outlook.last_eligible?.date == date("2025-03-01")
 }
 
-test "the last eligible round is the model's" (seed: u64) {
-  case = random_case(seed)
+fn check_last_round(case: Case) {
   expect assess(case.researcher, case.fellowship).last_eligible?.date
     == case.fellowship.rounds.filter(round => case.is_eligible(round)).max()
+}
+
+test "the last eligible round is the model's" (seed: u64) { check_last_round(crowded_case(seed)) }
+
+test "the last eligible round is the model's over many years" (seed: u64) {
+  check_last_round(long_case(seed))
 }

@@ -1,6 +1,6 @@
 import ./career
 import ./history { Researcher }
-import ./model { Case, random_case }
+import ./model { Case, crowded_case, long_case }
 import ./samples { aurora, child, date, ines, job, leave, parental }
 
 // Without any discount, Ines is eligible until 2025-01-01.
@@ -59,10 +59,7 @@ fn as_documented(case: Case, shown: [Evidence]) -> Case {
   seen
 }
 
-test "the model accepts the round on the documents alone, and needs each leave and child" (
-  seed: u64,
-) {
-  case = random_case(seed)
+fn check_documents(case: Case) {
   outlook = career.assess(case.researcher, case.fellowship)
   round = outlook.last_eligible?.date else return
   expect as_documented(case, outlook.evidence).is_eligible(round)
@@ -74,10 +71,29 @@ test "the model accepts the round on the documents alone, and needs each leave a
   }
 }
 
-test "an illness is only disclosed if the round is lost without any" (seed: u64) {
-  var case = random_case(seed)
+test "the model accepts the round on the documents alone, and needs each leave and child" (
+  seed: u64,
+) {
+  check_documents(crowded_case(seed))
+}
+
+test "the documents are enough, and all needed, over many years" (seed: u64) {
+  check_documents(long_case(seed))
+}
+
+fn check_disclosure(case: Case) {
   outlook = career.assess(case.researcher, case.fellowship)
   round = outlook.last_eligible?.date else return
-  case.fellowship.discounts.illness = none
-  expect outlook.evidence.any(each => each.documents.has("illness")) == not case.is_eligible(round)
+  var healthy = copy case
+  healthy.fellowship.discounts.illness = none
+  expect outlook.evidence.any(each => each.documents.has("illness"))
+    == not healthy.is_eligible(round)
+}
+
+test "an illness is only disclosed if the round is lost without any" (seed: u64) {
+  check_disclosure(crowded_case(seed))
+}
+
+test "an illness is only disclosed if it's needed, over many years" (seed: u64) {
+  check_disclosure(long_case(seed))
 }

@@ -12,29 +12,68 @@ pub const parts_per_day = 60
 
 pub data Case { researcher: Researcher, fellowship: Fellowship }
 
-// A case is crowded into a few months around a leap day, so that its entries often overlap.
-pub fn random_case(seed: u64) -> Case {
+// Where a case lies on the calendar, and how many times longer than a crowded one it is.
+data Setting { start: Date, stretch: Int }
+
+// This is crowded into a few months around a leap day, so that its entries often overlap.
+pub fn crowded_case(seed: u64) -> Case {
   var rng = random.new(seed)
-  Case { researcher: random_researcher(edit rng), fellowship: random_fellowship(edit rng) }
+  random_case(edit rng, Setting { start: date("2020-01-20"), stretch: 1 })
 }
 
-fn random_researcher(edit rng: Rng) -> Researcher {
+// This takes up to ten years, and its policy is mostly in years and months. It may lie at either
+// end of the calendar, or cross the turn of a century, with or without its leap day.
+pub fn long_case(seed: u64) -> Case {
+  var rng = random.new(seed)
+  year = [0, 1896, 1996, 2020, 2023, 2096, 2396, 9988][rng.below(8)]
+  start = date("{year.zero_pad(4)}-01-01")
+  var case = random_case(edit rng, Setting { start, stretch: 26 })
+
+  // The last days of January and February have no like day in some later months and years.
+  case.researcher.doctorate = after(start, [30, 59, rng.below(700)][rng.below(3)])
+
+  edit fellowship = case.fellowship
+  fellowship.rounding.unit = Unit.all[rng.below(3)]
+  fellowship.limit = long_length(edit rng, 6)
+  if fellowship.max_discount is not none { fellowship.max_discount = long_length(edit rng, 3) }
+
+  edit extension = fellowship.child_extension
+  if extension.birth_parent is not none { extension.birth_parent = long_length(edit rng, 2) }
+  if extension.other_parent is not none { extension.other_parent = long_length(edit rng, 1) }
+  case
+}
+
+fn random_case(edit rng: Rng, setting: Setting) -> Case {
+  Case {
+    researcher: random_researcher(edit rng, setting),
+    fellowship: random_fellowship(edit rng, setting),
+  }
+}
+
+fn random_researcher(edit rng: Rng, setting: Setting) -> Researcher {
   var jobs = List<Job>(), leaves = List<Leave>(), children = List<Child>()
   for number in 0..rng.below(4) {
-    from = random_date(edit rng)
-    to: Date? = if rng.below(4) == 0 { none } else { after(from, rng.below(50)) }
+    from = random_date(edit rng, setting)
+    to: Date? = if rng.below(4) == 0 { none } else { after(from, rng.below(50 * setting.stretch)) }
     fraction = exactly("{1 + rng.below(parts_per_day)}/{parts_per_day}")
     jobs.push(Job { title: "job {number}", from, to, fraction })
   }
 
   for number in 0..rng.below(5) {
     name = "child {number}"
-    children.push(Child { name, born: random_date(edit rng), role: Role.all[rng.below(2)] })
-    for _ in 0..rng.below(3) { leaves.push(random_leave(edit rng, :parental, name)) }
+    children.push(Child {
+      name,
+      born: random_date(edit rng, setting),
+      role: Role.all[rng.below(2)],
+    })
+
+    for _ in 0..rng.below(3) {
+      leaves.push(random_leave(edit rng, setting, :parental, name))
+    }
   }
 
   for _ in 0..rng.below(4) {
-    leaves.push(random_leave(edit rng, LeaveKind.all[1 + rng.below(3)], none))
+    leaves.push(random_leave(edit rng, setting, LeaveKind.all[1 + rng.below(3)], none))
   }
 
   rng.shuffle(edit leaves)
@@ -47,17 +86,20 @@ fn random_researcher(edit rng: Rng) -> Researcher {
   }
 }
 
-fn random_leave(edit rng: Rng, kind: LeaveKind, take child: Text?) -> Leave {
-  from = random_date(edit rng)
-  Leave { kind, from, to: after(from, rng.below(30)), child }
+fn random_leave(edit rng: Rng, setting: Setting, kind: LeaveKind, take child: Text?) -> Leave {
+  from = random_date(edit rng, setting)
+  Leave { kind, from, to: after(from, rng.below(30 * setting.stretch)), child }
 }
 
-fn random_fellowship(edit rng: Rng) -> Fellowship {
+fn random_fellowship(edit rng: Rng, setting: Setting) -> Fellowship {
   Fellowship {
     name: "Aurora",
     limit: random_length(edit rng, 70),
     rounding: Rounding { direction: Direction.all[rng.below(3)], unit: Unit.all[rng.below(2)] },
-    rounds: List.filled_by(1 + rng.below(4), _ => after(random_date(edit rng), rng.below(50))),
+    rounds: List.filled_by(
+      1 + rng.below(4),
+      _ => after(random_date(edit rng, setting), rng.below(50 * setting.stretch)),
+    ),
     discounts: Discounts {
       parental: random_discount(edit rng, "parental"),
       illness: random_discount(edit rng, "illness"),
@@ -85,8 +127,21 @@ fn random_length(edit rng: Rng, days: Int) -> Length {
   Length { count: u32(rng.below(days)), unit: :days }
 }
 
-fn random_date(edit rng: Rng) -> Date { after(date("2020-01-20"), rng.below(90)) }
-fn after(start: Date, days: Int) -> Date { start.plus_days(days) else panic("that's near 2020") }
+fn long_length(edit rng: Rng, years: Int) -> Length {
+  match rng.below(4) {
+    0 => Length { count: u32(rng.below(366 * years)), unit: :days }
+    1 => Length { count: u32(1 + rng.below(12 * years)), unit: :months }
+    else => Length { count: u32(1 + rng.below(years)), unit: :years }
+  }
+}
+
+fn random_date(edit rng: Rng, setting: Setting) -> Date {
+  after(setting.start, rng.below(90 * setting.stretch))
+}
+
+fn after(start: Date, days: Int) -> Date {
+  start.plus_days(days) else panic("a case fits in the calendar")
+}
 
 // The exact career age, in parts of a day.
 pub fn Case.age(self, round: Date) -> Int {
@@ -112,14 +167,15 @@ fn Case.earned(self, round: Date, choice: Int) -> Int {
     if extension is some(given) { total += span_of(given.count, given.unit, child.born) }
   }
 
+  workloads = @researcher.jobs.map(job => parts_in("{job.fraction}"))
   for day in @researcher.doctorate.through(round) {
-    if day < round { total += @away_on(day, on_leave) }
+    if day < round { total += @away_on(day, on_leave, workloads) }
   }
 
   total
 }
 
-fn Case.away_on(self, day: Date, on_leave: [Text]) -> Int {
+fn Case.away_on(self, day: Date, on_leave: [Text], workloads: [Int]) -> Int {
   discounts = @fellowship.discounts
   for leave in @researcher.leaves {
     counts = match leave.kind {
@@ -133,8 +189,8 @@ fn Case.away_on(self, day: Date, on_leave: [Text]) -> Int {
   }
 
   var worked = 0
-  for job in @researcher.jobs {
-    if job.from <= day <= (job.to else day) { worked += parts_in("{job.fraction}") }
+  for at, job in @researcher.jobs {
+    if job.from <= day <= (job.to else day) { worked += workloads[at] }
   }
 
   if discounts.part_time is none or worked == 0 { 0 } else { max(parts_per_day - worked, 0) }
@@ -173,7 +229,7 @@ fn span_of(count: Int, unit: Unit, start: Date) -> Int {
     :years => start.plus_months(12 * count)
   }
 
-  time.days_between(start, end else panic("that's near 2020")) * parts_per_day
+  time.days_between(start, end else panic("a case fits in the calendar")) * parts_per_day
 }
 
 fn parts_in(fraction: Str) -> Int {
