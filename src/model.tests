@@ -232,7 +232,7 @@ fn span_of(count: Int, unit: Unit, start: Date) -> Int {
   time.days_between(start, end else panic("a case fits in the calendar")) * parts_per_day
 }
 
-fn parts_in(fraction: Str) -> Int {
+pub fn parts_in(fraction: Str) -> Int {
   (top, bottom) = fraction.cut('/')
   number(top) * parts_per_day / number(bottom else "1")
 }

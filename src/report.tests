@@ -1,0 +1,117 @@
+// These tests read the printed report back, as a person with a calculator would.
+import time
+import ./career
+import ./model { Case, crowded_case, long_case, parts_in, parts_per_day }
+import ./samples { aurora, date, ines }
+
+fn printed(case: Case) -> Text {
+  text(case.researcher, case.fellowship, career.assess(case.researcher, case.fellowship))
+}
+
+// The columns of each line in the paragraph that begins with `title`, or none if there isn't one.
+fn paragraph(report: Str, title: Str) -> List<List<Text>>? {
+  found = try report.split_text("\n\n").first_where(each => each.trim().starts_with(title))
+  found.lines().map(
+    line => line.split_text("  ").filter(cell => not cell.is_blank()).map(cell => "{cell.trim()}")
+  )
+}
+
+// Reads a number such as "41 2/3", in parts of a day.
+fn amount(mixed: Str) -> Int { mixed.words().map(word => parts_in(word)).sum() }
+
+fn between(line: Str, opening: Str, closing: Str) -> Str {
+  (line.cut_text(opening).1 else panic("the line has that")).cut_text(closing).0
+}
+
+// What one day takes off, going by the words that are printed for it.
+fn daily_amount(cause: Str) -> Int {
+  if not cause.ends_with(" time") { return parts_per_day }
+  worked = cause.split_text(" and ")
+    .map(job => parts_in(between(job, " at ", " time").replace("full", "1")))
+  parts_per_day - worked.sum()
+}
+
+fn check_workings(case: Case) {
+  report = printed(case)
+  round = case.fellowship.rounds.filter(each => case.is_eligible(each)).max() else {
+    expect report.ends_with("\nNo listed round is eligible.\n")
+    return
+  }
+
+  rows = paragraph(report, "Last eligible round: {round}") else panic("that round is reported")
+  calendar = amount(rows[1][0])
+  expect calendar == time.days_between(case.researcher.doctorate, round) * parts_per_day
+
+  var taken_off = 0, first_unused_day = case.researcher.doctorate.day_number()
+  for row in rows[2..rows.size - 1] {
+    if row[0].starts_with("but no more than") {
+      cap = amount(between(row[0], "(", " days)"))
+      expect cap < taken_off
+      taken_off = cap
+    } else if row[0] == "an age is never below zero" {
+      expect calendar <= taken_off
+      taken_off = calendar
+    } else {
+      days = amount(row[0].strip_prefix("-") else panic("it's taken off"))
+      taken_off += days
+      if row[1].starts_with("extension of") { continue }
+
+      // A span is worth what its dates and its cause say, and shares no day with another.
+      from = date(row[1].cut(' ').0).day_number()
+      to = date(between(row[1], " to ", ",")).day_number()
+      expect first_unused_day <= from <= to < round.day_number()
+      expect days == (to - from + 1) * daily_amount(between(row[1], ", ", "\n"))
+      first_unused_day = to + 1
+    }
+  }
+
+  total = amount(rows[rows.size - 1][0].trim_prefix("="))
+  expect total == calendar - taken_off
+  expect total == case.age(round)
+}
+
+test "the printed workings add up to the printed age" (seed: u64) {
+  check_workings(crowded_case(seed))
+}
+
+test "the printed workings add up over many years" (seed: u64) { check_workings(long_case(seed)) }
+
+fn check_table(case: Case) {
+  rows = paragraph(printed(case), "Round") else panic("every report has a table")
+  expect rows[1..].map(row => date(row[0])) == case.fellowship.rounds.sorted()
+
+  for row in rows[1..] {
+    round = date(row[0])
+    if round < case.researcher.doctorate {
+      expect row[1..] == ["-", "-", "no, before the doctorate"]
+      continue
+    }
+
+    expect row[1].starts_with("{case.rounded_age(round)} {case.fellowship.rounding.unit.singular}")
+    expect amount(row[2]) == case.age(round)
+    expect row[3] == if case.is_eligible(round) { "yes" } else { "no" }
+  }
+}
+
+test "the printed table has the model's ages" (seed: u64) { check_table(crowded_case(seed)) }
+
+test "the printed table has the model's ages over many years" (seed: u64) {
+  check_table(long_case(seed))
+}
+
+test "every document is printed, in order" (seed: u64) {
+  case = crowded_case(seed)
+  rows = paragraph(printed(case), "Documents needed") else return
+  names = career.assess(case.researcher, case.fellowship).evidence.flat_map(item => item.documents)
+  if names.is_empty() {
+    expect rows[1..].map(row => row[0]) == ["none that the policy lists"]
+  } else {
+    expect rows[1..].map(row => "{between(row[0], "- ", " (")}") == names
+  }
+}
+
+test "the heading names rounding to the nearest unit" {
+  var fellowship = aurora()
+  fellowship.rounding.direction = :nearest
+  expect heading(ines(), fellowship)[1].ends_with("with ages rounded to the nearest day.")
+}
