@@ -1,7 +1,8 @@
+import random
 import ./age
 import ./history { Child, Researcher }
 import ./policy { Fellowship }
-import ./samples { aurora, child, date, ines, job, leave, parental }
+import ./samples { aurora, child, date, ines, job, leave, length_of, parental }
 
 // The days taken off by a round, and the children who earned an extension.
 fn outcome(
@@ -93,4 +94,25 @@ test "a long chain of overlapping leaves doesn't try every combination" {
 
   // Every day is on leave, and giving one up would lose over 300 days for an extension of 100.
   expect outcome(researcher, round: "2060-01-01") == "14610"
+}
+
+// Five children's leaves are packed into ten days, against an extension of a day or two, so that
+// several choices often earn the same.
+test "a child only takes the leave if the extension would earn less" (seed: u64) {
+  var rng = random.new(seed), researcher = ines(), fellowship = aurora()
+  fellowship.child_extension.birth_parent = length_of("{1 + rng.below(2)} days")
+  for name in ["Ada", "Ben", "Cy", "Di", "Eve"] {
+    researcher.children.push(child(name, "2021-01-01"))
+    for _ in 0..1 + rng.below(2) {
+      from = 10 + rng.below(8)
+      researcher.leaves.push(parental(name, "2021-01-{from}", "2021-01-{from + rng.below(3)}"))
+    }
+  }
+
+  offered = grounds.offered(researcher, fellowship, date("2025-01-01"))
+    else panic("that's after the doctorate")
+  best = best_plan(offered)
+  for name in best.on_leave {
+    expect best.earned.exceeds(plan_for(offered, best.on_leave.filter(each => each != name)).earned)
+  }
 }
