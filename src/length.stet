@@ -6,6 +6,8 @@ import json { Json }
 import time { Date }
 import ./fraction { Fraction }
 
+part proofs/length
+
 pub table Unit | singular: Str {
   days         | "day"
   months       | "month"
@@ -21,9 +23,35 @@ const days_per_cycle = 146_097
 // Dates run from the year 0 to 9999, so no age is longer than this.
 const days_in_calendar = 25 * days_per_cycle
 
-// A month that's too short for the starting day ends on its last day.
+// The days in `count` of this unit, laid out from `start`. A month that's too short for the
+// starting day ends on its last day.
+pub spec fn Unit.days_in(self, count: Int, start: Date) -> Int {
+  opaque
+
+  require count >= 0
+
+  match self {
+    :days => count
+    :months => day_reached(start, count) - day_reached(start, 0)
+    :years => day_reached(start, 12 * count) - day_reached(start, 0)
+  }
+}
+
+// These three count from January of the year 0, in a calendar that has no end.
+spec fn day_reached(start: Date, months: Int) -> Int {
+  month = 12 * start.year + start.month - 1 + months
+  days_before(month) + min(start.day, days_of(month))
+}
+
+spec fn days_before(month: Int) -> Int {
+  if month <= 0 { 0 } else { days_before(month - 1) + days_of(month - 1) }
+}
+
+spec fn days_of(month: Int) -> Int { time.month_length(month / 12, month % 12 + 1) }
+
 pub fn Length.days_from(self, start: Date) -> Size {
   claim if @unit is :days { result == @count }
+  claim result == @unit.days_in(@count, start)
 
   count = Int(@count)
   match @unit {
@@ -38,8 +66,17 @@ fn Length.previous(self) -> Length { Length { ..self, count: @count - 1 } }
 
 // This counts in the calendar's first cycles, so that a length can run past the year 9999.
 fn days_in_months(start: Date, months: Size) -> Size {
+  claim result == day_reached(start, months) - day_reached(start, 0)
+
   first = Date.of(start.year % 400, start.month, start.day) else panic("the calendar repeats")
   last = first.plus_months(months % months_per_cycle) else panic("that's before the year 800")
+  proof {
+    matches_date_library(first, months % months_per_cycle)
+    calendar_repeats(first, 0, start, 0, start.year / 400)
+    cycles = start.year / 400 + months / months_per_cycle
+    calendar_repeats(first, months % months_per_cycle, start, months, cycles)
+  }
+
   months / months_per_cycle * days_per_cycle + time.days_between(first, last)
 }
 
@@ -63,6 +100,17 @@ pub Length is FromText {
 pub type Direction = down | up | nearest
 pub data Rounding is Json { direction: Direction, unit: Unit }
 
+// Whether top / bottom days round to no more than `count` units.
+pub spec fn Rounding.gives_at_most(self, count: u32, top: Int, bottom: Int, start: Date) -> Bool {
+  here = @unit.days_in(count, start)
+  next = @unit.days_in(count + 1, start)
+  match @direction {
+    :down => top < next * bottom
+    :up => top <= here * bottom
+    :nearest => 2 * top < here * bottom + next * bottom
+  }
+}
+
 // Lays `days` out on the calendar from `start`, and rounds them to whole units.
 pub fn Rounding.apply(self, days: Fraction, start: Date) -> Length {
   require not days.exceeds(Fraction.whole(days_in_calendar))
@@ -78,6 +126,11 @@ pub fn Rounding.apply(self, days: Fraction, start: Date) -> Length {
       and not days.is_at_most(result.previous().days_from(start))
   }
 
+  // This fixes the count for all three directions.
+  claim every count: u32 {
+    (result.count <= count) == @gives_at_most(count, days.top(), days.bottom(), start)
+  }
+
   whole_days = days.floor() else panic("an age fits in the calendar")
   below = whole_units(whole_days, @unit, start)
   above = below.next()
@@ -88,6 +141,14 @@ pub fn Rounding.apply(self, days: Fraction, start: Date) -> Length {
       twice_the_midpoint = Fraction.whole(below.days_from(start) + above.days_from(start))
       not twice_the_midpoint.exceeds(days.times(2))
     }
+  }
+
+  prove rounds_up == not @gives_at_most(below.count, days.top(), days.bottom(), start)
+  prove every count: u32 {
+    count == below.count
+      or (below.count < count) == @gives_at_most(count, days.top(), days.bottom(), start)
+  } by {
+    rounds_to_a_neighbor(self, days, start, below.count, count)
   }
 
   if rounds_up { above } else { below }
