@@ -2,6 +2,8 @@
 // so that three days at a third add up to exactly one.
 import big { Nat }
 
+part proofs/fraction
+
 // Always in lowest terms, so `==` compares values.
 pub type Fraction { numerator: Nat, denominator: Nat } where not denominator.is_zero()
 
@@ -17,8 +19,34 @@ pub spec fn Fraction.is_at_most(self, whole: Int) -> Bool { @top() <= whole * @b
 
 pub spec fn Fraction.is_at_least(self, whole: Int) -> Bool { @top() >= whole * @bottom() }
 
+// A day that's cut into equal parts. Claims have only integers, so they count days in the parts of
+// any grain that's fine enough: in a grain of 6, a half and a third add up to 5.
+pub spec data Grain { per_day: Int } where per_day > 0
+
+pub spec fn Fraction.parts(self, grain: Grain) -> Int {
+  opaque
+
+  claim result >= 0
+
+  @top() * grain.per_day / @bottom()
+}
+
+// Whether `parts` leaves nothing over.
+pub spec fn Fraction.fits(self, grain: Grain) -> Bool {
+  opaque
+
+  @equals(@parts(grain), grain.per_day)
+}
+
+pub spec fn Fraction.is_exactly(self, parts: Int, grain: Grain) -> Bool {
+  @fits(grain) and @parts(grain) == parts
+}
+
 pub fn Fraction.whole(count: Size) -> Fraction {
   claim result.top() == count and result.bottom() == 1
+  claim every grain: Grain { result.is_exactly(count * grain.per_day, grain) } by {
+    has_parts(result, count * grain.per_day, grain)
+  }
 
   Fraction { numerator: Nat.from_u64(u64(count)), denominator: Nat.from_u64(1) }
 }
@@ -52,6 +80,13 @@ pub spec fn Fraction.is_sum(self, a: Fraction, b: Fraction) -> Bool {
 
 pub fn Fraction.plus(self, other: Fraction) -> Fraction {
   claim result.is_sum(self, other)
+  claim every grain: Grain {
+    if @fits(grain) and other.fits(grain) {
+      result.is_exactly(@parts(grain) + other.parts(grain), grain)
+    }
+  } by {
+    parts_add(result, self, other, grain)
+  }
 
   sum = @numerator.mul(other.denominator).add(other.numerator.mul(@denominator))
   in_lowest_terms(sum, @denominator.mul(other.denominator))
@@ -73,6 +108,13 @@ pub fn Fraction.excess_over(self, other: Fraction) -> Fraction {
     @bottom() * other.bottom(),
   )
   claim result.top() * @bottom() <= @top() * result.bottom()
+  claim every grain: Grain {
+    if @fits(grain) and other.fits(grain) {
+      result.is_exactly(max(@parts(grain) - other.parts(grain), 0), grain)
+    }
+  } by {
+    parts_subtract(result, self, other, grain)
+  }
 
   difference = @numerator.mul(other.denominator).checked_sub(other.numerator.mul(@denominator))
     else return Fraction.zero()
@@ -81,12 +123,22 @@ pub fn Fraction.excess_over(self, other: Fraction) -> Fraction {
 
 pub fn Fraction.times(self, count: Size) -> Fraction {
   claim result.equals(@top() * count, @bottom())
+  claim every grain: Grain {
+    if @fits(grain) { result.is_exactly(@parts(grain) * count, grain) }
+  } by {
+    parts_multiply(result, self, count, grain)
+  }
 
   in_lowest_terms(@numerator.mul(Nat.from_u64(u64(count))), @denominator)
 }
 
 pub fn Fraction.exceeds(self, other: Fraction) -> Bool {
   claim result == (@top() * other.bottom() > other.top() * @bottom())
+  claim every grain: Grain {
+    if @fits(grain) and other.fits(grain) { result == (@parts(grain) > other.parts(grain)) }
+  } by {
+    parts_compare(self, other, grain)
+  }
 
   @numerator.mul(other.denominator).compare(other.numerator.mul(@denominator)) > 0
 }

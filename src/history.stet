@@ -62,9 +62,19 @@ pub fn Job.is_part_time(self) -> Bool { Fraction.one().exceeds(@fraction) }
 
 // These take a day as its `Date.day_number`.
 pub fn Job.covers(self, day: Int) -> Bool {
+  claim every date: Date {
+    if date.day_number() == day { result == (@from <= date and date <= (@to else date)) }
+  }
+
   @from.day_number() <= day and (@to is not some(to) or day <= to.day_number())
 }
 
-pub fn Leave.covers(self, day: Int) -> Bool { @from.day_number() <= day <= @to.day_number() }
+pub fn Leave.covers(self, day: Int) -> Bool {
+  claim every date: Date {
+    if date.day_number() == day { result == (@from <= date and date <= @to) }
+  }
+
+  @from.day_number() <= day <= @to.day_number()
+}
 
 pub fn Leave.overlaps(self, other: Leave) -> Bool { @from <= other.to and other.from <= @to }

@@ -1,0 +1,73 @@
+// Arithmetic on fractions is arithmetic on their parts.
+part of fraction
+
+pub proof fn has_parts(value: Fraction, parts: Int, grain: Grain) {
+  require value.equals(parts, grain.per_day)
+  claim value.is_exactly(parts, grain)
+
+  unfold value.parts(grain)
+  unfold value.fits(grain)
+}
+
+proof fn ratio_has_parts(value: Fraction, top: Int, bottom: Int, parts: Int, grain: Grain) {
+  require value.equals(top, bottom), bottom > 0, top * grain.per_day == parts * bottom
+  claim value.is_exactly(parts, grain)
+
+  prove value.top() * grain.per_day * bottom == parts * value.bottom() * bottom
+
+  keeps_order(value.top() * grain.per_day, parts * value.bottom(), bottom)
+  has_parts(value, parts, grain)
+}
+
+pub proof fn keeps_order(a: Int, b: Int, factor: Int) {
+  require factor > 0
+  claim (a * factor < b * factor) == (a < b), (a * factor > b * factor) == (a > b)
+}
+
+proof fn cross_multiplied(a: Fraction, b: Fraction, grain: Grain) {
+  require a.fits(grain), b.fits(grain)
+  claim a.top() * b.bottom() * grain.per_day == a.parts(grain) * (a.bottom() * b.bottom())
+  claim b.top() * a.bottom() * grain.per_day == b.parts(grain) * (a.bottom() * b.bottom())
+
+  unfold a.fits(grain)
+  unfold b.fits(grain)
+}
+
+proof fn parts_add(sum: Fraction, a: Fraction, b: Fraction, grain: Grain) {
+  require sum.is_sum(a, b), a.fits(grain), b.fits(grain)
+  claim sum.is_exactly(a.parts(grain) + b.parts(grain), grain)
+
+  cross_multiplied(a, b, grain)
+  top = a.top() * b.bottom() + b.top() * a.bottom()
+  ratio_has_parts(sum, top, a.bottom() * b.bottom(), a.parts(grain) + b.parts(grain), grain)
+}
+
+proof fn parts_subtract(excess: Fraction, a: Fraction, b: Fraction, grain: Grain) {
+  spec top = max(a.top() * b.bottom() - b.top() * a.bottom(), 0)
+  spec parts = max(a.parts(grain) - b.parts(grain), 0)
+
+  require excess.equals(top, a.bottom() * b.bottom()), a.fits(grain), b.fits(grain)
+
+  claim excess.is_exactly(parts, grain)
+
+  cross_multiplied(a, b, grain)
+  parts_compare(a, b, grain)
+  ratio_has_parts(excess, top, a.bottom() * b.bottom(), parts, grain)
+}
+
+proof fn parts_multiply(product: Fraction, a: Fraction, count: Int, grain: Grain) {
+  require product.equals(a.top() * count, a.bottom()), a.fits(grain)
+  claim product.is_exactly(a.parts(grain) * count, grain)
+
+  unfold a.fits(grain)
+  ratio_has_parts(product, a.top() * count, a.bottom(), a.parts(grain) * count, grain)
+}
+
+proof fn parts_compare(a: Fraction, b: Fraction, grain: Grain) {
+  require a.fits(grain), b.fits(grain)
+  claim (a.top() * b.bottom() > b.top() * a.bottom()) == (a.parts(grain) > b.parts(grain))
+
+  cross_multiplied(a, b, grain)
+  keeps_order(a.top() * b.bottom(), b.top() * a.bottom(), grain.per_day)
+  keeps_order(a.parts(grain), b.parts(grain), a.bottom() * b.bottom())
+}
