@@ -2,9 +2,9 @@
 import time { Date }
 import ./clock { Timeline }
 import ./fraction { Fraction }
-import ./history { Child, Job, Leave, Researcher }
+import ./history { Child, Job, Leave, LeaveKind, Researcher }
 import ./length { Length }
-import ./policy { ChildExtension, Fellowship }
+import ./policy { ChildExtension, Discounts, Fellowship }
 
 pub data Extension { child: Text, length: Length, days: Size }
 
@@ -21,6 +21,9 @@ pub data Grounds {
 
 // The parts of a history that the policy recognizes, or none if the round is before the doctorate.
 pub fn offered(researcher: Researcher, fellowship: Fellowship, round: Date) -> Grounds? {
+  claim (result is none) == (round < researcher.doctorate)
+  claim if result is some(found) { found == recognized(researcher, fellowship, round) }
+
   doctorate = researcher.doctorate
   if round.day_number() < doctorate.day_number() { return none }
 
@@ -30,13 +33,20 @@ pub fn offered(researcher: Researcher, fellowship: Fellowship, round: Date) -> G
     round,
     jobs: if discounts.part_time is none { [] } else { researcher.jobs },
     leaves: researcher.leaves.filter(leave => discounts.for_leave(leave.kind) is not none),
-    extensions: researcher.children
-      .sorted_by(child => child.born)
+    extensions: oldest_first(researcher.children)
       .filter_map(child => extension_for(child, fellowship.child_extension, doctorate, round)),
   }
 }
 
+fn oldest_first(children: [Child]) -> List<Child> {
+  claim is_permutation(result, children)
+
+  children.sorted_by(child => child.born)
+}
+
 fn extension_for(child: Child, rule: ChildExtension, doctorate: Date, round: Date) -> Extension? {
+  claim result == extension_due(child, rule, doctorate, round)
+
   if child.born > round { return none }
   if child.born < doctorate and not rule.before_doctorate { return none }
 
@@ -52,4 +62,42 @@ pub fn Grounds.timeline(self) -> Timeline {
 
 pub fn Grounds.extension_days(self) -> Fraction {
   Fraction.whole(@extensions.sum(extension => extension.days))
+}
+
+// The claims about a researcher start from this, and not from `offered`, so that they don't share
+// its reading of the policy.
+pub spec fn recognized(researcher: Researcher, fellowship: Fellowship, round: Date) -> Grounds {
+  opaque
+
+  require researcher.doctorate <= round
+  claim result.doctorate == researcher.doctorate, result.round == round
+
+  doctorate = researcher.doctorate
+  Grounds {
+    doctorate,
+    round,
+    jobs: if fellowship.discounts.part_time is not none { researcher.jobs } else { [] },
+    leaves: researcher.leaves.filter(leave => stops_the_clock(leave.kind, fellowship.discounts)),
+    extensions: oldest_first(researcher.children)
+      .filter_map(child => extension_due(child, fellowship.child_extension, doctorate, round)),
+  }
+}
+
+pub spec fn stops_the_clock(kind: LeaveKind, discounts: Discounts) -> Bool {
+  (kind is :parental and discounts.parental is not none)
+    or (kind is :illness and discounts.illness is not none)
+    or (kind is :caregiving and discounts.caregiving is not none)
+    or (kind is :unemployment and discounts.unemployment is not none)
+}
+
+pub spec fn extension_due(
+  child: Child,
+  rule: ChildExtension,
+  doctorate: Date,
+  round: Date,
+) -> Extension? {
+  length = try if child.role is :birth_parent { rule.birth_parent } else { rule.other_parent }
+  is_in_time = child.born <= round and (rule.before_doctorate or doctorate <= child.born)
+  if not is_in_time { return none }
+  Extension { child: child.name, length, days: length.unit.days_in(length.count, child.born) }
 }

@@ -29,6 +29,10 @@ pub spec fn Unit.days_in(self, count: Int, start: Date) -> Int {
   opaque
 
   require count >= 0
+  claim 0 <= result <= 12 * 31 * count by {
+    later_months_end_later(start, 0, count)
+    later_months_end_later(start, 0, 12 * count)
+  }
 
   match self {
     :days => count

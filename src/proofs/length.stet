@@ -25,7 +25,7 @@ pub proof fn more_units_are_longer(unit: Unit, fewer: Int, more: Int, start: Dat
 proof fn later_months_end_later(start: Date, fewer: Int, more: Int) {
   require 0 <= fewer <= more
   decreases more
-  claim day_reached(start, more) - day_reached(start, fewer) >= more - fewer
+  claim more - fewer <= day_reached(start, more) - day_reached(start, fewer) <= 31 * (more - fewer)
 
   if fewer < more { later_months_end_later(start, fewer, more - 1) }
 }
