@@ -2,7 +2,7 @@
 import time { Date }
 import ./children
 import ./clock { Timeline }
-import ./fraction { Fraction }
+import ./fraction { Fraction, Grain }
 import ./grounds { Grounds }
 import ./history { Researcher }
 import ./length { Length }
@@ -26,6 +26,30 @@ pub spec fn CareerAge.earns_once_per_child(self) -> Bool {
   }
 }
 
+// The calendar days, less what's earned as far as the cap, and never below zero.
+pub spec fn exact_age(claimed: Grounds, fellowship: Fellowship, grain: Grain) -> Int {
+  taken_off = match fellowship.max_discount {
+    some(cap) => min(claimed.earned(grain), cap.days(claimed.doctorate) * grain.per_day)
+    none => claimed.earned(grain)
+  }
+
+  max(time.days_between(claimed.doctorate, claimed.round) * grain.per_day - taken_off, 0)
+}
+
+// The exact age comes from the claimed grounds, and from nothing else. It's rounded once, and
+// "eligible" means that the rounded age is within the limit.
+pub spec fn CareerAge.adds_up(self, fellowship: Fellowship) -> Bool {
+  doctorate = @claimed.doctorate
+  @claimed.has_timeline(@timeline)
+    and fellowship.rounding.gives(@rounded, @days, doctorate)
+    and @is_eligible == (@rounded.days(doctorate) <= fellowship.limit.days(doctorate))
+    and every grain: Grain {
+      if clock.suits(grain, @claimed.jobs) {
+        @days.is_exactly(exact_age(@claimed, fellowship, grain), grain)
+      }
+    }
+}
+
 // Returns none if the round is before the doctorate.
 pub fn at_round(researcher: Researcher, fellowship: Fellowship, round: Date) -> CareerAge? {
   claim (result is none) == (round.day_number() < researcher.doctorate.day_number())
@@ -37,12 +61,15 @@ pub fn at_round(researcher: Researcher, fellowship: Fellowship, round: Date) -> 
     age.earns_once_per_child()
   }
 
+  claim if result is some(age) { age.adds_up(fellowship) }
+
   on_grounds(try grounds.offered(researcher, fellowship, round), fellowship)
 }
 
 pub fn on_grounds(offered: Grounds, fellowship: Fellowship) -> CareerAge {
   claim result.days.is_at_most(offered.calendar_days())
   claim fellowship.child_extension.adds_to_leave or result.earns_once_per_child()
+  claim result.adds_up(fellowship)
 
   doctorate = offered.doctorate
   claimed = if fellowship.child_extension.adds_to_leave {

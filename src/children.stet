@@ -16,6 +16,8 @@ pub fn choose(offered: Grounds) -> Grounds {
     every leave in result.leaves { leave.child != extension.child }
   }
 
+  claim result.doctorate == offered.doctorate, result.round == offered.round
+
   with_choice(offered, best_plan(offered).on_leave)
 }
 

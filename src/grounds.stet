@@ -1,7 +1,7 @@
 // What a researcher can put forward at one round, under one funder's policy.
 import time { Date }
 import ./clock { Timeline }
-import ./fraction { Fraction }
+import ./fraction { Fraction, Grain }
 import ./history { Child, Job, Leave, LeaveKind, Researcher }
 import ./length { Length }
 import ./policy { ChildExtension, Discounts, Fellowship }
@@ -57,11 +57,40 @@ fn extension_for(child: Child, rule: ChildExtension, doctorate: Date, round: Dat
 pub fn Grounds.calendar_days(self) -> Size { @round.day_number() - @doctorate.day_number() }
 
 pub fn Grounds.timeline(self) -> Timeline {
+  claim @has_timeline(result)
+
   clock.run(@jobs, @leaves, @doctorate.day_number(), @round.day_number())
 }
 
 pub fn Grounds.extension_days(self) -> Fraction {
+  claim every grain: Grain { result.is_exactly(@extension_parts(grain), grain) }
+
   Fraction.whole(@extensions.sum(extension => extension.days))
+}
+
+// Whether this is what the clock makes of these jobs and leaves, from the doctorate to the round.
+pub spec fn Grounds.has_timeline(self, timeline: Timeline) -> Bool {
+  clock.tiles(timeline.spans, @doctorate.day_number(), @round.day_number())
+    and (every span in timeline.spans { clock.is_accurate(span, @jobs, @leaves) })
+    and (every span in timeline.spans { span.leaves.all(leave => @leaves.has(leave)) })
+    and every grain: Grain {
+      if clock.suits(grain, @jobs) {
+        timeline.days_away.is_exactly(@parts_away(grain), grain) and timeline.adds_up(grain)
+      }
+    }
+}
+
+pub spec fn Grounds.parts_away(self, grain: Grain) -> Int {
+  clock.away_between(@doctorate.day_number(), @round.day_number(), @jobs, @leaves, grain)
+}
+
+pub spec fn Grounds.extension_parts(self, grain: Grain) -> Int {
+  @extensions.sum(extension => extension.days) * grain.per_day
+}
+
+// What these are worth before any cap, if every one of them is claimed.
+pub spec fn Grounds.earned(self, grain: Grain) -> Int {
+  @parts_away(grain) + @extension_parts(grain)
 }
 
 // The claims about a researcher start from this, and not from `offered`, so that they don't share
@@ -99,5 +128,5 @@ pub spec fn extension_due(
   length = try if child.role is :birth_parent { rule.birth_parent } else { rule.other_parent }
   is_in_time = child.born <= round and (rule.before_doctorate or doctorate <= child.born)
   if not is_in_time { return none }
-  Extension { child: child.name, length, days: length.unit.days_in(length.count, child.born) }
+  Extension { child: child.name, length, days: length.days(child.born) }
 }

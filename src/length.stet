@@ -41,6 +41,8 @@ pub spec fn Unit.days_in(self, count: Int, start: Date) -> Int {
   }
 }
 
+pub spec fn Length.days(self, start: Date) -> Int { @unit.days_in(@count, start) }
+
 // These three count from January of the year 0, in a calendar that has no end.
 spec fn day_reached(start: Date, months: Int) -> Int {
   month = 12 * start.year + start.month - 1 + months
@@ -55,7 +57,7 @@ spec fn days_of(month: Int) -> Int { time.month_length(month / 12, month % 12 + 
 
 pub fn Length.days_from(self, start: Date) -> Size {
   claim if @unit is :days { result == @count }
-  claim result == @unit.days_in(@count, start)
+  claim result == @days(start)
 
   count = Int(@count)
   match @unit {
@@ -115,6 +117,13 @@ pub spec fn Rounding.gives_at_most(self, count: u32, top: Int, bottom: Int, star
   }
 }
 
+// Just one length is `rounded`, in each of the three directions.
+pub spec fn Rounding.gives(self, rounded: Length, days: Fraction, start: Date) -> Bool {
+  rounded.unit == @unit and every count: u32 {
+    (rounded.count <= count) == @gives_at_most(count, days.top(), days.bottom(), start)
+  }
+}
+
 // Lays `days` out on the calendar from `start`, and rounds them to whole units.
 pub fn Rounding.apply(self, days: Fraction, start: Date) -> Length {
   require not days.exceeds(Fraction.whole(days_in_calendar))
@@ -130,10 +139,7 @@ pub fn Rounding.apply(self, days: Fraction, start: Date) -> Length {
       and not days.is_at_most(result.previous().days_from(start))
   }
 
-  // This fixes the count for all three directions.
-  claim every count: u32 {
-    (result.count <= count) == @gives_at_most(count, days.top(), days.bottom(), start)
-  }
+  claim @gives(result, days, start)
 
   whole_days = days.floor() else panic("an age fits in the calendar")
   below = whole_units(whole_days, @unit, start)
