@@ -50,6 +50,15 @@ pub spec fn CareerAge.adds_up(self, fellowship: Fellowship) -> Bool {
     }
 }
 
+pub spec fn CareerAge.is_right(self, offered: Grounds, fellowship: Fellowship) -> Bool {
+  @adds_up(fellowship)
+    and if fellowship.child_extension.adds_to_leave {
+      @claimed == offered
+    } else {
+      children.is_choice(@claimed, offered)
+    }
+}
+
 // Returns none if the round is before the doctorate.
 pub fn at_round(researcher: Researcher, fellowship: Fellowship, round: Date) -> CareerAge? {
   claim (result is none) == (round.day_number() < researcher.doctorate.day_number())
@@ -61,7 +70,9 @@ pub fn at_round(researcher: Researcher, fellowship: Fellowship, round: Date) -> 
     age.earns_once_per_child()
   }
 
-  claim if result is some(age) { age.adds_up(fellowship) }
+  claim if result is some(age) {
+    age.is_right(grounds.recognized(researcher, fellowship, round), fellowship)
+  }
 
   on_grounds(try grounds.offered(researcher, fellowship, round), fellowship)
 }
@@ -69,7 +80,7 @@ pub fn at_round(researcher: Researcher, fellowship: Fellowship, round: Date) -> 
 pub fn on_grounds(offered: Grounds, fellowship: Fellowship) -> CareerAge {
   claim result.days.is_at_most(offered.calendar_days())
   claim fellowship.child_extension.adds_to_leave or result.earns_once_per_child()
-  claim result.adds_up(fellowship)
+  claim result.is_right(offered, fellowship)
 
   doctorate = offered.doctorate
   claimed = if fellowship.child_extension.adds_to_leave {

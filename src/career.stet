@@ -16,9 +16,27 @@ pub data Outlook {
   evidence: List<Evidence>,  // What it takes to claim that round, or empty if there's none.
 }
 
-pub fn Round.is_eligible(self) -> Bool { @age is some(found) and found.is_eligible }
+pub fn Round.is_eligible(self) -> Bool {
+  claim result == (@age?.is_eligible else false)
+
+  @age is some(found) and found.is_eligible
+}
+
+// The age is this researcher's, under this policy, on this round's date.
+pub spec fn Round.is_right(self, researcher: Researcher, fellowship: Fellowship) -> Bool {
+  opaque
+
+  found = @age else return @date < researcher.doctorate
+  researcher.doctorate <= @date
+    and found.is_right(grounds.recognized(researcher, fellowship, @date), fellowship)
+    and found.days.is_at_most(time.days_between(researcher.doctorate, @date))
+    and (fellowship.child_extension.adds_to_leave or found.earns_once_per_child())
+}
 
 pub fn assess(researcher: Researcher, fellowship: Fellowship) -> Outlook {
+  claim result.rounds.map(round => round.date) == fellowship.rounds.sorted()
+  claim every round in result.rounds { round.is_right(researcher, fellowship) }
+  claim if result.last_eligible is some(last) { result.rounds.has(last) }
   claim every date in fellowship.rounds { result.rounds.any(round => round.date == date) }
   claim (result.last_eligible is none) == result.rounds.all(round => not round.is_eligible())
   claim if result.last_eligible is some(last) {

@@ -10,18 +10,45 @@ import ./history { Leave }
 // The children who give up their extension for their leave, and all the days that this earns.
 type Plan { on_leave: List<Text>, earned: Fraction }
 
+// The children who give up their extension for their leave.
+pub spec data Choice { on_leave: List<Text> }
+
+// Each child who's offered an extension has either that or all of their leave, and nothing else is
+// added or lost.
+pub spec fn is_choice(claimed: Grounds, offered: Grounds) -> Bool {
+  any choice: Choice { claimed == under(offered, choice.on_leave) }
+}
+
+pub spec fn under(offered: Grounds, on_leave: [Text]) -> Grounds {
+  Grounds {
+    ..offered,
+    leaves: offered.leaves.filter(leave => not is_forgone(leave, offered, on_leave)),
+    extensions: offered.extensions.filter(extension => not on_leave.has(extension.child)),
+  }
+}
+
+pub spec fn is_forgone(leave: Leave, offered: Grounds, on_leave: [Text]) -> Bool {
+  leave.child is some(name) and has_extension(name, offered.extensions) and not on_leave.has(name)
+}
+
+pub spec fn has_extension(name: Text, extensions: [Extension]) -> Bool {
+  any extension in extensions { extension.child == name }
+}
+
 // Keeps the extension or the leave for each child, whichever way earns the most days in all.
 pub fn choose(offered: Grounds) -> Grounds {
   claim every extension in result.extensions {
     every leave in result.leaves { leave.child != extension.child }
   }
 
-  claim result.doctorate == offered.doctorate, result.round == offered.round
+  claim is_choice(result, offered)
 
   with_choice(offered, best_plan(offered).on_leave)
 }
 
 fn with_choice(offered: Grounds, on_leave: [Text]) -> Grounds {
+  claim result == under(offered, on_leave)
+
   extensions = offered.extensions.filter(extension => not on_leave.has(extension.child))
   leaves = offered.leaves.filter(leave => not is_for_any(leave, extensions))
   Grounds { ..offered, leaves, extensions }
