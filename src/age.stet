@@ -55,7 +55,7 @@ pub spec fn CareerAge.is_right(self, offered: Grounds, fellowship: Fellowship) -
     and if fellowship.child_extension.adds_to_leave {
       @claimed == offered
     } else {
-      children.is_choice(@claimed, offered)
+      children.is_choice(@claimed, offered) and children.is_best(@claimed, offered)
     }
 }
 
