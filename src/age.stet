@@ -1,12 +1,14 @@
 // A researcher's career age at one round.
-import time { Date }
-import ./children
+import time { Date, DayNumber }
+import ./children { Choice }
 import ./clock { Timeline }
 import ./fraction { Fraction, Grain }
-import ./grounds { Grounds }
-import ./history { Researcher }
-import ./length { Length }
+import ./grounds { Extension, Grounds }
+import ./history { Child, Researcher }
+import ./length { Length, Rounding }
 import ./policy { Fellowship }
+
+part proofs/age
 
 pub data CareerAge {
   claimed: Grounds,  // What's left once each child has the extension or the leave.
@@ -59,6 +61,29 @@ pub spec fn CareerAge.is_right(self, offered: Grounds, fellowship: Fellowship) -
     }
 }
 
+// Whether some choice for the children gives an age that rounds to within the limit.
+pub spec fn qualifies(offered: Grounds, fellowship: Fellowship, grain: Grain) -> Bool {
+  opaque
+
+  any choice: Choice {
+    meets_limit(allowed(offered, choice, fellowship), fellowship, grain)
+  }
+}
+
+pub spec fn allowed(offered: Grounds, choice: Choice, fellowship: Fellowship) -> Grounds {
+  if fellowship.child_extension.adds_to_leave { return offered }
+  children.under(offered, choice.on_leave)
+}
+
+pub spec fn meets_limit(claimed: Grounds, fellowship: Fellowship, grain: Grain) -> Bool {
+  start = claimed.doctorate
+  rounding = fellowship.rounding
+  any count: u32 {
+    rounding.gives_at_most(count, exact_age(claimed, fellowship, grain), grain.per_day, start)
+      and rounding.unit.days_in(count, start) <= fellowship.limit.days(start)
+  }
+}
+
 // Returns none if the round is before the doctorate.
 pub fn at_round(researcher: Researcher, fellowship: Fellowship, round: Date) -> CareerAge? {
   claim (result is none) == (round.day_number() < researcher.doctorate.day_number())
@@ -77,10 +102,48 @@ pub fn at_round(researcher: Researcher, fellowship: Fellowship, round: Date) -> 
   on_grounds(try grounds.offered(researcher, fellowship, round), fellowship)
 }
 
+// Reporting more leave or more children, in any order, never makes a researcher older, and never
+// costs them a round.
+pub proof fn reporting_more_never_hurts(
+  before: Researcher,
+  after: Researcher,
+  fellowship: Fellowship,
+  round: Date,
+) {
+  require after.doctorate == before.doctorate, after.jobs == before.jobs
+  require every leave in before.leaves { after.leaves.has(leave) }
+  require every child in before.children { after.children.has(child) }
+  claim if at_round(before, fellowship, round) returns some(was)
+      and at_round(after, fellowship, round) returns some(now) {
+    now.days.top() * was.days.bottom() <= was.days.top() * now.days.bottom()
+      and now.rounded.count <= was.rounded.count
+      and (now.is_eligible or not was.is_eligible)
+  }
+
+  if at_round(before, fellowship, round) returns some(was)
+      and at_round(after, fellowship, round) returns some(now) {
+    less = grounds.recognized(before, fellowship, round)
+    more = grounds.recognized(after, fellowship, round)
+    grain = clock.grain_for(more.jobs)
+    clock.some_grain_suits(more.jobs)
+    more_is_recognized(before, after, fellowship, round, grain)
+    no_older_on_more(was, less, now, more, fellowship, grain)
+    fraction.parts_compare(now.days, was.days, grain)
+    younger_rounds_no_higher(was, now, fellowship, grain)
+  }
+}
+
 pub fn on_grounds(offered: Grounds, fellowship: Fellowship) -> CareerAge {
   claim result.days.is_at_most(offered.calendar_days())
   claim fellowship.child_extension.adds_to_leave or result.earns_once_per_child()
   claim result.is_right(offered, fellowship)
+  claim every grain: Grain {
+    if clock.suits(grain, offered.jobs) {
+      result.is_eligible == qualifies(offered, fellowship, grain)
+    }
+  } by {
+    eligible_if_qualified(result, offered, fellowship, grain)
+  }
 
   doctorate = offered.doctorate
   claimed = if fellowship.child_extension.adds_to_leave {

@@ -17,6 +17,12 @@ type Plan { on_leave: List<Text>, earned: Fraction }
 // The children who give up their extension for their leave.
 pub spec data Choice { on_leave: List<Text> }
 
+pub spec fn never_both(claimed: Grounds) -> Bool {
+  every extension in claimed.extensions {
+    every leave in claimed.leaves { leave.child != extension.child }
+  }
+}
+
 // Each child who's offered an extension has either that or all of their leave, and nothing else is
 // added or lost.
 pub spec fn is_choice(claimed: Grounds, offered: Grounds) -> Bool {
@@ -58,11 +64,7 @@ pub spec fn has_extension(name: Text, extensions: [Extension]) -> Bool {
 
 // Keeps the extension or the leave for each child, whichever way earns the most days in all.
 pub fn choose(offered: Grounds) -> Grounds {
-  claim every extension in result.extensions {
-    every leave in result.leaves { leave.child != extension.child }
-  }
-
-  claim is_choice(result, offered), is_best(result, offered)
+  claim never_both(result), is_choice(result, offered), is_best(result, offered)
 
   with_choice(offered, best_plan(offered).on_leave)
 }

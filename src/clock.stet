@@ -186,6 +186,14 @@ pub spec fn away_on(day: DayNumber, jobs: [Job], leaves: [Leave], grain: Grain) 
   claim 0 <= result <= grain.per_day
 
   if is_on_leave(day, leaves) { return grain.per_day }
+  shortfall_on(day, jobs, grain)
+}
+
+pub spec fn shortfall_on(day: DayNumber, jobs: [Job], grain: Grain) -> Int {
+  opaque
+
+  claim 0 <= result <= grain.per_day, if jobs.is_empty() { result == 0 }
+
   shortfall(jobs.filter(job => job.covers(day)), grain)
 }
 
@@ -193,13 +201,13 @@ pub spec fn is_on_leave(day: DayNumber, leaves: [Leave]) -> Bool {
   any leave in leaves { leave.covers(day) }
 }
 
-pub spec fn shortfall(held: [Job], grain: Grain) -> Int {
+spec fn shortfall(held: [Job], grain: Grain) -> Int {
   claim 0 <= result <= grain.per_day
 
   if held.is_empty() { 0 } else { max(grain.per_day - worked(held, grain), 0) }
 }
 
-pub spec fn worked(held: [Job], grain: Grain) -> Int { held.sum(job => job.fraction.parts(grain)) }
+spec fn worked(held: [Job], grain: Grain) -> Int { held.sum(job => job.fraction.parts(grain)) }
 
 spec fn daily_parts(span: Span, grain: Grain) -> Int {
   if span.leaves.is_empty() { shortfall(span.jobs, grain) } else { grain.per_day }

@@ -93,6 +93,17 @@ pub spec fn Grounds.earned(self, grain: Grain) -> Int {
   @parts_away(grain) + @extension_parts(grain)
 }
 
+// These have no leave or extension that `more` lacks, and on no day do they show less work.
+pub spec fn Grounds.is_within(self, more: Grounds, grain: Grain) -> Bool {
+  @doctorate == more.doctorate
+    and @round == more.round
+    and (every leave in @leaves { more.leaves.has(leave) })
+    and (every each: Extension { @extensions.count_of(each) <= more.extensions.count_of(each) })
+    and every day in @doctorate.day_number()..@round.day_number() {
+      clock.shortfall_on(day, @jobs, grain) <= clock.shortfall_on(day, more.jobs, grain)
+    }
+}
+
 // The claims about a researcher start from this, and not from `offered`, so that they don't share
 // its reading of the policy.
 pub spec fn recognized(researcher: Researcher, fellowship: Fellowship, round: Date) -> Grounds {
@@ -129,4 +140,38 @@ pub spec fn extension_due(
   is_in_time = child.born <= round and (rule.before_doctorate or doctorate <= child.born)
   if not is_in_time { return none }
   Extension { child: child.name, length, days: length.days(child.born) }
+}
+
+// Putting the children in order neither loses an extension nor repeats one.
+pub proof fn one_extension_per_child(
+  researcher: Researcher,
+  fellowship: Fellowship,
+  round: Date,
+  extension: Extension,
+) {
+  spec rule = fellowship.child_extension
+  spec doctorate = researcher.doctorate
+
+  require doctorate <= round
+
+  claim recognized(researcher, fellowship, round).extensions.count_of(extension)
+    == researcher.children.sum(
+      child => Int(extension_due(child, rule, doctorate, round) == extension)
+    )
+
+  unfold recognized(researcher, fellowship, round)
+  counts_alike(oldest_first(researcher.children), rule, doctorate, round, extension)
+}
+
+proof fn counts_alike(
+  children: [Child],
+  rule: ChildExtension,
+  doctorate: Date,
+  round: Date,
+  extension: Extension,
+) {
+  claim children
+      .filter_map(child => extension_due(child, rule, doctorate, round))
+      .count_of(extension)
+    == children.sum(child => Int(extension_due(child, rule, doctorate, round) == extension))
 }

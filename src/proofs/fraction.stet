@@ -19,7 +19,7 @@ proof fn ratio_has_parts(value: Fraction, top: Int, bottom: Int, parts: Int, gra
   has_parts(value, parts, grain)
 }
 
-pub proof fn keeps_order(a: Int, b: Int, factor: Int) {
+proof fn keeps_order(a: Int, b: Int, factor: Int) {
   require factor > 0
   claim (a * factor < b * factor) == (a < b), (a * factor > b * factor) == (a > b)
 }
@@ -63,11 +63,22 @@ proof fn parts_multiply(product: Fraction, a: Fraction, count: Int, grain: Grain
   ratio_has_parts(product, a.top() * count, a.bottom(), a.parts(grain) * count, grain)
 }
 
-proof fn parts_compare(a: Fraction, b: Fraction, grain: Grain) {
+pub proof fn parts_compare(a: Fraction, b: Fraction, grain: Grain) {
   require a.fits(grain), b.fits(grain)
   claim (a.top() * b.bottom() > b.top() * a.bottom()) == (a.parts(grain) > b.parts(grain))
 
   cross_multiplied(a, b, grain)
   keeps_order(a.top() * b.bottom(), b.top() * a.bottom(), grain.per_day)
   keeps_order(a.parts(grain), b.parts(grain), a.bottom() * b.bottom())
+}
+
+pub proof fn compares_in_parts(a: Fraction, top: Int, bottom: Int, grain: Grain) {
+  require a.fits(grain)
+  claim (bottom * a.top() < top * a.bottom()) == (bottom * a.parts(grain) < top * grain.per_day)
+  claim (bottom * a.top() > top * a.bottom()) == (bottom * a.parts(grain) > top * grain.per_day)
+
+  unfold a.fits(grain)
+  prove bottom * a.top() * grain.per_day == bottom * a.parts(grain) * a.bottom()
+  keeps_order(bottom * a.top(), top * a.bottom(), grain.per_day)
+  keeps_order(bottom * a.parts(grain), top * grain.per_day, a.bottom())
 }

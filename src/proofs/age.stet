@@ -1,0 +1,298 @@
+part of age
+
+proof fn rounds_alike_in_parts(
+  rounding: Rounding,
+  count: u32,
+  days: Fraction,
+  start: Date,
+  grain: Grain,
+) {
+  require days.fits(grain)
+  claim rounding.gives_at_most(count, days.top(), days.bottom(), start)
+    == rounding.gives_at_most(count, days.parts(grain), grain.per_day, start)
+
+  here = rounding.unit.days_in(count, start)
+  next = rounding.unit.days_in(count + 1, start)
+  fraction.compares_in_parts(days, here, 1, grain)
+  fraction.compares_in_parts(days, next, 1, grain)
+  fraction.compares_in_parts(days, here + next, 2, grain)
+}
+
+proof fn eligible_if_qualified(
+  age: CareerAge,
+  offered: Grounds,
+  fellowship: Fellowship,
+  grain: Grain,
+) {
+  require age.is_right(offered, fellowship), clock.suits(grain, offered.jobs)
+  claim age.is_eligible == qualifies(offered, fellowship, grain)
+
+  prove any choice: Choice { age.claimed == allowed(offered, choice, fellowship) } by {
+    prove if fellowship.child_extension.adds_to_leave {
+      age.claimed == allowed(offered, Choice { on_leave: [] }, fellowship)
+    }
+  }
+
+  eligible_if_within_limit(age, fellowship, grain)
+  prove every choice: Choice {
+    if meets_limit(allowed(offered, choice, fellowship), fellowship, grain) { age.is_eligible }
+  } by {
+    earns_the_most(age, offered, choice, fellowship, grain)
+    earning_more_helps(allowed(offered, choice, fellowship), age.claimed, fellowship, grain)
+  }
+
+  unfold qualifies(offered, fellowship, grain)
+}
+
+proof fn eligible_if_within_limit(age: CareerAge, fellowship: Fellowship, grain: Grain) {
+  require age.adds_up(fellowship), clock.suits(grain, age.claimed.jobs)
+  claim age.is_eligible == meets_limit(age.claimed, fellowship, grain)
+
+  start = age.claimed.doctorate
+  rounding = fellowship.rounding
+  parts = exact_age(age.claimed, fellowship, grain)
+  prove every count: u32 {
+    (age.rounded.count <= count) == rounding.gives_at_most(count, parts, grain.per_day, start)
+  } by {
+    rounds_alike_in_parts(rounding, count, age.days, start, grain)
+  }
+
+  prove every count: u32 {
+    if age.rounded.count <= count {
+      age.rounded.days(start) <= rounding.unit.days_in(count, start)
+    }
+  } by {
+    length.more_units_are_longer(rounding.unit, age.rounded.count, count, start)
+  }
+
+  prove rounding.gives_at_most(age.rounded.count, parts, grain.per_day, start)
+}
+
+proof fn earns_the_most(
+  age: CareerAge,
+  offered: Grounds,
+  choice: Choice,
+  fellowship: Fellowship,
+  grain: Grain,
+) {
+  require age.is_right(offered, fellowship), clock.suits(grain, offered.jobs)
+  claim allowed(offered, choice, fellowship).earned(grain) <= age.claimed.earned(grain)
+
+  unfold children.worth(offered, choice.on_leave, grain)
+}
+
+proof fn earning_more_helps(less: Grounds, more: Grounds, fellowship: Fellowship, grain: Grain) {
+  require less.doctorate == more.doctorate, less.round == more.round
+  require less.earned(grain) <= more.earned(grain)
+  claim exact_age(more, fellowship, grain) <= exact_age(less, fellowship, grain)
+  claim if meets_limit(less, fellowship, grain) { meets_limit(more, fellowship, grain) }
+}
+
+pub proof fn qualifies_on_more(less: Grounds, more: Grounds, fellowship: Fellowship, grain: Grain) {
+  require less.is_within(more, grain)
+  claim if qualifies(less, fellowship, grain) { qualifies(more, fellowship, grain) }
+
+  prove every choice: Choice {
+    if meets_limit(allowed(less, choice, fellowship), fellowship, grain) {
+      qualifies(more, fellowship, grain)
+    }
+  } by {
+    a_choice_is_fair(less, choice, more, fellowship, grain)
+    qualifies_by(allowed(less, choice, fellowship), more, fellowship, grain)
+  }
+}
+
+pub proof fn qualifies_by(
+  claimed: Grounds,
+  offered: Grounds,
+  fellowship: Fellowship,
+  grain: Grain,
+) {
+  require is_fair(claimed, offered, fellowship, grain), meets_limit(claimed, fellowship, grain)
+  claim qualifies(offered, fellowship, grain)
+
+  can_be_matched(claimed, offered, fellowship, grain)
+  earning_more_helps(
+    claimed,
+    allowed(offered, matching(claimed, offered), fellowship),
+    fellowship,
+    grain,
+  )
+}
+
+// All that's claimed is on offer, and no child earns both unless the policy grants that.
+pub spec fn is_fair(
+  claimed: Grounds,
+  offered: Grounds,
+  fellowship: Fellowship,
+  grain: Grain,
+) -> Bool {
+  claimed.is_within(offered, grain)
+    and (fellowship.child_extension.adds_to_leave or children.never_both(claimed))
+}
+
+pub proof fn a_choice_is_fair(
+  less: Grounds,
+  choice: Choice,
+  more: Grounds,
+  fellowship: Fellowship,
+  grain: Grain,
+) {
+  require less.is_within(more, grain)
+  claim is_fair(allowed(less, choice, fellowship), more, fellowship, grain)
+
+  chosen = children.under(less, choice.on_leave)
+  prove every each: Extension {
+    chosen.extensions.count_of(each) <= less.extensions.count_of(each)
+  }
+
+  prove children.never_both(chosen)
+}
+
+// This puts every child on leave, except those who have an extension in `claimed`.
+spec fn matching(claimed: Grounds, offered: Grounds) -> Choice {
+  names = offered.extensions.map(extension => extension.child)
+  Choice { on_leave: names.filter(name => not children.has_extension(name, claimed.extensions)) }
+}
+
+proof fn can_be_matched(claimed: Grounds, offered: Grounds, fellowship: Fellowship, grain: Grain) {
+  spec matched = allowed(offered, matching(claimed, offered), fellowship)
+
+  require is_fair(claimed, offered, fellowship, grain)
+
+  claim claimed.earned(grain) <= matched.earned(grain)
+
+  on_leave = matching(claimed, offered).on_leave
+  prove every each in offered.extensions {
+    on_leave.has(each.child) == not children.has_extension(each.child, claimed.extensions)
+  }
+
+  prove every leave in claimed.leaves { matched.leaves.has(leave) }
+  prove every each: Extension {
+    claimed.extensions.count_of(each) <= matched.extensions.count_of(each)
+  } by {
+    if claimed.extensions.has(each) {
+      prove not on_leave.has(each.child)
+      prove matched.extensions.count_of(each) == offered.extensions.count_of(each)
+    }
+  }
+
+  more_is_taken_off(claimed, matched, claimed.round.day_number(), grain)
+  sum_of_fewer(claimed.extensions, matched.extensions, extension => extension.days)
+  mul_monotonic(
+    claimed.extensions.sum(extension => extension.days),
+    matched.extensions.sum(extension => extension.days),
+    grain.per_day,
+  )
+}
+
+proof fn more_is_taken_off(less: Grounds, more: Grounds, end: DayNumber, grain: Grain) {
+  spec start = less.doctorate.day_number()
+
+  require less.is_within(more, grain), end <= less.round.day_number()
+  decreases end - start
+
+  claim clock.away_between(start, end, less.jobs, less.leaves, grain)
+    <= clock.away_between(start, end, more.jobs, more.leaves, grain)
+
+  if start < end {
+    more_is_taken_off(less, more, end - 1, grain)
+    prove clock.away_on(end - 1, less.jobs, less.leaves, grain)
+      <= clock.away_on(end - 1, more.jobs, more.leaves, grain)
+  }
+}
+
+proof fn sum_of_fewer<T: Exact + Equal>(fewer: [T], more: [T], f: fn(T) -> Int) {
+  require every item in fewer { fewer.count_of(item) <= more.count_of(item) }
+  require every item in more { f(item) >= 0 }
+  decreases fewer.size
+  claim fewer.sum(f) <= more.sum(f)
+
+  if fewer.is_empty() { return }
+  prove more.has(fewer[0])
+  if more.find_where(item => item == fewer[0]) is some(at) {
+    sum_of_fewer(fewer.without(0), more.without(at), f)
+    sum_without(fewer, 0, f)
+    sum_without(more, at, f)
+  }
+}
+
+proof fn more_is_recognized(
+  before: Researcher,
+  after: Researcher,
+  fellowship: Fellowship,
+  round: Date,
+  grain: Grain,
+) {
+  spec less = grounds.recognized(before, fellowship, round)
+  spec more = grounds.recognized(after, fellowship, round)
+
+  require before.doctorate <= round, after.doctorate == before.doctorate, after.jobs == before.jobs
+  require every leave in before.leaves { after.leaves.has(leave) }
+  require every child in before.children { after.children.has(child) }
+
+  claim less.is_within(more, grain), less.jobs == more.jobs
+
+  unfold grounds.recognized(before, fellowship, round)
+  unfold grounds.recognized(after, fellowship, round)
+  prove every child in before.children { before.children.count_of(child) <= 1 } by {
+    prove before.children.count_of(child)
+      <= before.children.count(other => other.name == child.name)
+  }
+
+  rule = fellowship.child_extension
+  prove every each: Extension {
+    less.extensions.count_of(each) <= more.extensions.count_of(each)
+  } by {
+    grounds.one_extension_per_child(before, fellowship, round, each)
+    grounds.one_extension_per_child(after, fellowship, round, each)
+    sum_of_fewer(
+      before.children,
+      after.children,
+      child => Int(grounds.extension_due(child, rule, before.doctorate, round) == each),
+    )
+  }
+}
+
+proof fn no_older_on_more(
+  was: CareerAge,
+  less: Grounds,
+  now: CareerAge,
+  more: Grounds,
+  fellowship: Fellowship,
+  grain: Grain,
+) {
+  require was.is_right(less, fellowship), now.is_right(more, fellowship)
+  require less.is_within(more, grain), less.jobs == more.jobs, clock.suits(grain, more.jobs)
+  claim was.days.fits(grain), now.days.fits(grain), now.days.parts(grain) <= was.days.parts(grain)
+
+  prove every choice: Choice {
+    is_fair(allowed(less, choice, fellowship), more, fellowship, grain)
+  } by {
+    a_choice_is_fair(less, choice, more, fellowship, grain)
+  }
+
+  can_be_matched(was.claimed, more, fellowship, grain)
+  earns_the_most(now, more, matching(was.claimed, more), fellowship, grain)
+  earning_more_helps(was.claimed, now.claimed, fellowship, grain)
+}
+
+proof fn younger_rounds_no_higher(
+  was: CareerAge,
+  now: CareerAge,
+  fellowship: Fellowship,
+  grain: Grain,
+) {
+  spec start = was.claimed.doctorate
+
+  require was.adds_up(fellowship), now.adds_up(fellowship), now.claimed.doctorate == start
+  require was.days.fits(grain), now.days.fits(grain), now.days.parts(grain) <= was.days.parts(grain)
+
+  claim now.rounded.count <= was.rounded.count, now.is_eligible or not was.is_eligible
+
+  rounds_alike_in_parts(fellowship.rounding, was.rounded.count, was.days, start, grain)
+  rounds_alike_in_parts(fellowship.rounding, was.rounded.count, now.days, start, grain)
+  length.more_units_are_longer(
+    fellowship.rounding.unit, now.rounded.count, was.rounded.count, start,
+  )
+}
