@@ -1,10 +1,14 @@
 // The documents that it takes to claim a round. They cover only the grounds that the round depends
 // on, so that nobody has to chase paper, or disclose an illness, for time that they don't need.
 import time
-import ./age
+import ./age { qualifies }
+import ./clock
+import ./fraction { Grain }
 import ./grounds { Extension, Grounds }
 import ./history { Job, Leave }
 import ./policy { Fellowship }
+
+part proofs/evidence
 
 pub type Subject = application | leave(Leave) | part_time(Job) | extension(Extension)
 
@@ -20,10 +24,50 @@ pub fn Subject.description(self) -> Text {
 // One thing to claim, and the documents that the funder wants for it.
 pub data Evidence { subject: Subject, documents: List<Text> }
 
+// Whether `shown` wins the round honestly, with nothing to spare.
+pub spec fn is_just_enough(
+  shown: Grounds,
+  offered: Grounds,
+  fellowship: Fellowship,
+  grain: Grain,
+) -> Bool {
+  qualifies(shown, fellowship, grain)
+    and shown.is_within(offered, grain)
+    and (every job in shown.jobs { offered.jobs.has(job) })
+    and (every leave in shown.leaves {
+      not qualifies(without_leave(shown, leave), fellowship, grain)
+    })
+    and (shown.jobs.is_empty() or not qualifies(without_jobs(shown), fellowship, grain))
+    and (every each in shown.extensions {
+      not qualifies(without_extension(shown, each), fellowship, grain)
+    })
+    and not (has_illness(shown.leaves) and qualifies(without_illness(offered), fellowship, grain))
+}
+
+// Jobs are only ever left out all together.
+pub spec fn without_jobs(shown: Grounds) -> Grounds { Grounds { ..shown, jobs: [] } }
+
+pub spec fn without_leave(shown: Grounds, leave: Leave) -> Grounds {
+  Grounds { ..shown, leaves: shown.leaves.filter(each => each != leave) }
+}
+
+pub spec fn without_extension(shown: Grounds, extension: Extension) -> Grounds {
+  Grounds { ..shown, extensions: shown.extensions.filter(each => each != extension) }
+}
+
+pub spec fn without_illness(offered: Grounds) -> Grounds {
+  Grounds { ..offered, leaves: offered.leaves.filter(leave => leave.kind is not :illness) }
+}
+
+pub spec fn has_illness(leaves: [Leave]) -> Bool {
+  any leave in leaves { leave.kind is :illness }
+}
+
 // `offered` has to make the researcher eligible.
 pub fn needed(offered: Grounds, fellowship: Fellowship) -> List<Evidence> {
   require is_enough(offered, fellowship)
 
+  proof clock.some_grain_suits(offered.jobs)
   kept = essential(offered, fellowship)
   var evidence: List<Evidence> = [
     Evidence { subject: :application, documents: fellowship.documents },
@@ -49,21 +93,41 @@ pub fn needed(offered: Grounds, fellowship: Fellowship) -> List<Evidence> {
 // Drops each ground that the researcher is still eligible without, starting with the most private.
 // One pass is enough, since dropping a ground never makes another one less needed.
 fn essential(offered: Grounds, fellowship: Fellowship) -> Grounds {
+  spec grain = clock.grain_for(offered.jobs)
+  proved require clock.suits(grain, offered.jobs), qualifies(offered, fellowship, grain)
+  claim is_just_enough(result, offered, fellowship, grain)
+
   var kept = copy offered
 
   // The loops run backward, so illness goes first, and then short leave before long.
   kept.leaves.sort_by(leave => (leave.kind is :illness, time.days_between(leave.to, leave.from)))
+  spec sorted = kept.leaves
+  prove has_illness_last(sorted)
+  proof age.qualifies_on_more(offered, kept, fellowship, grain)
   for at in reverse 0..kept.leaves.size {
+    invariant at <= kept.leaves.size and kept.leaves[..at] == sorted[..at]
+    invariant has_leaves_settled(kept, at, offered, fellowship, grain)
+
+    spec before = kept
     drop_if_spare(edit kept, fellowship, trial => _ = trial.leaves.remove(at))
+    proof a_leave_is_settled(before, kept, at, sorted, offered, fellowship, grain)
   }
 
   // Jobs go all together, since hiding one of two would make full-time work look part-time.
+  spec after_leaves = kept
   drop_if_spare(edit kept, fellowship, trial => trial.jobs.clear())
+  spec after_jobs = kept
+  prove is_tried(after_leaves, without_jobs(after_leaves), kept, fellowship, grain)
 
   for at in reverse 0..kept.extensions.size {
+    invariant has_extensions_settled(kept, at, after_jobs, fellowship, grain)
+
+    spec before = kept
     drop_if_spare(edit kept, fellowship, trial => _ = trial.extensions.remove(at))
+    proof an_extension_is_settled(before, kept, at, after_jobs, fellowship, grain)
   }
 
+  proof all_is_settled(offered, after_leaves, after_jobs, kept, fellowship, grain)
   kept
 }
 
@@ -74,6 +138,10 @@ fn drop_if_spare(edit kept: Grounds, fellowship: Fellowship, drop: fn(edit Groun
 }
 
 fn is_enough(offered: Grounds, fellowship: Fellowship) -> Bool {
+  claim every grain: Grain {
+    if clock.suits(grain, offered.jobs) { result == qualifies(offered, fellowship, grain) }
+  }
+
   age.on_grounds(offered, fellowship).is_eligible
 }
 
