@@ -45,6 +45,16 @@ pub fn assess(researcher: Researcher, fellowship: Fellowship) -> Outlook {
       and result.rounds.all(round => round.date <= last.date or not round.is_eligible())
   }
 
+  claim match result.last_eligible {
+    some(last) => researcher.doctorate <= last.date
+      and evidence.is_right(
+        result.evidence,
+        grounds.recognized(researcher, fellowship, last.date),
+        fellowship,
+      )
+    none => result.evidence.is_empty()
+  }
+
   // A birth can make someone eligible again, so a round that's missed doesn't end the search.
   rounds = fellowship.rounds.sorted()
     .map(date => Round { date, age: age.at_round(researcher, fellowship, date) })

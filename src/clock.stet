@@ -155,7 +155,7 @@ pub spec fn is_accurate(span: Span, jobs: [Job], leaves: [Leave]) -> Bool {
   every day in span.start..span.end { is_accurate_on(day, span, jobs, leaves) }
 }
 
-spec fn is_accurate_on(day: DayNumber, span: Span, jobs: [Job], leaves: [Leave]) -> Bool {
+pub spec fn is_accurate_on(day: DayNumber, span: Span, jobs: [Job], leaves: [Leave]) -> Bool {
   opaque
 
   span.jobs == jobs.filter(job => job.covers(day))

@@ -1,8 +1,9 @@
 // The documents that it takes to claim a round. They cover only the grounds that the round depends
 // on, so that nobody has to chase paper, or disclose an illness, for time that they don't need.
-import time
+import time { DayNumber }
 import ./age { qualifies }
-import ./clock
+import ./children { Choice }
+import ./clock { Span }
 import ./fraction { Grain }
 import ./grounds { Extension, Grounds }
 import ./history { Job, Leave }
@@ -23,6 +24,57 @@ pub fn Subject.description(self) -> Text {
 
 // One thing to claim, and the documents that the funder wants for it.
 pub data Evidence { subject: Subject, documents: List<Text> }
+
+// The list has the policy's documents for the application, and for just enough grounds.
+pub spec fn is_right(evidence: [Evidence], offered: Grounds, fellowship: Fellowship) -> Bool {
+  opaque
+
+  shown = documented(evidence, offered)
+  evidence.first()?.subject == :application
+    and (every item in evidence { item.has_its_documents(fellowship) })
+    and is_just_enough(shown, offered, fellowship, clock.grain_for(offered.jobs))
+    and (fellowship.child_extension.adds_to_leave or children.never_both(shown))
+}
+
+spec fn Evidence.has_its_documents(self, fellowship: Fellowship) -> Bool {
+  discounts = fellowship.discounts
+  discount = match @subject {
+    :application => return @documents == fellowship.documents
+    :extension(_) => return @documents == fellowship.child_extension.documents
+    :part_time(_) => discounts.part_time
+    :leave(leave) => match leave.kind {
+      :parental => discounts.parental
+      :illness => discounts.illness
+      :caregiving => discounts.caregiving
+      :unemployment => discounts.unemployment
+    }
+  }
+
+  discount is some(found) and @documents == found.documents
+}
+
+// What a funder sees, who's shown only this evidence.
+pub spec fn documented(evidence: [Evidence], offered: Grounds) -> Grounds {
+  Grounds {
+    doctorate: offered.doctorate,
+    round: offered.round,
+    jobs: evidence.filter_map(item => item.job()),
+    leaves: evidence.filter_map(item => item.leave()),
+    extensions: evidence.filter_map(item => item.extension()),
+  }
+}
+
+spec fn Evidence.job(self) -> Job? {
+  if @subject is :part_time(job) { job } else { none }
+}
+
+spec fn Evidence.leave(self) -> Leave? {
+  if @subject is :leave(leave) { leave } else { none }
+}
+
+spec fn Evidence.extension(self) -> Extension? {
+  if @subject is :extension(extension) { extension } else { none }
+}
 
 // Whether `shown` wins the round honestly, with nothing to spare.
 pub spec fn is_just_enough(
@@ -66,25 +118,40 @@ pub spec fn has_illness(leaves: [Leave]) -> Bool {
 // `offered` has to make the researcher eligible.
 pub fn needed(offered: Grounds, fellowship: Fellowship) -> List<Evidence> {
   require is_enough(offered, fellowship)
+  claim is_right(result, offered, fellowship)
 
   proof clock.some_grain_suits(offered.jobs)
   kept = essential(offered, fellowship)
   var evidence: List<Evidence> = [
     Evidence { subject: :application, documents: fellowship.documents },
   ]
-  for leave in kept.leaves.sorted_by(leave => leave.from) {
+  leaves = kept.leaves.sorted_by(leave => leave.from)
+  for at, leave in leaves {
+    invariant lists(evidence, leaves[..at], [], [], fellowship)
+
     discount = fellowship.discounts.for_leave(leave.kind) else panic("only a discount is offered")
     evidence.push(Evidence { subject: :leave(leave), documents: discount.documents })
   }
 
-  for job in jobs_to_show(kept) {
+  jobs = jobs_to_show(kept)
+  for at, job in jobs {
+    invariant lists(evidence, leaves, jobs[..at], [], fellowship)
+
     discount = fellowship.discounts.part_time else panic("only a discount is offered")
     evidence.push(Evidence { subject: :part_time(job), documents: discount.documents })
   }
 
-  for extension in kept.extensions {
+  for at, extension in kept.extensions {
+    invariant lists(evidence, leaves, jobs, kept.extensions[..at], fellowship)
+
     documents = fellowship.child_extension.documents
     evidence.push(Evidence { subject: :extension(extension), documents })
+  }
+
+  proof {
+    grain = clock.grain_for(offered.jobs)
+    can_stand_in(documented(evidence, offered), kept, offered, fellowship, grain)
+    no_child_is_shown_twice(documented(evidence, offered), offered, fellowship, grain)
   }
 
   evidence
@@ -147,6 +214,22 @@ fn is_enough(offered: Grounds, fellowship: Fellowship) -> Bool {
 
 // Each part-time job, and any job held beside one, so that the funder sees the true workload.
 fn jobs_to_show(kept: Grounds) -> List<Job> {
-  spans = kept.timeline().spans.filter(span => span.jobs.any(job => job.is_part_time()))
-  kept.jobs.filter(job => spans.any(span => job.covers(span.start))).sorted_by(job => job.from)
+  claim every job in result { kept.jobs.has(job) }
+  claim every grain: Grain {
+    if clock.suits(grain, kept.jobs) { shows_same_work(result, kept, grain) }
+  }
+
+  timeline = kept.timeline()
+  spans = timeline.spans.filter(span => span.jobs.any(job => job.is_part_time()))
+  jobs =
+    kept.jobs.filter(job => spans.any(span => job.covers(span.start))).sorted_by(job => job.from)
+  prove spans == with_part_time(timeline.spans)
+  prove is_permutation(jobs, held_in(spans, kept.jobs))
+  prove every grain: Grain {
+    if clock.suits(grain, kept.jobs) { shows_same_work(jobs, kept, grain) }
+  } by {
+    work_is_unchanged(jobs, kept, timeline.spans, grain)
+  }
+
+  jobs
 }

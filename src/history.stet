@@ -58,7 +58,11 @@ pub fn Job.description(self) -> Text {
   "{@title} at {if @is_part_time() { "{@fraction}" } else { "full" }} time"
 }
 
-pub fn Job.is_part_time(self) -> Bool { Fraction.one().exceeds(@fraction) }
+pub fn Job.is_part_time(self) -> Bool {
+  claim result == not @fraction.is_at_least(1)
+
+  Fraction.one().exceeds(@fraction)
+}
 
 // These take a day as its `Date.day_number`.
 pub fn Job.covers(self, day: Int) -> Bool {

@@ -47,3 +47,37 @@ proof fn span_is_its_days(
     prove away_on(end - 1, jobs, leaves, grain) == daily_parts(span, grain)
   }
 }
+
+// The span that has this day.
+pub spec fn span_with(day: DayNumber, spans: [Span], start: Int, end: Int) -> Span {
+  require tiles(spans, start, end), start <= day < end
+  decreases spans.size
+  claim spans.has(result), result.start <= day < result.end
+
+  if day < spans[0].end { spans[0] } else { span_with(day, spans[1..], spans[0].end, end) }
+}
+
+pub proof fn order_of_jobs_is_ignored(day: DayNumber, a: [Job], b: [Job], grain: Grain) {
+  require is_permutation(a.filter(job => job.covers(day)), b.filter(job => job.covers(day)))
+  claim shortfall_on(day, a, grain) == shortfall_on(day, b, grain)
+
+  unfold shortfall_on(day, a, grain)
+  unfold shortfall_on(day, b, grain)
+}
+
+pub proof fn full_time_takes_nothing_off(day: DayNumber, jobs: [Job], grain: Grain) {
+  require suits(grain, jobs)
+  require every job in jobs {
+    if job.covers(day) { job.fraction.is_at_least(1) }
+  }
+
+  claim shortfall_on(day, jobs, grain) == 0
+
+  held = jobs.filter(job => job.covers(day))
+  unfold shortfall_on(day, jobs, grain)
+  if not held.is_empty() {
+    prove jobs.has(held[0]) and held[0].covers(day)
+    fraction.compares_in_parts(held[0].fraction, 1, 1, grain)
+    prove worked(held, grain) >= held[0].fraction.parts(grain)
+  }
+}

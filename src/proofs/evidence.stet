@@ -182,3 +182,152 @@ proof fn all_is_settled(
 
   still_needed(kept, after_leaves, fellowship, grain)
 }
+
+spec fn lists(
+  evidence: [Evidence],
+  leaves: [Leave],
+  jobs: [Job],
+  extensions: [Extension],
+  fellowship: Fellowship,
+) -> Bool {
+  evidence.first()?.subject == :application
+    and (every item in evidence { item.has_its_documents(fellowship) })
+    and evidence.filter_map(item => item.leave()) == leaves
+    and evidence.filter_map(item => item.job()) == jobs
+    and evidence.filter_map(item => item.extension()) == extensions
+}
+
+proof fn can_stand_in(
+  shown: Grounds,
+  kept: Grounds,
+  offered: Grounds,
+  fellowship: Fellowship,
+  grain: Grain,
+) {
+  require is_just_enough(kept, offered, fellowship, grain)
+  require shown == Grounds { ..kept, leaves: shown.leaves, jobs: shown.jobs }
+  require is_permutation(shown.leaves, kept.leaves)
+  require shows_same_work(shown.jobs, kept, grain), every job in shown.jobs { kept.jobs.has(job) }
+  claim is_just_enough(shown, offered, fellowship, grain)
+
+  age.qualifies_on_more(kept, shown, fellowship, grain)
+  still_needed(shown, kept, fellowship, grain)
+  if not shown.jobs.is_empty() { prove kept.jobs.has(shown.jobs[0]) }
+}
+
+// Any choice does without a child's leave or their extension, so one of the two would be spare.
+proof fn no_child_is_shown_twice(
+  shown: Grounds,
+  offered: Grounds,
+  fellowship: Fellowship,
+  grain: Grain,
+) {
+  require is_just_enough(shown, offered, fellowship, grain)
+  claim fellowship.child_extension.adds_to_leave or children.never_both(shown)
+
+  if fellowship.child_extension.adds_to_leave { return }
+  prove every extension in shown.extensions {
+    every leave in shown.leaves { leave.child != extension.child }
+  } by {
+    one_is_spare(shown, leave, extension, fellowship, grain)
+  }
+}
+
+proof fn one_is_spare(
+  shown: Grounds,
+  leave: Leave,
+  extension: Extension,
+  fellowship: Fellowship,
+  grain: Grain,
+) {
+  spec is_one_spare = qualifies(without_leave(shown, leave), fellowship, grain)
+    or qualifies(without_extension(shown, extension), fellowship, grain)
+
+  require qualifies(shown, fellowship, grain), leave.child == extension.child
+  require not fellowship.child_extension.adds_to_leave
+
+  claim is_one_spare
+
+  prove every choice: Choice {
+    if age.meets_limit(age.allowed(shown, choice, fellowship), fellowship, grain) { is_one_spare }
+  } by {
+    claimed = age.allowed(shown, choice, fellowship)
+    age.a_choice_is_fair(shown, choice, shown, fellowship, grain)
+    if claimed.extensions.has(extension) {
+      prove not claimed.leaves.has(leave)
+      prove every each in shown.leaves {
+        each == leave or without_leave(shown, leave).leaves.has(each)
+      }
+
+      age.qualifies_by(claimed, without_leave(shown, leave), fellowship, grain)
+    } else {
+      counts_without(shown, extension)
+      age.qualifies_by(claimed, without_extension(shown, extension), fellowship, grain)
+    }
+  }
+}
+
+spec fn shows_same_work(jobs: [Job], kept: Grounds, grain: Grain) -> Bool {
+  every day in kept.doctorate.day_number()..kept.round.day_number() {
+    clock.shortfall_on(day, jobs, grain) == clock.shortfall_on(day, kept.jobs, grain)
+  }
+}
+
+spec fn with_part_time(spans: [Span]) -> List<Span> {
+  spans.filter(span => span.jobs.any(job => not job.fraction.is_at_least(1)))
+}
+
+spec fn held_in(spans: [Span], jobs: [Job]) -> List<Job> {
+  jobs.filter(job => is_held_in(spans, job))
+}
+
+spec fn is_held_in(spans: [Span], job: Job) -> Bool { spans.any(span => job.covers(span.start)) }
+
+proof fn work_is_unchanged(jobs: [Job], kept: Grounds, spans: [Span], grain: Grain) {
+  spec start = kept.doctorate.day_number()
+  spec end = kept.round.day_number()
+
+  require clock.tiles(spans, start, end), clock.suits(grain, kept.jobs)
+  require every span in spans { clock.is_accurate(span, kept.jobs, kept.leaves) }
+  require is_permutation(jobs, held_in(with_part_time(spans), kept.jobs))
+
+  claim shows_same_work(jobs, kept, grain)
+
+  prove every job in jobs { kept.jobs.has(job) }
+  prove every day in start..end {
+    clock.shortfall_on(day, jobs, grain) == clock.shortfall_on(day, kept.jobs, grain)
+  } by {
+    span = clock.span_with(day, spans, start, end)
+    same_jobs_all_span(day, span, kept)
+    if span.jobs.any(job => not job.fraction.is_at_least(1)) {
+      prove with_part_time(spans).has(span)
+      all_are_held(day, with_part_time(spans), kept.jobs)
+      permutation_filter(jobs, held_in(with_part_time(spans), kept.jobs), job => job.covers(day))
+      clock.order_of_jobs_is_ignored(day, jobs, kept.jobs, grain)
+    } else {
+      clock.full_time_takes_nothing_off(day, kept.jobs, grain)
+      clock.full_time_takes_nothing_off(day, jobs, grain)
+    }
+  }
+}
+
+proof fn same_jobs_all_span(day: DayNumber, span: Span, kept: Grounds) {
+  require clock.is_accurate(span, kept.jobs, kept.leaves), span.start <= day < span.end
+  claim every job in kept.jobs {
+    if job.covers(day) { span.jobs.has(job) and job.covers(span.start) }
+  }
+
+  prove clock.is_accurate_on(day, span, kept.jobs, kept.leaves)
+  prove clock.is_accurate_on(span.start, span, kept.jobs, kept.leaves)
+
+  unfold clock.is_accurate_on(day, span, kept.jobs, kept.leaves)
+  unfold clock.is_accurate_on(span.start, span, kept.jobs, kept.leaves)
+}
+
+proof fn all_are_held(day: DayNumber, spans: [Span], jobs: [Job]) {
+  require every job in jobs {
+    if job.covers(day) { is_held_in(spans, job) }
+  }
+
+  claim held_in(spans, jobs).filter(job => job.covers(day)) == jobs.filter(job => job.covers(day))
+}
