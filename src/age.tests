@@ -81,3 +81,15 @@ test "reporting another leave or child never makes a researcher older" (seed: u6
 test "another leave or child never makes a researcher older over many years" (seed: u64) {
   check_never_older(long_case(seed))
 }
+
+test "extensions can add up to more days than a Size holds" {
+  offered =
+    grounds.offered(ines(), aurora(), date("2025-01-01")) else panic("that's after the doctorate")
+  length = length_of("4294967295 years")
+  days = length.days_from(offered.doctorate)
+  extensions = List.filled_by(50_000, at => Extension { child: "child {at}", length, days })
+
+  var fellowship = aurora()
+  fellowship.child_extension.adds_to_leave = true
+  expect on_grounds(Grounds { ..offered, extensions }, fellowship).days.is_zero()
+}

@@ -65,7 +65,17 @@ pub fn Grounds.timeline(self) -> Timeline {
 pub fn Grounds.extension_days(self) -> Fraction {
   claim every grain: Grain { result.is_exactly(@extension_parts(grain), grain) }
 
-  Fraction.whole(@extensions.sum(extension => extension.days))
+  // A policy's lengths have no limit but a u32's, so the total may not fit in a Size.
+  var total = Fraction.zero()
+  for at, extension in @extensions {
+    invariant every grain: Grain {
+      total.is_exactly(@extensions[..at].sum(each => each.days) * grain.per_day, grain)
+    }
+
+    total = total.plus(Fraction.whole(extension.days))
+  }
+
+  total
 }
 
 // Whether this is what the clock makes of these jobs and leaves, from the doctorate to the round.
