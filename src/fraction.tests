@@ -3,8 +3,16 @@ type Bottom = Int where 1 <= it <= 1000
 
 fn parse(text: Str) -> Fraction { Fraction.read(text) else panic("that's a fraction") }
 
+fn hundredths(count: Int) -> Text { "{count / 100}.{(count % 100).zero_pad(2)}" }
+
 test "a fraction can be written in four ways" {
   expect "{parse(each("0.6", "60%", "3/5", "22.5/37.5"))}" == "3/5"
+}
+
+test "a decimal is read exactly, in each form" (a: Top, b: Bottom) {
+  expect parse(hundredths(a)) == parse("{a}/100")
+  expect parse("{hundredths(a)}%") == parse("{a}/10000")
+  expect parse("{hundredths(a)}/{hundredths(b)}0") == parse("{a}/{b}")
 }
 
 test "anything else is refused" {

@@ -21,6 +21,11 @@ test "a history is read, with its fraction exact" {
   expect researcher.leaves[0].description() == "parental leave for Ada"
 }
 
+test "a JSON number keeps more digits than a float would" {
+  researcher = json.decode_strict<Researcher>(sample.replace("0.6", "0.999999999999999999999"))
+  expect "{researcher.jobs[0].fraction}" == "999999999999999999999/1000000000000000000000"
+}
+
 test "a job has to have some work, and no more than full time" {
   expect refusal("0.6", each("0", "60", `"101%"`))
     == `"jobs[0].fraction": must be above 0 and at most 1`

@@ -15,6 +15,18 @@ test "the example gives its report" with scenarios {
   })
 }
 
+test "each researcher gets their own report" with scenarios {
+  with_tool(() => {
+    other = `{"name": "Omar", "doctorate": "2021-03-01"}`
+    write_file("r", "[{other}]")
+    alone = run_command("f r").stdout
+    expect alone.contains("Last eligible round: 2025-10-15")
+
+    write_file("r", "[{other},{researchers.trim_prefix("[")}")
+    expect run_command("f r") == CommandResult { stdout: "{alone}\n{expected_report}" }
+  })
+}
+
 test "a researcher with no eligible round is told so, and a name can't forge a line"
     with scenarios {
   with_tool(() => {
