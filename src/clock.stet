@@ -40,7 +40,10 @@ pub fn Span.share_away(self) -> Fraction {
 }
 
 pub fn Span.days_away(self) -> Fraction {
-  claim result.is_at_most(@end - @start)
+  claim result.is_at_most(@end - @start) by {
+    fraction.share_is_at_most_all(result, @share_away(), @end - @start)
+  }
+
   claim every grain: Grain {
     if suits(grain, @jobs) { result.is_exactly(@parts_away(grain), grain) }
   }

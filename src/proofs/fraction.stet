@@ -82,3 +82,11 @@ pub proof fn compares_in_parts(a: Fraction, top: Int, bottom: Int, grain: Grain)
   keeps_order(bottom * a.top(), top * a.bottom(), grain.per_day)
   keeps_order(bottom * a.parts(grain), top * grain.per_day, a.bottom())
 }
+
+pub proof fn share_is_at_most_all(product: Fraction, share: Fraction, count: Size) {
+  require product.equals(share.top() * count, share.bottom()), share.top() <= share.bottom()
+  claim product.is_at_most(count)
+
+  mul_monotonic(share.top(), share.bottom(), count * product.bottom())
+  keeps_order(product.top(), count * product.bottom(), share.bottom())
+}
