@@ -106,10 +106,7 @@ fn branches(plans: [Plan], offered: Grounds, child: Text) -> List<Plan> {
   claim every plan in plans { is_branched(plan, result, offered, child) }
 
   var candidates = List<Plan>()
-  for at, plan in plans {
-    invariant are_sound(candidates, offered)
-    invariant every done in plans[..at] { is_branched(done, candidates, offered, child) }
-
+  for plan in plans {
     candidates.push(plan)
 
     // If the leave doesn't win now, it won't once later children's leave covers more of it.

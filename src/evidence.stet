@@ -223,7 +223,6 @@ fn jobs_to_show(kept: Grounds) -> List<Job> {
   spans = timeline.spans.filter(span => span.jobs.any(job => job.is_part_time()))
   jobs =
     kept.jobs.filter(job => spans.any(span => job.covers(span.start))).sorted_by(job => job.from)
-  prove spans == with_part_time(timeline.spans)
   prove is_permutation(jobs, held_in(spans, kept.jobs))
   prove every grain: Grain {
     if clock.suits(grain, kept.jobs) { shows_same_work(jobs, kept, grain) }

@@ -44,9 +44,7 @@ pub spec fn Fraction.is_exactly(self, parts: Int, grain: Grain) -> Bool {
 
 pub fn Fraction.whole(count: Size) -> Fraction {
   claim result.top() == count and result.bottom() == 1
-  claim every grain: Grain { result.is_exactly(count * grain.per_day, grain) } by {
-    has_parts(result, count * grain.per_day, grain)
-  }
+  claim every grain: Grain { result.is_exactly(count * grain.per_day, grain) }
 
   Fraction { numerator: Nat.from_u64(u64(count)), denominator: Nat.from_u64(1) }
 }

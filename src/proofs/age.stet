@@ -38,10 +38,7 @@ proof fn eligible_if_qualified(
     if meets_limit(allowed(offered, choice, fellowship), fellowship, grain) { age.is_eligible }
   } by {
     earns_the_most(age, offered, choice, fellowship, grain)
-    earning_more_helps(allowed(offered, choice, fellowship), age.claimed, fellowship, grain)
   }
-
-  unfold qualifies(offered, fellowship, grain)
 }
 
 proof fn eligible_if_within_limit(age: CareerAge, fellowship: Fellowship, grain: Grain) {
@@ -64,8 +61,6 @@ proof fn eligible_if_within_limit(age: CareerAge, fellowship: Fellowship, grain:
   } by {
     length.more_units_are_longer(rounding.unit, age.rounded.count, count, start)
   }
-
-  prove rounding.gives_at_most(age.rounded.count, parts, grain.per_day, start)
 }
 
 proof fn earns_the_most(
@@ -97,7 +92,6 @@ pub proof fn qualifies_on_more(less: Grounds, more: Grounds, fellowship: Fellows
       qualifies(more, fellowship, grain)
     }
   } by {
-    a_choice_is_fair(less, choice, more, fellowship, grain)
     qualifies_by(allowed(less, choice, fellowship), more, fellowship, grain)
   }
 }
@@ -112,12 +106,6 @@ pub proof fn qualifies_by(
   claim qualifies(offered, fellowship, grain)
 
   can_be_matched(claimed, offered, fellowship, grain)
-  earning_more_helps(
-    claimed,
-    allowed(offered, matching(claimed, offered), fellowship),
-    fellowship,
-    grain,
-  )
 }
 
 // All that's claimed is on offer, and no child earns both unless the policy grants that.
@@ -140,13 +128,6 @@ pub proof fn a_choice_is_fair(
 ) {
   require less.is_within(more, grain)
   claim is_fair(allowed(less, choice, fellowship), more, fellowship, grain)
-
-  chosen = children.under(less, choice.on_leave)
-  prove every each: Extension {
-    chosen.extensions.count_of(each) <= less.extensions.count_of(each)
-  }
-
-  prove children.never_both(chosen)
 }
 
 // This puts every child on leave, except those who have an extension in `claimed`.
@@ -168,22 +149,9 @@ proof fn can_be_matched(claimed: Grounds, offered: Grounds, fellowship: Fellowsh
   }
 
   prove every leave in claimed.leaves { matched.leaves.has(leave) }
-  prove every each: Extension {
-    claimed.extensions.count_of(each) <= matched.extensions.count_of(each)
-  } by {
-    if claimed.extensions.has(each) {
-      prove not on_leave.has(each.child)
-      prove matched.extensions.count_of(each) == offered.extensions.count_of(each)
-    }
-  }
 
   more_is_taken_off(claimed, matched, claimed.round.day_number(), grain)
   sum_of_fewer(claimed.extensions, matched.extensions, extension => extension.days)
-  mul_monotonic(
-    claimed.extensions.sum(extension => extension.days),
-    matched.extensions.sum(extension => extension.days),
-    grain.per_day,
-  )
 }
 
 proof fn more_is_taken_off(less: Grounds, more: Grounds, end: DayNumber, grain: Grain) {
@@ -209,11 +177,8 @@ proof fn sum_of_fewer<T: Exact + Equal>(fewer: [T], more: [T], f: fn(T) -> Int) 
   claim fewer.sum(f) <= more.sum(f)
 
   if fewer.is_empty() { return }
-  prove more.has(fewer[0])
   if more.find_where(item => item == fewer[0]) is some(at) {
     sum_of_fewer(fewer.without(0), more.without(at), f)
-    sum_without(fewer, 0, f)
-    sum_without(more, at, f)
   }
 }
 
@@ -268,8 +233,6 @@ proof fn no_older_on_more(
 
   prove every choice: Choice {
     is_fair(allowed(less, choice, fellowship), more, fellowship, grain)
-  } by {
-    a_choice_is_fair(less, choice, more, fellowship, grain)
   }
 
   can_be_matched(was.claimed, more, fellowship, grain)

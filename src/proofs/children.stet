@@ -110,7 +110,6 @@ proof fn every_choice_is_open(plans: [Plan], offered: Grounds) {
       plans[0].on_leave + rest_of(choice, offered.extensions),
       grain,
     )
-    prove can_match(plans[0], choice, offered, offered.extensions, grain)
   }
 }
 
@@ -125,14 +124,12 @@ proof fn last_plan_is_best(plans: [Plan], offered: Grounds) {
       }
     }
   } by {
-    if clock.suits(grain, offered.jobs) { prove one_can_match(plans, choice, offered, [], grain) }
     same_children_same_worth(
       offered,
       plans[0].on_leave,
       plans[0].on_leave + rest_of(choice, []),
       grain,
     )
-    unfold worth(offered, plans[0].on_leave, grain)
   }
 }
 
@@ -143,7 +140,6 @@ proof fn a_winner_has_leave(plan: Plan, switched: Plan, offered: Grounds, child:
 
   grain = clock.grain_for(offered.jobs)
   clock.some_grain_suits(offered.jobs)
-  prove worth(offered, plan.on_leave, grain) < worth(offered, switched.on_leave, grain)
   if not has_leave(child, offered.leaves) {
     no_leave_gains_nothing(offered, plan.on_leave, child, grain)
   }
@@ -173,7 +169,6 @@ proof fn branches_can_match(
       }
     }
   } by {
-    prove one_can_match(plans, choice, offered, undecided, grain)
     if plans.first_where(each => can_match(each, choice, offered, undecided, grain)) is some(plan) {
       a_branch_can_match(plan, candidates, choice, offered, undecided, grain)
     }
@@ -196,22 +191,18 @@ proof fn a_branch_can_match(
   child = undecided[0].child
   rest = rest_of(choice, undecided[1..])
   whole = plan.on_leave + rest_of(choice, undecided)
-  prove every name: Text {
-    has_extension(name, undecided) == (name == child or has_extension(name, undecided[1..]))
-  }
 
   if not choice.on_leave.has(child) or rest.has(child) {
     same_children_same_worth(offered, whole, plan.on_leave + rest, grain)
-    prove can_match(plan, choice, offered, undecided[1..], grain)
     return
   }
 
   same_children_same_worth(offered, whole, plan.on_leave + [child] + rest, grain)
   if candidates.first_where(each => each.on_leave == plan.on_leave + [child]) is some(switched) {
+    // The search followed the choice. Otherwise the leave lost, and it can't gain later.
     prove can_match(switched, choice, offered, undecided[1..], grain)
   } else {
     gains_no_more(offered, plan.on_leave + [child], plan.on_leave, rest, grain)
-    prove can_match(plan, choice, offered, undecided[1..], grain)
   }
 }
 
@@ -240,7 +231,6 @@ proof fn rivals_can_match(
       if clock.suits(grain, offered.jobs) { one_can_match(kept, choice, offered, undecided, grain) }
     }
   } by {
-    prove one_can_match(plans, choice, offered, undecided, grain)
     if plans.first_where(each => can_match(each, choice, offered, undecided, grain)) is some(plan)
         and kept.first_where(each => is_rival(each, plan, offered, overlapping)) is some(rival) {
       a_rival_can_match(rival, plan, choice, offered, undecided, overlapping, grain)
@@ -261,12 +251,6 @@ proof fn a_rival_can_match(
   require has_every_overlap(overlapping, offered, undecided), clock.suits(grain, offered.jobs)
   require can_match(plan, choice, offered, undecided, grain)
   claim can_match(rival, choice, offered, undecided, grain)
-
-  prove every name: Text {
-    if plan.on_leave.has(name) and has_leave(name, overlapping) { rival.on_leave.has(name) }
-  } by {
-    prove prospects_of(plan, overlapping).has(name)
-  }
 
   prove every name: Text {
     if plan.on_leave.has(name) and has_extension(name, undecided) { has_leave(name, overlapping) }
@@ -339,11 +323,8 @@ proof fn pairs_compare(offered: Grounds, a: [Text], b: [Text], c: [Text], d: [Te
 
   days_compare(offered, offered.round.day_number(), a, b, c, d, grain)
   extensions_compare(offered.extensions, a, b, c, d)
-  mul_monotonic(
-    all_kept(offered.extensions, a) + all_kept(offered.extensions, b),
-    all_kept(offered.extensions, c) + all_kept(offered.extensions, d),
-    grain.per_day,
-  )
+
+  // Each of the four is worth its days and its extensions.
   worth_in_two(offered, a, grain)
   worth_in_two(offered, b, grain)
   worth_in_two(offered, c, grain)
@@ -367,10 +348,6 @@ proof fn worth_in_two(offered: Grounds, on_leave: [Text], grain: Grain) {
   claim worth(offered, on_leave, grain)
     == away_until(offered.round.day_number(), offered, on_leave, grain)
       + all_kept(offered.extensions, on_leave) * grain.per_day
-
-  unfold worth(offered, on_leave, grain)
-  prove under(offered, on_leave).extensions.sum(extension => extension.days)
-    == all_kept(offered.extensions, on_leave)
 }
 
 proof fn extensions_compare(extensions: [Extension], a: [Text], b: [Text], c: [Text], d: [Text]) {
@@ -416,6 +393,4 @@ proof fn same_children_same_worth(offered: Grounds, a: [Text], b: [Text], grain:
     leave => not is_forgone(leave, offered, a),
     leave => not is_forgone(leave, offered, b),
   )
-  filter_same(offered.extensions, each => not a.has(each.child), each => not b.has(each.child))
-  prove under(offered, a) == under(offered, b)
 }

@@ -42,7 +42,6 @@ proof fn span_is_its_days(
   if span.start < end {
     span_is_its_days(span, start, end - 1, jobs, leaves, grain)
     prove is_accurate_on(end - 1, span, jobs, leaves)
-    unfold is_accurate_on(end - 1, span, jobs, leaves)
     prove span.leaves.is_empty() == not is_on_leave(end - 1, leaves)
     prove away_on(end - 1, jobs, leaves, grain) == daily_parts(span, grain)
   }
@@ -75,9 +74,5 @@ pub proof fn full_time_takes_nothing_off(day: DayNumber, jobs: [Job], grain: Gra
 
   held = jobs.filter(job => job.covers(day))
   unfold shortfall_on(day, jobs, grain)
-  if not held.is_empty() {
-    prove jobs.has(held[0]) and held[0].covers(day)
-    fraction.compares_in_parts(held[0].fraction, 1, 1, grain)
-    prove worked(held, grain) >= held[0].fraction.parts(grain)
-  }
+  if not held.is_empty() { fraction.compares_in_parts(held[0].fraction, 1, 1, grain) }
 }

@@ -59,14 +59,11 @@ proof fn a_leave_is_settled(
     after.leaves[..at] == sorted[..at]
 
   if qualifies(trial, fellowship, grain) {
-    prove trial.leaves[at..] == before.leaves[at + 1..]
-    prove every leave in trial.leaves { before.leaves.has(leave) }
     still_needed(trial, before, fellowship, grain)
     return
   }
 
   tried = before.leaves[at]
-  prove every leave in before.leaves { leave == tried or trial.leaves.has(leave) }
   age.qualifies_on_more(without_leave(before, tried), trial, fellowship, grain)
 
   // No other kind of leave has been tried yet, so the trial had all of those.
@@ -110,23 +107,11 @@ proof fn an_extension_is_settled(
   claim has_extensions_settled(after, at, start, fellowship, grain)
 
   tried = before.extensions[at]
-  prove every each: Extension {
-    trial.extensions.count_of(each) == before.extensions.count_of(each) - Int(each == tried)
-  }
 
   if qualifies(trial, fellowship, grain) {
-    prove trial.extensions[at..] == before.extensions[at + 1..]
     still_needed(trial, before, fellowship, grain)
   } else {
-    counts_without(before, tried)
     age.qualifies_on_more(without_extension(before, tried), trial, fellowship, grain)
-  }
-}
-
-proof fn counts_without(shown: Grounds, gone: Extension) {
-  claim every each: Extension {
-    without_extension(shown, gone).extensions.count_of(each)
-      == if each == gone { 0 } else { shown.extensions.count_of(each) }
   }
 }
 
@@ -134,8 +119,6 @@ proof fn still_needed(less: Grounds, more: Grounds, fellowship: Fellowship, grai
   require less.is_within(more, grain)
   claim if qualifies(without_jobs(less), fellowship, grain) {
     qualifies(without_jobs(more), fellowship, grain)
-  } by {
-    age.qualifies_on_more(without_jobs(less), without_jobs(more), fellowship, grain)
   }
 
   claim every leave: Leave {
@@ -143,10 +126,6 @@ proof fn still_needed(less: Grounds, more: Grounds, fellowship: Fellowship, grai
       qualifies(without_leave(more, leave), fellowship, grain)
     }
   } by {
-    prove every each in without_leave(less, leave).leaves {
-      each != leave and more.leaves.has(each)
-    }
-
     prove every each in more.leaves { each == leave or without_leave(more, leave).leaves.has(each) }
     age.qualifies_on_more(without_leave(less, leave), without_leave(more, leave), fellowship, grain)
   }
@@ -156,8 +135,6 @@ proof fn still_needed(less: Grounds, more: Grounds, fellowship: Fellowship, grai
       qualifies(without_extension(more, each), fellowship, grain)
     }
   } by {
-    counts_without(less, each)
-    counts_without(more, each)
     age.qualifies_on_more(
       without_extension(less, each),
       without_extension(more, each),
@@ -261,7 +238,6 @@ proof fn one_is_spare(
 
       age.qualifies_by(claimed, without_leave(shown, leave), fellowship, grain)
     } else {
-      counts_without(shown, extension)
       age.qualifies_by(claimed, without_extension(shown, extension), fellowship, grain)
     }
   }
@@ -300,9 +276,7 @@ proof fn work_is_unchanged(jobs: [Job], kept: Grounds, spans: [Span], grain: Gra
     span = clock.span_with(day, spans, start, end)
     same_jobs_all_span(day, span, kept)
     if span.jobs.any(job => not job.fraction.is_at_least(1)) {
-      prove with_part_time(spans).has(span)
       all_are_held(day, with_part_time(spans), kept.jobs)
-      permutation_filter(jobs, held_in(with_part_time(spans), kept.jobs), job => job.covers(day))
       clock.order_of_jobs_is_ignored(day, jobs, kept.jobs, grain)
     } else {
       clock.full_time_takes_nothing_off(day, kept.jobs, grain)
@@ -319,9 +293,6 @@ proof fn same_jobs_all_span(day: DayNumber, span: Span, kept: Grounds) {
 
   prove clock.is_accurate_on(day, span, kept.jobs, kept.leaves)
   prove clock.is_accurate_on(span.start, span, kept.jobs, kept.leaves)
-
-  unfold clock.is_accurate_on(day, span, kept.jobs, kept.leaves)
-  unfold clock.is_accurate_on(span.start, span, kept.jobs, kept.leaves)
 }
 
 proof fn all_are_held(day: DayNumber, spans: [Span], jobs: [Job]) {

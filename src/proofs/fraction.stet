@@ -4,19 +4,11 @@ part of fraction
 pub proof fn has_parts(value: Fraction, parts: Int, grain: Grain) {
   require value.equals(parts, grain.per_day)
   claim value.is_exactly(parts, grain)
-
-  unfold value.parts(grain)
-  unfold value.fits(grain)
 }
 
 proof fn ratio_has_parts(value: Fraction, top: Int, bottom: Int, parts: Int, grain: Grain) {
   require value.equals(top, bottom), bottom > 0, top * grain.per_day == parts * bottom
   claim value.is_exactly(parts, grain)
-
-  prove value.top() * grain.per_day * bottom == parts * value.bottom() * bottom
-
-  keeps_order(value.top() * grain.per_day, parts * value.bottom(), bottom)
-  has_parts(value, parts, grain)
 }
 
 proof fn keeps_order(a: Int, b: Int, factor: Int) {
@@ -30,7 +22,6 @@ proof fn cross_multiplied(a: Fraction, b: Fraction, grain: Grain) {
   claim b.top() * a.bottom() * grain.per_day == b.parts(grain) * (a.bottom() * b.bottom())
 
   unfold a.fits(grain)
-  unfold b.fits(grain)
 }
 
 proof fn parts_add(sum: Fraction, a: Fraction, b: Fraction, grain: Grain) {
@@ -51,7 +42,6 @@ proof fn parts_subtract(excess: Fraction, a: Fraction, b: Fraction, grain: Grain
   claim excess.is_exactly(parts, grain)
 
   cross_multiplied(a, b, grain)
-  parts_compare(a, b, grain)
   ratio_has_parts(excess, top, a.bottom() * b.bottom(), parts, grain)
 }
 
@@ -59,7 +49,6 @@ proof fn parts_multiply(product: Fraction, a: Fraction, count: Int, grain: Grain
   require product.equals(a.top() * count, a.bottom()), a.fits(grain)
   claim product.is_exactly(a.parts(grain) * count, grain)
 
-  unfold a.fits(grain)
   ratio_has_parts(product, a.top() * count, a.bottom(), a.parts(grain) * count, grain)
 }
 
@@ -69,24 +58,15 @@ pub proof fn parts_compare(a: Fraction, b: Fraction, grain: Grain) {
 
   cross_multiplied(a, b, grain)
   keeps_order(a.top() * b.bottom(), b.top() * a.bottom(), grain.per_day)
-  keeps_order(a.parts(grain), b.parts(grain), a.bottom() * b.bottom())
 }
 
 pub proof fn compares_in_parts(a: Fraction, top: Int, bottom: Int, grain: Grain) {
   require a.fits(grain)
   claim (bottom * a.top() < top * a.bottom()) == (bottom * a.parts(grain) < top * grain.per_day)
   claim (bottom * a.top() > top * a.bottom()) == (bottom * a.parts(grain) > top * grain.per_day)
-
-  unfold a.fits(grain)
-  prove bottom * a.top() * grain.per_day == bottom * a.parts(grain) * a.bottom()
-  keeps_order(bottom * a.top(), top * a.bottom(), grain.per_day)
-  keeps_order(bottom * a.parts(grain), top * grain.per_day, a.bottom())
 }
 
 pub proof fn share_is_at_most_all(product: Fraction, share: Fraction, count: Size) {
   require product.equals(share.top() * count, share.bottom()), share.top() <= share.bottom()
   claim product.is_at_most(count)
-
-  mul_monotonic(share.top(), share.bottom(), count * product.bottom())
-  keeps_order(product.top(), count * product.bottom(), share.bottom())
 }

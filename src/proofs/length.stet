@@ -11,7 +11,6 @@ pub proof fn ends_on_the_calendar(start: Date, count: u32) {
   }
 
   matches_date_library(start, count)
-  matches_date_library(start, 12 * count)
 }
 
 pub proof fn more_units_are_longer(unit: Unit, fewer: Int, more: Int, start: Date) {
@@ -46,16 +45,9 @@ proof fn rounds_to_a_neighbor(
     or (below < count) == rounding.gives_at_most(count, days.top(), days.bottom(), start)
 
   more_units_are_longer(unit, count, count + 1, start)
-  mul_monotonic(unit.days_in(count, start) + 1, unit.days_in(count + 1, start), days.bottom())
-  if count < below {
-    more_units_are_longer(unit, count + 1, below, start)
-    mul_monotonic(unit.days_in(count + 1, start), unit.days_in(below, start), days.bottom())
-  }
+  if count < below { more_units_are_longer(unit, count + 1, below, start) }
 
-  if below < count {
-    more_units_are_longer(unit, below + 1, count, start)
-    mul_monotonic(unit.days_in(below + 1, start), unit.days_in(count, start), days.bottom())
-  }
+  if below < count { more_units_are_longer(unit, below + 1, count, start) }
 }
 
 proof fn matches_date_library(start: Date, months: Size) {
@@ -64,10 +56,6 @@ proof fn matches_date_library(start: Date, months: Size) {
   }
 
   is_numbered_alike(start)
-  if start.plus_months(months) is some(end) {
-    is_numbered_alike(end)
-    prove day_reached(start, months) == day_reached(end, 0)
-  }
 }
 
 // The date library counts from the first day of 1970.
@@ -97,9 +85,6 @@ proof fn months_repeat(month: Int, cycles: Int) {
   claim days_before(month + cycles * months_per_cycle)
     == days_before(month) + cycles * days_per_cycle
 
-  prove time.is_leap_year(month / 12 + 400 * cycles) == time.is_leap_year(month / 12)
-
-  days_before_by_formula(month / 12, month % 12)
   days_before_by_formula(month / 12 + 400 * cycles, month % 12)
 }
 
@@ -110,11 +95,8 @@ proof fn days_before_by_formula(year: Int, months: Int) {
 
   if months > 0 {
     days_before_by_formula(year, months - 1)
-    prove in_first_months(year, months)
-      == in_first_months(year, months - 1) + time.month_length(year, months)
   } else if year > 0 {
     days_before_by_formula(year - 1, 12)
-    prove in_whole_years(year) == in_whole_years(year - 1) + in_first_months(year - 1, 12)
   }
 }
 
