@@ -1,5 +1,5 @@
 import ./career
-import ./history { Researcher }
+import ./history { Child, Researcher }
 import ./model { Case, crowded_case, long_case }
 import ./samples { aurora, child, date, ines, job, leave, parental }
 
@@ -31,6 +31,37 @@ test "parental leave stands in for an illness that it overlaps" {
   researcher = ines([], leaves, [child("Ada", "2021-01-01")])
   expect documents("2025-07-01", researcher) == ["Diploma", "Employer's letter"]
   expect documents("2025-07-02", researcher) == ["Diploma", "Doctor's note", "Birth certificate"]
+}
+
+fn subjects(round: Str, researcher: Researcher) -> List<Text> {
+  outlook = career.assess(researcher, Fellowship { ..aurora(), rounds: [date(round)] })
+  outlook.evidence[1..].map(evidence => evidence.subject.description())
+}
+
+test "where either would do, the shorter leave and the younger child are left out" {
+  var leaves: List<Leave> = [
+    leave(:caregiving, "2021-01-01", "2021-01-05"),
+    leave(:caregiving, "2022-01-01", "2022-01-09"),
+  ]
+  var family: List<Child> = [child("Ada", "2021-01-01"), child("Ben", "2022-01-01")]
+  if each(false, true) {
+    leaves.reverse()
+    family.reverse()
+  }
+
+  expect subjects("2025-01-02", ines([], leaves)) == ["caregiving leave, 2022-01-01 to 2022-01-09"]
+  expect subjects("2025-01-02", ines(children: family)) == ["extension of 100 days for Ada"]
+}
+
+test "a job before the doctorate or from the round on isn't documented" {
+  jobs = [
+    job("2019-01-01", "2019-12-31", "1/2"),
+    job("2021-01-01", "2021-12-31", "1/2"),
+    job("2021-06-01", "2021-06-30", "1"),
+    job("2025-01-02", "2025-12-31", "1/2"),
+  ]
+  expect subjects("2025-01-02", ines(jobs))
+    == ["Postdoc at 1/2 time, from 2021-01-01", "Postdoc at full time, from 2021-06-01"]
 }
 
 test "two jobs held together are both documented" {

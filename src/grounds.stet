@@ -54,7 +54,11 @@ fn extension_for(child: Child, rule: ChildExtension, doctorate: Date, round: Dat
   Extension { child: child.name, length, days: length.days_from(child.born) }
 }
 
-pub fn Grounds.calendar_days(self) -> Size { @round.day_number() - @doctorate.day_number() }
+pub fn Grounds.calendar_days(self) -> Size {
+  claim result == time.days_between(@doctorate, @round)
+
+  @round.day_number() - @doctorate.day_number()
+}
 
 pub fn Grounds.timeline(self) -> Timeline {
   claim @has_timeline(result)
