@@ -82,26 +82,46 @@ grows steeply with the length of one history: 120 entries take 0.1 seconds, and 
 also double with each child whose leave overlaps all the others'.
 
 ## What's proved, and what's tested
-Proved, for every history and policy:
-- Each day that the clock runs through is in exactly one span, with the jobs and leave that cover
-  that day. No span, and no run of the clock, takes off more days than it has. Picking the entries
-  that the clock is given is only tested.
-- The exact career age is never negative, and never more than the days since the doctorate.
-- Unless the policy grants both, the clock never stops for the leave of a child who earned an
-  extension.
-- Adding, subtracting, multiplying and comparing fractions is exact. The common divisor that reduces
-  one is checked on every call.
-- Rounding down or up gives the neighboring whole unit on that side. How many days a month or a year
-  has is only tested.
-- Among the ages worked out for the listed rounds, the last eligible round is an eligible one, and
-  none after it is. There's no such round only if none is eligible.
+These are proved of what `career.assess` returns, for every history and policy. The numbers are those
+of the rules in [NOTES.md](NOTES.md).
 
-Only tested, with examples and against a model that walks the calendar a day at a time and tries
-every choice for the children:
-- The value of each age and whether it meets the limit, which includes what a policy counts, the
-  cap, rounding to the nearest unit, and that each child gets the better choice.
-- Reporting another leave or child never makes someone older.
-- The documents are enough, each leave and child in them is needed, and an illness is only among
-  them if the round is lost without any.
+1. A calendar day takes off at most one day, whatever overlaps. The exact age is the days since the
+   doctorate, less the time away and the extensions that the policy recognizes, as far as its cap.
+   It's never below zero, or above the days since the doctorate.
+2. A child who's due an extension earns either that or their leave, and no other choice for the
+   children earns more. If the policy grants both, they earn both.
+3. A part-time day takes off exactly one less the workload, and the clock's total is the exact sum of
+   its spans. The age is rounded once, in the policy's direction and unit. Months and years end where
+   the calendar says.
+4. Every listed round has this researcher's age under this policy, or none if it's before the
+   doctorate. "Eligible" means that the rounded age is within the limit. The last eligible round is
+   one of those rounds, and none after it is eligible. It's only missing if none is eligible.
+5. Adding leaves or children to a history never raises the exact or the rounded age, and never costs
+   a round. This one is stated of `age.at_round`, which `assess` calls for each round.
+6. The documents are the policy's own, and the entries that they cover win the round by themselves.
+   They never show less work than was done. The round is lost without any one of their leaves or
+   extensions, or without their jobs, if they have any. An illness is only among them if the round is
+   lost on the whole history less its illnesses.
 
-Reading the files and writing the report are tested with examples.
+To read the claims, start at `assess` in src/career.stet, and follow each `is_right`. They count in
+whole parts of a day (`Grain`, in src/fraction.stet). Most lemmas are in src/proofs/.
+
+**Where the proofs stop.** They start from a history and a policy that have been read, and end before
+the report is written. They're about calls that return, so it isn't proved that `assess` never panics,
+or how long it takes. They rely on the claims of Stet's own libraries for dates and big numbers.
+
+**Checked on every call:** that the divisor which reduces a fraction divides it exactly. A history
+is checked as it's read or built.
+
+**Only tested,** on drawn cases: the printed table has the ages of a model that walks the calendar a
+day at a time, the printed workings add up to the printed age, and every document is printed. The
+model also checks the library's ages, last round and documents, independently of the proofs. Some
+cases are crowded into a few months. Others take up to ten years, with policies in years, and lie
+near the present, the turn of a century or either end of the calendar.
+
+**Only tested,** with examples or smaller drawn inputs:
+- Reading the files, which includes that a decimal or a percentage is read exactly.
+- A tie between an extension and a leave goes to the extension.
+- Which documents are left out first, apart from illness, and which jobs are listed.
+- Fractions are printed in lowest terms.
+- The report's wording, that each researcher gets their own, and the command's exit codes.
