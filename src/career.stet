@@ -59,6 +59,15 @@ pub fn assess(researcher: Researcher, fellowship: Fellowship) -> Outlook {
   rounds = fellowship.rounds.sorted()
     .map(date => Round { date, age: age.at_round(researcher, fellowship, date) })
   last_eligible = copy rounds.last_where(round => round.is_eligible())
+
+  // The rounds are the listed ones, in date order, so the last in the list is the latest.
+  prove every round in rounds { fellowship.rounds.has(round.date) }
+  prove every later in 0..rounds.size {
+    every earlier in 0..later { rounds[earlier].date <= rounds[later].date }
+  }
+
+  prove if last_eligible is some(last) { last.is_eligible() }
+
   Outlook {
     rounds,
     evidence: if last_eligible is some(last) {
