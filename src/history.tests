@@ -10,8 +10,8 @@ const sample = `
   }
   `
 
-fn refusal(written: Str, mistake: Str) -> Text {
-  _ = json.decode_strict<Researcher>(sample.replace(written, mistake)) catch e { return "{e}" }
+fn refusal(written: Str, mistake: Str, history: Str = sample) -> Text {
+  _ = json.decode_strict<Researcher>(history.replace(written, mistake)) catch e { return "{e}" }
   "accepted"
 }
 
@@ -43,4 +43,14 @@ test "parental leave belongs to exactly one listed child" {
   expect refusal(`"parental"`, `"illness"`) == wrong_child
   expect refusal(`"child": "Ada"`, `"child": "Eve"`) == "has leave for an unlisted child"
   expect refusal("Ben", "Ada") == "has two children with the same name"
+}
+
+test "a child can't be listed twice under names that only differ in how they were typed" {
+  again = each("Zoe\u{301}", "Zo\u{e9} ", "\u{a0}Zo\u{e9}", "ZO\u{c9}")
+  expect refusal("Ben", again, sample.replace("Ada", "Zo\u{e9}"))
+    == "has two children with the same name"
+}
+
+test "an accent is enough to tell two children apart" {
+  expect refusal("Ben", "Rene", sample.replace("Ada", "Ren\u{e9}")) == "accepted"
 }
