@@ -30,6 +30,8 @@
 - Jobs held together add up, as far as full time. A job's fraction is above 0 and at most 1.
 - A job with no `to` goes on through every future round. A leave needs a `to`, even if it's a plan.
 - A leave is whole days. Partial leave is recorded as a part-time job.
+- Two children's names have to differ by more than case, outer spaces or an accent's encoding. A
+  leave has to name its child exactly as they're listed.
 - A child earns the whole extension at any round on or after their birth, even if that reopens a
   window that had closed.
 - A leave is compared with the extension by the days that it adds before the round, beyond what

@@ -2,6 +2,7 @@
 // order. Both `from` and `to` are included in an entry's days.
 import json { Json }
 import time { Date }
+import unicode
 import ./fraction { Fraction }
 
 // The share of full time that a job takes. Time without any work is a leave.
@@ -40,8 +41,13 @@ pub data Researcher is Json {
   where has_distinct_names(children), "has two children with the same name",
     leaves.all(leave => is_child_listed(leave, children)), "has leave for an unlisted child"
 
+// A child who's listed twice would earn twice, so case, outer spaces and encoding don't count.
 fn has_distinct_names(children: [Child]) -> Bool {
-  children.all(child => children.count(other => other.name == child.name) == 1)
+  children.all(child => children.count(other => other.has_name_like(child)) == 1)
+}
+
+pub fn Child.has_name_like(self, other: Child) -> Bool {
+  unicode.name_key(@name) == unicode.name_key(other.name)
 }
 
 fn is_child_listed(leave: Leave, children: [Child]) -> Bool {

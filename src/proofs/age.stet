@@ -202,7 +202,7 @@ proof fn more_is_recognized(
   unfold grounds.recognized(after, fellowship, round)
   prove every child in before.children { before.children.count_of(child) <= 1 } by {
     prove before.children.count_of(child)
-      <= before.children.count(other => other.name == child.name)
+      <= before.children.count(other => other.has_name_like(child))
   }
 
   rule = fellowship.child_extension
