@@ -74,6 +74,16 @@ test "a job that tops up a part-time one to full time is documented too" {
   expect documents("2025-01-02", ines(jobs)) == ["Diploma", "Contract", "Contract"]
 }
 
+test "a job that the round doesn't depend on isn't documented" {
+  jobs = [
+    job("2020-01-01", "2020-12-31", "1/2"),
+    job("2021-01-01", "2021-12-31", "1/2"),  // These two add up to full time.
+    job("2021-01-01", "2021-12-31", "1/2"),
+    job("2022-01-01", "2022-01-02", "0.9"),
+  ]
+  expect subjects("2025-03-01", ines(jobs)) == ["Postdoc at 1/2 time, from 2020-01-01"]
+}
+
 // The case as a funder sees it, who's only shown these documents.
 fn as_documented(case: Case, shown: [Evidence]) -> Case {
   var seen = copy case
