@@ -1,6 +1,6 @@
 import ./career
 import ./history { Child, Researcher }
-import ./model { Case, crowded_case, long_case }
+import ./model { Case, case_of_many_jobs, crowded_case, long_case }
 import ./samples { aurora, child, date, ines, job, leave, parental }
 
 // Without any discount, Ines is eligible until 2025-01-01.
@@ -120,6 +120,25 @@ test "the model accepts the round on the documents alone, and needs each leave a
 
 test "the documents are enough, and all needed, over many years" (seed: u64) {
   check_documents(long_case(seed))
+}
+
+// Tries every way to show only some of the documented jobs.
+test "fewer jobs would either lose the round or hide some work" (seed: u64) {
+  case = case_of_many_jobs(seed)
+  round = case.fellowship.rounds[0]
+  days = case.researcher.doctorate.through(round).filter(day => day < round)
+  shown = as_documented(case, career.assess(case.researcher, case.fellowship).evidence)
+
+  jobs = shown.researcher.jobs
+  for left_out in 0..1 << jobs.size {
+    var fewer = copy shown
+    for at in reverse 0..jobs.size {
+      if (left_out >> at) % 2 == 1 { _ = fewer.researcher.jobs.remove(at) }
+    }
+
+    is_honest = days.all(day => fewer.work_on(day) >= case.work_on(day))
+    expect (is_honest and fewer.is_eligible(round)) == (left_out == 0)
+  }
 }
 
 fn check_disclosure(case: Case) {

@@ -43,6 +43,29 @@ pub fn long_case(seed: u64) -> Case {
   case
 }
 
+// This has many short jobs, which overlap in chains, and one round that needs a drawn share of all
+// that can be taken off.
+pub fn case_of_many_jobs(seed: u64) -> Case {
+  var case = crowded_case(seed), rng = random.new(seed +% 1)
+  doctorate = case.researcher.doctorate
+  case.researcher.jobs = List.filled_by(2 + rng.below(5), number => {
+    from = after(doctorate, rng.below(40) - 5)
+    fraction = exactly(["1/4", "1/3", "1/2", "2/3", "1"][rng.below(5)])
+    Job { title: "job {number}", from, to: after(from, rng.below(15)), fraction }
+  })
+
+  calendar_days = 35
+  round = after(doctorate, calendar_days)
+  case.fellowship.discounts.part_time = Discount { documents: ["part-time"] }
+  case.fellowship.rounding = Rounding { direction: :up, unit: :days }
+  case.fellowship.rounds = [round]
+
+  age = case.rounded_age(round)
+  limit = age + rng.below((calendar_days - age) / 2 + 1)
+  case.fellowship.limit = Length { count: u32(limit), unit: :days }
+  case
+}
+
 fn random_case(edit rng: Rng, setting: Setting) -> Case {
   Case {
     researcher: random_researcher(edit rng, setting),
@@ -194,6 +217,13 @@ fn Case.away_on(self, day: Date, on_leave: [Text], workloads: [Int]) -> Int {
   }
 
   if discounts.part_time is none or worked == 0 { 0 } else { max(parts_per_day - worked, 0) }
+}
+
+// The parts of a day that a funder takes to have been worked, going by the jobs alone.
+pub fn Case.work_on(self, day: Date) -> Int {
+  held = @researcher.jobs.filter(job => job.from <= day <= (job.to else day))
+  if held.is_empty() { return parts_per_day }
+  min(held.sum(job => parts_in("{job.fraction}")), parts_per_day)
 }
 
 // Tries each count in turn, until it finds the one that the direction asks for.
