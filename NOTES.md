@@ -39,7 +39,7 @@
 - Twins can share a leave. At most one of them earns its days, and the other can have the extension.
 - A month that's too short for the starting day ends on its last day. `nearest` takes a half up.
 - When several sets of documents would do, illness is left out first, then other leave from the
-  shortest up, then part-time work, and then extensions from the youngest child up.
-- If part-time work is needed at all, every part-time job between the doctorate and the round is
-  documented, along with any job held beside one.
+  shortest up, then jobs from the shortest up, and then extensions from the youngest child up.
+- A job is only documented if the round needs it, or if leaving it out would make another that's
+  documented look like less work than was done.
 - The report's ages and workings use every discount, even those that the documents leave out.

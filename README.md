@@ -119,9 +119,12 @@ model also checks the library's ages, last round and documents, independently of
 cases are crowded into a few months. Others take up to ten years, with policies in years, and lie
 near the present, the turn of a century or either end of the calendar.
 
+**Only tested,** against the same model: no smaller set of the documented jobs would win the round
+without hiding some work.
+
 **Only tested,** with examples or smaller drawn inputs:
 - Reading the files, which includes that a decimal or a percentage is read exactly.
 - A tie between an extension and a leave goes to the extension.
-- Which documents are left out first, apart from illness, and which jobs are listed.
+- Which documents are left out first, apart from illness.
 - Fractions are printed in lowest terms.
 - The report's wording, that each researcher gets their own, and the command's exit codes.

@@ -204,7 +204,7 @@ pub spec fn is_on_leave(day: DayNumber, leaves: [Leave]) -> Bool {
   any leave in leaves { leave.covers(day) }
 }
 
-spec fn shortfall(held: [Job], grain: Grain) -> Int {
+pub spec fn shortfall(held: [Job], grain: Grain) -> Int {
   claim 0 <= result <= grain.per_day
 
   if held.is_empty() { 0 } else { max(grain.per_day - worked(held, grain), 0) }

@@ -96,7 +96,6 @@ pub spec fn is_just_enough(
     and not (has_illness(shown.leaves) and qualifies(without_illness(offered), fellowship, grain))
 }
 
-// Jobs are only ever left out all together.
 pub spec fn without_jobs(shown: Grounds) -> Grounds { Grounds { ..shown, jobs: [] } }
 
 pub spec fn without_leave(shown: Grounds, leave: Leave) -> Grounds {
@@ -122,6 +121,7 @@ pub fn needed(offered: Grounds, fellowship: Fellowship) -> List<Evidence> {
 
   proof clock.some_grain_suits(offered.jobs)
   kept = essential(offered, fellowship)
+  spec essentials = kept
   var evidence: List<Evidence> = [
     Evidence { subject: :application, documents: fellowship.documents },
   ]
@@ -133,7 +133,7 @@ pub fn needed(offered: Grounds, fellowship: Fellowship) -> List<Evidence> {
     evidence.push(Evidence { subject: :leave(leave), documents: discount.documents })
   }
 
-  jobs = jobs_to_show(kept)
+  jobs = kept.jobs.sorted_by(job => job.from)
   for at, job in jobs {
     invariant lists(evidence, leaves, jobs[..at], [], fellowship)
 
@@ -141,8 +141,9 @@ pub fn needed(offered: Grounds, fellowship: Fellowship) -> List<Evidence> {
     evidence.push(Evidence { subject: :part_time(job), documents: discount.documents })
   }
 
-  for at, extension in kept.extensions {
-    invariant lists(evidence, leaves, jobs, kept.extensions[..at], fellowship)
+  extensions = kept.extensions
+  for at, extension in extensions {
+    invariant lists(evidence, leaves, jobs, extensions[..at], fellowship)
 
     documents = fellowship.child_extension.documents
     evidence.push(Evidence { subject: :extension(extension), documents })
@@ -150,7 +151,7 @@ pub fn needed(offered: Grounds, fellowship: Fellowship) -> List<Evidence> {
 
   proof {
     grain = clock.grain_for(offered.jobs)
-    can_stand_in(documented(evidence, offered), kept, offered, fellowship, grain)
+    can_stand_in(documented(evidence, offered), essentials, offered, fellowship, grain)
     no_child_is_shown_twice(documented(evidence, offered), offered, fellowship, grain)
   }
 
@@ -166,7 +167,7 @@ fn essential(offered: Grounds, fellowship: Fellowship) -> Grounds {
 
   var kept = copy offered
 
-  // The loops run backward, so illness goes first, and then short leave before long.
+  // This loop runs backward, so illness goes first, and then short leave before long.
   kept.leaves.sort_by(leave => (leave.kind is :illness, time.days_between(leave.to, leave.from)))
   spec sorted = kept.leaves
   prove has_illness_last(sorted)
@@ -180,12 +181,20 @@ fn essential(offered: Grounds, fellowship: Fellowship) -> Grounds {
     proof a_leave_is_settled(before, kept, at, sorted, offered, fellowship, grain)
   }
 
-  // Jobs go all together, since hiding one of two would make full-time work look part-time.
   spec after_leaves = kept
-  drop_if_spare(edit kept, fellowship, trial => trial.jobs.clear())
-  spec after_jobs = kept
-  prove is_tried(after_leaves, without_jobs(after_leaves), kept, fellowship, grain)
+  jobs = kept.jobs.sorted_by(job => time.days_between(job.from, job.to else offered.round))
+  for at, job in jobs {
+    invariant has_jobs_settled(kept, jobs[..at], after_leaves, fellowship, grain)
 
+    spec before = kept
+    fewer = without_job(kept, job)
+    spec trial = fewer
+    prove clock.suits(grain, fewer.jobs)
+    if is_enough(fewer, fellowship) { kept = fewer }
+    proof a_job_is_settled(before, trial, kept, jobs[..at + 1], after_leaves, fellowship, grain)
+  }
+
+  spec after_jobs = kept
   for at in reverse 0..kept.extensions.size {
     invariant has_extensions_settled(kept, at, after_jobs, fellowship, grain)
 
@@ -212,23 +221,38 @@ fn is_enough(offered: Grounds, fellowship: Fellowship) -> Bool {
   age.on_grounds(offered, fellowship).is_eligible
 }
 
-// Each part-time job, and any job held beside one, so that the funder sees the true workload.
-fn jobs_to_show(kept: Grounds) -> List<Job> {
-  claim every job in result { kept.jobs.has(job) }
+// Leaves out `job`, and any other that would then make the workload look smaller than it was.
+fn without_job(kept: Grounds, job: Job) -> Grounds {
+  claim result == Grounds { ..kept, jobs: result.jobs }
+  claim every each in result.jobs { kept.jobs.has(each) and each != job }
   claim every grain: Grain {
-    if clock.suits(grain, kept.jobs) { shows_same_work(result, kept, grain) }
+    if clock.suits(grain, kept.jobs) { result.is_within(kept, grain) }
   }
 
-  timeline = kept.timeline()
-  spans = timeline.spans.filter(span => span.jobs.any(job => job.is_part_time()))
-  jobs =
-    kept.jobs.filter(job => spans.any(span => job.covers(span.start))).sorted_by(job => job.from)
-  prove is_permutation(jobs, held_in(spans, kept.jobs))
+  spans = clock.run(kept.jobs, [], kept.doctorate.day_number(), kept.round.day_number()).spans
+  var left_out: List<Job> = [job]
+  while spans.any(span => hides_work(span, left_out)) {
+    invariant left_out.has(job)
+
+    // Going both ways follows a chain of overlapping jobs to its ends in one pass.
+    for span in spans + spans.reversed() {
+      if hides_work(span, left_out) { left_out.extend(span.jobs) }
+    }
+  }
+
+  fewer = Grounds { ..kept, jobs: kept.jobs.filter(each => not left_out.has(each)) }
   prove every grain: Grain {
-    if clock.suits(grain, kept.jobs) { shows_same_work(jobs, kept, grain) }
+    if clock.suits(grain, kept.jobs) { fewer.is_within(kept, grain) }
   } by {
-    work_is_unchanged(jobs, kept, timeline.spans, grain)
+    no_work_is_hidden(left_out, kept, spans, grain)
   }
 
-  jobs
+  fewer
+}
+
+fn hides_work(span: Span, left_out: [Job]) -> Bool {
+  claim every grain: Grain { result or shows_all_work(span, left_out, grain) }
+
+  shown = Span { ..span, jobs: span.jobs.filter(job => not left_out.has(job)) }
+  shown.share_away().exceeds(span.share_away())
 }

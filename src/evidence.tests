@@ -84,6 +84,15 @@ test "a job that the round doesn't depend on isn't documented" {
   expect subjects("2025-03-01", ines(jobs)) == ["Postdoc at 1/2 time, from 2020-01-01"]
 }
 
+test "where either job would do, the shorter is left out" {
+  var jobs: List<Job> = [
+    job("2021-01-01", "2021-01-10", "1/2"),
+    job("2022-01-01", "2022-01-20", "1/2"),
+  ]
+  if each(false, true) { jobs.reverse() }
+  expect subjects("2025-01-02", ines(jobs)) == ["Postdoc at 1/2 time, from 2022-01-01"]
+}
+
 // The case as a funder sees it, who's only shown these documents.
 fn as_documented(case: Case, shown: [Evidence]) -> Case {
   var seen = copy case

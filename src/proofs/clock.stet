@@ -63,16 +63,3 @@ pub proof fn order_of_jobs_is_ignored(day: DayNumber, a: [Job], b: [Job], grain:
   unfold shortfall_on(day, a, grain)
   unfold shortfall_on(day, b, grain)
 }
-
-pub proof fn full_time_takes_nothing_off(day: DayNumber, jobs: [Job], grain: Grain) {
-  require suits(grain, jobs)
-  require every job in jobs {
-    if job.covers(day) { job.fraction.is_at_least(1) }
-  }
-
-  claim shortfall_on(day, jobs, grain) == 0
-
-  held = jobs.filter(job => job.covers(day))
-  unfold shortfall_on(day, jobs, grain)
-  if not held.is_empty() { fraction.compares_in_parts(held[0].fraction, 1, 1, grain) }
-}

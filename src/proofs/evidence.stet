@@ -74,6 +74,44 @@ proof fn a_leave_is_settled(
   }
 }
 
+// Only jobs have been dropped, and if the round can do without any, so has each that was `tried`.
+spec fn has_jobs_settled(
+  kept: Grounds,
+  tried: [Job],
+  start: Grounds,
+  fellowship: Fellowship,
+  grain: Grain,
+) -> Bool {
+  kept == Grounds { ..start, jobs: kept.jobs }
+    and qualifies(kept, fellowship, grain)
+    and kept.is_within(start, grain)
+    and every job in kept.jobs {
+      start.jobs.has(job)
+        and not (tried.has(job) and qualifies(without_jobs(start), fellowship, grain))
+    }
+}
+
+proof fn a_job_is_settled(
+  before: Grounds,
+  trial: Grounds,
+  after: Grounds,
+  tried: [Job],
+  start: Grounds,
+  fellowship: Fellowship,
+  grain: Grain,
+) {
+  spec last = tried.size - 1
+
+  require 0 <= last, has_jobs_settled(before, tried[..last], start, fellowship, grain)
+  require trial == Grounds { ..before, jobs: trial.jobs }, trial.is_within(before, grain)
+  require every job in trial.jobs { before.jobs.has(job) and job != tried[last] }
+  require is_tried(before, trial, after, fellowship, grain)
+
+  claim has_jobs_settled(after, tried, start, fellowship, grain)
+
+  age.qualifies_on_more(without_jobs(start), trial, fellowship, grain)
+}
+
 // Only extensions have been dropped, and those from `at` on have been found to be needed.
 spec fn has_extensions_settled(
   kept: Grounds,
@@ -153,7 +191,7 @@ proof fn all_is_settled(
   grain: Grain,
 ) {
   require has_leaves_settled(after_leaves, 0, offered, fellowship, grain)
-  require is_tried(after_leaves, without_jobs(after_leaves), after_jobs, fellowship, grain)
+  require has_jobs_settled(after_jobs, after_leaves.jobs, after_leaves, fellowship, grain)
   require has_extensions_settled(kept, 0, after_jobs, fellowship, grain)
   claim is_just_enough(kept, offered, fellowship, grain)
 
@@ -183,9 +221,14 @@ proof fn can_stand_in(
 ) {
   require is_just_enough(kept, offered, fellowship, grain)
   require shown == Grounds { ..kept, leaves: shown.leaves, jobs: shown.jobs }
-  require is_permutation(shown.leaves, kept.leaves)
-  require shows_same_work(shown.jobs, kept, grain), every job in shown.jobs { kept.jobs.has(job) }
+  require is_permutation(shown.leaves, kept.leaves), is_permutation(shown.jobs, kept.jobs)
   claim is_just_enough(shown, offered, fellowship, grain)
+
+  prove every day in kept.doctorate.day_number()..kept.round.day_number() {
+    clock.shortfall_on(day, shown.jobs, grain) == clock.shortfall_on(day, kept.jobs, grain)
+  } by {
+    clock.order_of_jobs_is_ignored(day, shown.jobs, kept.jobs, grain)
+  }
 
   age.qualifies_on_more(kept, shown, fellowship, grain)
   still_needed(shown, kept, fellowship, grain)
@@ -243,62 +286,37 @@ proof fn one_is_spare(
   }
 }
 
-spec fn shows_same_work(jobs: [Job], kept: Grounds, grain: Grain) -> Bool {
-  every day in kept.doctorate.day_number()..kept.round.day_number() {
-    clock.shortfall_on(day, jobs, grain) == clock.shortfall_on(day, kept.jobs, grain)
-  }
+spec fn shows_all_work(span: Span, left_out: [Job], grain: Grain) -> Bool {
+  shown = span.jobs.filter(job => not left_out.has(job))
+  if not span.leaves.is_empty() or not clock.suits(grain, span.jobs) { return true }
+  clock.shortfall(shown, grain) <= clock.shortfall(span.jobs, grain)
 }
 
-spec fn with_part_time(spans: [Span]) -> List<Span> {
-  spans.filter(span => span.jobs.any(job => not job.fraction.is_at_least(1)))
-}
-
-spec fn held_in(spans: [Span], jobs: [Job]) -> List<Job> {
-  jobs.filter(job => is_held_in(spans, job))
-}
-
-spec fn is_held_in(spans: [Span], job: Job) -> Bool { spans.any(span => job.covers(span.start)) }
-
-proof fn work_is_unchanged(jobs: [Job], kept: Grounds, spans: [Span], grain: Grain) {
+proof fn no_work_is_hidden(left_out: [Job], kept: Grounds, spans: [Span], grain: Grain) {
   spec start = kept.doctorate.day_number()
   spec end = kept.round.day_number()
+  spec jobs = kept.jobs.filter(job => not left_out.has(job))
 
   require clock.tiles(spans, start, end), clock.suits(grain, kept.jobs)
-  require every span in spans { clock.is_accurate(span, kept.jobs, kept.leaves) }
-  require is_permutation(jobs, held_in(with_part_time(spans), kept.jobs))
+  require every span in spans { clock.is_accurate(span, kept.jobs, []) }
+  require every span in spans { shows_all_work(span, left_out, grain) }
 
-  claim shows_same_work(jobs, kept, grain)
-
-  prove every job in jobs { kept.jobs.has(job) }
-  prove every day in start..end {
-    clock.shortfall_on(day, jobs, grain) == clock.shortfall_on(day, kept.jobs, grain)
+  claim every day in start..end {
+    clock.shortfall_on(day, jobs, grain) <= clock.shortfall_on(day, kept.jobs, grain)
   } by {
     span = clock.span_with(day, spans, start, end)
-    same_jobs_all_span(day, span, kept)
-    if span.jobs.any(job => not job.fraction.is_at_least(1)) {
-      all_are_held(day, with_part_time(spans), kept.jobs)
-      clock.order_of_jobs_is_ignored(day, jobs, kept.jobs, grain)
-    } else {
-      clock.full_time_takes_nothing_off(day, kept.jobs, grain)
-      clock.full_time_takes_nothing_off(day, jobs, grain)
-    }
+    prove clock.is_accurate_on(day, span, kept.jobs, [])
+    unfold clock.is_accurate_on(day, span, kept.jobs, [])
+    unfold clock.shortfall_on(day, jobs, grain)
+    unfold clock.shortfall_on(day, kept.jobs, grain)
+    filters_commute(kept.jobs, job => not left_out.has(job), job => job.covers(day))
+    prove shows_all_work(span, left_out, grain), clock.suits(grain, span.jobs)
   }
 }
 
-proof fn same_jobs_all_span(day: DayNumber, span: Span, kept: Grounds) {
-  require clock.is_accurate(span, kept.jobs, kept.leaves), span.start <= day < span.end
-  claim every job in kept.jobs {
-    if job.covers(day) { span.jobs.has(job) and job.covers(span.start) }
-  }
+proof fn filters_commute<T: Exact>(items: [T], f: fn(T) -> Bool, g: fn(T) -> Bool) {
+  decreases items.size
+  claim identical(items.filter(f).filter(g), items.filter(g).filter(f))
 
-  prove clock.is_accurate_on(day, span, kept.jobs, kept.leaves)
-  prove clock.is_accurate_on(span.start, span, kept.jobs, kept.leaves)
-}
-
-proof fn all_are_held(day: DayNumber, spans: [Span], jobs: [Job]) {
-  require every job in jobs {
-    if job.covers(day) { is_held_in(spans, job) }
-  }
-
-  claim held_in(spans, jobs).filter(job => job.covers(day)) == jobs.filter(job => job.covers(day))
+  if not items.is_empty() { filters_commute(items[..items.size - 1], f, g) }
 }
