@@ -1,3 +1,4 @@
+import random
 import ./samples { date, job, leave }
 
 fn january(jobs: [Job], leaves: [Leave]) -> Timeline {
@@ -36,4 +37,22 @@ test "overlapping interruptions take each day off once" {
     span => "{span.first_day().day}-{span.last_day().day}: {span.days_away()}"
   ) == ["1-10: 5", "11-14: 4", "15-20: 6", "21-25: 5", "26-31: 3"]
   expect "{timeline.days_away}" == "23"
+}
+
+// A clock that looks through every entry for each span takes minutes over these.
+test "the clock keeps up with a huge history, of any entries and in any order" {
+  entries = 100_000
+  start = date("2000-01-01").day_number()
+  var days = List.filled_by(entries, at => Date.from_day_number(start + 2 * at))
+  var rng = random.new(1)
+  if each(false, true) { rng.shuffle(edit days) }
+
+  half_time = job("2000-01-01", "2000-01-01", "1/2")
+  job_count = each(0, entries / 2, entries)
+  jobs = days[..job_count].map(day => Job { ..half_time, from: day, to: day })
+  leaves = days[job_count..].map(day => Leave { kind: :illness, from: day, to: day, child: none })
+
+  timeline = run(jobs, leaves, start, start + 2 * entries)
+  expect timeline.spans.size == 2 * entries
+  expect timeline.days_away == Fraction.whole(entries - job_count / 2)
 }
