@@ -77,9 +77,9 @@ pub fn last_round(history_json: Str, policy_json: Str) -> Text {
 }
 ```
 
-Ten thousand ordinary histories take about 3 seconds against the example's two fellowships. The time
-grows steeply with the length of one history: 120 entries take 0.1 seconds, and 500 take 20. It can
-also double with each child whose leave overlaps all the others'.
+Ten thousand ordinary histories take about 2 seconds against the example's two fellowships. The time
+grows with the square of one history's length: 500 leaves take about a second for each fellowship,
+and 1,250 take about 6. It can also double with each child whose leave overlaps all the others'.
 
 ## What's proved, and what's tested
 These are proved of what `career.assess` returns, for every history and policy. The numbers are those

@@ -69,22 +69,24 @@ pub fn run(jobs: [Job], leaves: [Leave], start: DayNumber, end: DayNumber) -> Ti
     }
   }
 
-  var spans = List<Span>(), days_away = Fraction.zero(), day = start
-  while day < end {
-    // The spans so far cover the days so far, and have taken off no more than those days.
-    invariant tiles(spans, start, day) and days_away.is_at_most(day - start)
+  spans = if start < end { spans_between(start, end, jobs, leaves) } else { List<Span>() }
+  var days_away = Fraction.zero()
+  for at, span in spans {
+    // The spans so far have taken off no more than their days.
+    invariant days_away.is_at_most(day_after(spans[..at], start) - start)
     invariant every grain: Grain {
       if suits(grain, jobs) {
-        days_away.is_exactly(away_between(start, day, jobs, leaves, grain), grain)
-          and days_away.parts(grain) == spans.sum(each => each.parts_away(grain))
-          and spans.all(each => suits(grain, each.jobs))
+        days_away.is_exactly(
+          away_between(start, day_after(spans[..at], start), jobs, leaves, grain),
+          grain,
+        ) and days_away.parts(grain) == spans[..at].sum(each => each.parts_away(grain))
       }
     }
 
-    span = span_from(day, jobs, leaves, end)
+    prove span.start == day_after(spans[..at], start), span.end == day_after(spans[..at + 1], start)
     prove every grain: Grain {
       away_between(start, span.end, jobs, leaves, grain)
-        == away_between(start, day, jobs, leaves, grain) + span.parts_away(grain)
+        == away_between(start, span.start, jobs, leaves, grain) + span.parts_away(grain)
     } by {
       span_is_its_days(span, start, span.end, jobs, leaves, grain)
     }
@@ -96,53 +98,85 @@ pub fn run(jobs: [Job], leaves: [Leave], start: DayNumber, end: DayNumber) -> Ti
     in_span = span.days_away()
     spec before = days_away
     days_away = days_away.plus(in_span)
-    proof fraction.bounds_add(days_away, before, day - start, in_span, span.end - day)
-    day = span.end
-    spans.push(span)
+    proof fraction.bounds_add(days_away, before, span.start - start, in_span, span.end - span.start)
   }
 
   Timeline { spans, days_away }
 }
 
-// The span that begins on `start`, and lasts until an entry starts or ends, or until `limit`.
-fn span_from(start: DayNumber, jobs: [Job], leaves: [Leave], limit: DayNumber) -> Span {
-  require start < limit
-  claim result.start == start and result.end <= limit
-  claim is_accurate(result, jobs, leaves)
-  claim result.leaves.all(leave => leaves.has(leave)), result.jobs.all(job => jobs.has(job))
+// Cuts the days in two where an entry starts or ends, and gives each part just the entries that
+// reach into it, so that a long history isn't searched again for every span.
+fn spans_between(start: DayNumber, end: DayNumber, jobs: [Job], leaves: [Leave]) -> List<Span> {
+  require start < end
+  decreases end - start
+  claim tiles(result, start, end)
+  claim every span in result { lies_in(span, start, end, jobs, leaves) }
 
-  var end = limit
-  for job in jobs { end = cut_short(start, end, job.from, job.to) }
-  for leave in leaves { end = cut_short(start, end, leave.from, leave.to) }
-
-  prove every job in jobs {
-    every day in start..end { job.covers(day) == job.covers(start) }
+  held = jobs.filter(job => reaches(job.from, job.to, start, end))
+  taken = leaves.filter(leave => reaches(leave.from, leave.to, start, end))
+  prove has_same_days(held, taken, jobs, leaves, start, end) by {
+    only_the_entries_in_reach_matter(jobs, leaves, start, end)
   }
 
-  prove every leave in leaves {
-    every day in start..end { leave.covers(day) == leave.covers(start) }
+  changes = days_of_change(held, taken, start, end).sorted()
+  if changes.is_empty() {
+    span = Span { start, end, jobs: held, leaves: taken }
+    proof is_one_span(span, jobs, leaves)
+    return [span]
   }
 
-  span = Span {
-    start,
-    end,
-    jobs: jobs.filter(job => job.covers(start)),
-    leaves: leaves.filter(leave => leave.covers(start)),
-  }
-
-  prove every day in start..end { is_accurate_on(day, span, jobs, leaves) } by {
-    filter_same(jobs, job => job.covers(start), job => job.covers(day))
-    filter_same(leaves, leave => leave.covers(start), leave => leave.covers(day))
-  }
-
-  span
+  middle = changes[changes.size / 2]
+  earlier = spans_between(start, middle, held, taken)
+  later = spans_between(middle, end, held, taken)
+  proof parts_join(earlier, later, held, taken, jobs, leaves, start, middle, end)
+  earlier + later
 }
 
-// Where a span has to end for the entry `from` .. `to` to cover all of it or none of it.
-fn cut_short(start: DayNumber, end: DayNumber, from: Date, to: Date?) -> DayNumber {
-  if start < from.day_number() { return min(end, from.day_number()) }
-  if to is some(last) and start <= last.day_number() { return min(end, last.day_number() + 1) }
-  end
+// Whether the entry `from` .. `to` covers any of the days from `start` up to `end`.
+fn reaches(from: Date, to: Date?, start: DayNumber, end: DayNumber) -> Bool {
+  from.day_number() < end and (to is not some(last) or start <= last.day_number())
+}
+
+// The days after `start` and before `end` on which one of these entries begins, or has just ended.
+fn days_of_change(
+  jobs: [Job],
+  leaves: [Leave],
+  start: DayNumber,
+  end: DayNumber,
+) -> List<DayNumber> {
+  require start < end
+  proved require jobs.all(job => reaches(job.from, job.to, start, end))
+  proved require leaves.all(leave => reaches(leave.from, leave.to, start, end))
+  claim every day in result { start < day < end }
+  claim if result.is_empty() { cover_all(jobs, leaves, start, end) }
+
+  var days = List<DayNumber>()
+  for at, job in jobs {
+    invariant every day in days { start < day < end }
+    invariant if days.is_empty() { cover_all(jobs[..at], [], start, end) }
+
+    add_changes(edit days, job.from, job.to, start, end)
+  }
+
+  for at, leave in leaves {
+    invariant every day in days { start < day < end }
+    invariant if days.is_empty() { cover_all(jobs, leaves[..at], start, end) }
+
+    add_changes(edit days, leave.from, leave.to, start, end)
+  }
+
+  days
+}
+
+fn add_changes(
+  edit days: List<DayNumber>,
+  from: Date,
+  to: Date?,
+  start: DayNumber,
+  end: DayNumber,
+) {
+  if start < from.day_number() { days.push(from.day_number()) }
+  if to is some(last) and last.day_number() + 1 < end { days.push(last.day_number() + 1) }
 }
 
 // The spans follow one another from `start` to `end`, with no gap and no overlap.

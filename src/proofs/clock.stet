@@ -25,6 +25,117 @@ spec fn other_bottoms(jobs: [Job], job: Job) -> Int {
   jobs[0].fraction.bottom() * other_bottoms(jobs[1..], job)
 }
 
+spec fn day_after(spans: [Span], start: DayNumber) -> DayNumber {
+  if spans.is_empty() { start } else { spans[spans.size - 1].end }
+}
+
+spec fn lies_in(span: Span, start: Int, end: Int, jobs: [Job], leaves: [Leave]) -> Bool {
+  start <= span.start
+    and span.end <= end
+    and is_accurate(span, jobs, leaves)
+    and span.jobs.all(job => jobs.has(job))
+    and span.leaves.all(leave => leaves.has(leave))
+}
+
+spec fn cover_all(jobs: [Job], leaves: [Leave], start: Int, end: Int) -> Bool {
+  (every job in jobs { job.covers(start) and job.covers(end - 1) })
+    and (every leave in leaves { leave.covers(start) and leave.covers(end - 1) })
+}
+
+// On these days, `held` and `taken` can stand in for all the jobs and leaves.
+spec fn has_same_days(
+  held: [Job],
+  taken: [Leave],
+  jobs: [Job],
+  leaves: [Leave],
+  start: DayNumber,
+  end: DayNumber,
+) -> Bool {
+  held.all(job => jobs.has(job))
+    and taken.all(leave => leaves.has(leave))
+    and every day in start..end { has_same_day(day, held, taken, jobs, leaves) }
+}
+
+spec fn has_same_day(
+  day: DayNumber,
+  held: [Job],
+  taken: [Leave],
+  jobs: [Job],
+  leaves: [Leave],
+) -> Bool {
+  opaque
+
+  held.filter(job => job.covers(day)) == jobs.filter(job => job.covers(day))
+    and taken.filter(leave => leave.covers(day)) == leaves.filter(leave => leave.covers(day))
+}
+
+proof fn only_the_entries_in_reach_matter(
+  jobs: [Job],
+  leaves: [Leave],
+  start: DayNumber,
+  end: DayNumber,
+) {
+  spec held = jobs.filter(job => reaches(job.from, job.to, start, end))
+  spec taken = leaves.filter(leave => reaches(leave.from, leave.to, start, end))
+
+  claim every day in start..end { has_same_day(day, held, taken, jobs, leaves) } by {
+    unfold has_same_day(day, held, taken, jobs, leaves)
+    wider_filter_is_idle(jobs, job => reaches(job.from, job.to, start, end), job => job.covers(day))
+    wider_filter_is_idle(
+      leaves,
+      leave => reaches(leave.from, leave.to, start, end),
+      leave => leave.covers(day),
+    )
+  }
+}
+
+proof fn wider_filter_is_idle<T: Exact>(items: [T], wide: fn(T) -> Bool, narrow: fn(T) -> Bool) {
+  require every item in items { wide(item) or not narrow(item) }
+  decreases items.size
+  claim identical(items.filter(wide).filter(narrow), items.filter(narrow))
+
+  if not items.is_empty() { wider_filter_is_idle(items[..items.size - 1], wide, narrow) }
+}
+
+proof fn is_one_span(span: Span, jobs: [Job], leaves: [Leave]) {
+  require has_same_days(span.jobs, span.leaves, jobs, leaves, span.start, span.end)
+  require cover_all(span.jobs, span.leaves, span.start, span.end)
+  claim every day in span.start..span.end { is_accurate_on(day, span, jobs, leaves) } by {
+    prove has_same_day(day, span.jobs, span.leaves, jobs, leaves)
+    unfold has_same_day(day, span.jobs, span.leaves, jobs, leaves)
+    unfold is_accurate_on(day, span, jobs, leaves)
+    filter_all(span.jobs, job => job.covers(day))
+    filter_all(span.leaves, leave => leave.covers(day))
+  }
+}
+
+proof fn parts_join(
+  earlier: [Span],
+  later: [Span],
+  held: [Job],
+  taken: [Leave],
+  jobs: [Job],
+  leaves: [Leave],
+  start: DayNumber,
+  middle: DayNumber,
+  end: DayNumber,
+) {
+  require start < middle < end, has_same_days(held, taken, jobs, leaves, start, end)
+  require tiles(earlier, start, middle), tiles(later, middle, end)
+  require every span in earlier { lies_in(span, start, middle, held, taken) }
+  require every span in later { lies_in(span, middle, end, held, taken) }
+  claim tiles(earlier + later, start, end)
+  claim every span in earlier + later { lies_in(span, start, end, jobs, leaves) } by {
+    prove lies_in(span, start, end, held, taken)
+    prove every day in span.start..span.end { is_accurate_on(day, span, jobs, leaves) } by {
+      prove is_accurate_on(day, span, held, taken), has_same_day(day, held, taken, jobs, leaves)
+      unfold has_same_day(day, held, taken, jobs, leaves)
+      unfold is_accurate_on(day, span, held, taken)
+      unfold is_accurate_on(day, span, jobs, leaves)
+    }
+  }
+}
+
 proof fn span_is_its_days(
   span: Span,
   start: DayNumber,
