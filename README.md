@@ -60,19 +60,18 @@ marked ? can be left out.
 [NOTES.md](NOTES.md) has the finer rules, and the questions to settle with each funder.
 
 ## The library
-Start from `career.assess` in src/career.stet, or `age.at_round` for a single date. The library
-reads no files and no clock. From a module in src/:
+In your own project, run `stet add DIR institute/career_age`, where DIR is this folder. Call `assess`,
+or `at_round` for a single date. They and their types are in [career_age.stet](career_age.stet). The
+library reads no files and no clock.
 
 ```stet
 import json
-import ./career
-import ./history { Researcher }
-import ./policy { Fellowship }
+import institute/career_age { Fellowship, Researcher }
 
 pub fn last_round(history_json: Str, policy_json: Str) -> Text {
   researcher = json.decode_strict<Researcher>(history_json)
   fellowship = json.decode_strict<Fellowship>(policy_json)
-  round = career.assess(researcher, fellowship).last_eligible else return "none"
+  round = career_age.assess(researcher, fellowship).last_eligible else return "none"
   "{round.date}"
 }
 ```

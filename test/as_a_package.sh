@@ -10,14 +10,19 @@ cat > src/main.stet <<'END'
 import json
 import institute/career_age { Fellowship, Researcher }
 
-const history = `{
-  "name": "Ines", "doctorate": "2020-01-01",
-  "jobs": [{"title": "Postdoc", "from": "2020-01-01", "to": "2020-12-30", "fraction": 0.5}]
-}`
-const policy = `{
-  "name": "Aurora", "limit": "5 years", "rounding": {"direction": "up", "unit": "days"},
-  "rounds": ["2025-03-01", "2026-03-01"], "discounts": {"part_time": {"documents": ["Contract"]}}
-}`
+const history = `
+  {
+    "name": "Ines", "doctorate": "2020-01-01",
+    "jobs": [{"title": "Postdoc", "from": "2020-01-01", "to": "2020-12-30", "fraction": 0.5}]
+  }
+  `
+
+const policy = `
+  {
+    "name": "Aurora", "limit": "5 years", "rounding": {"direction": "up", "unit": "days"},
+    "rounds": ["2025-03-01", "2026-03-01"], "discounts": {"part_time": {"documents": ["Contract"]}}
+  }
+  `
 
 fn main() {
   researcher = json.decode_strict<Researcher>(history)
