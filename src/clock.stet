@@ -152,14 +152,12 @@ fn days_of_change(
 
   var days = List<DayNumber>()
   for at, job in jobs {
-    invariant every day in days { start < day < end }
     invariant if days.is_empty() { cover_all(jobs[..at], [], start, end) }
 
     add_changes(edit days, job.from, job.to, start, end)
   }
 
   for at, leave in leaves {
-    invariant every day in days { start < day < end }
     invariant if days.is_empty() { cover_all(jobs, leaves[..at], start, end) }
 
     add_changes(edit days, leave.from, leave.to, start, end)

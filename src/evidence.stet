@@ -182,6 +182,8 @@ fn essential(offered: Grounds, fellowship: Fellowship) -> Grounds {
   }
 
   spec after_leaves = kept
+
+  // Short jobs go before long ones.
   jobs = kept.jobs.sorted_by(job => time.days_between(job.from, job.to else offered.round))
   for at, job in jobs {
     invariant has_jobs_settled(kept, jobs[..at], after_leaves, fellowship, grain)
@@ -231,6 +233,8 @@ fn without_job(kept: Grounds, job: Job) -> Grounds {
 
   spans = clock.run(kept.jobs, [], kept.doctorate.day_number(), kept.round.day_number()).spans
   var left_out: List<Job> = [job]
+
+  // A span that's been mended has no jobs left to show, so each pass settles at least one for good.
   while spans.any(span => hides_work(span, left_out)) {
     invariant left_out.has(job)
 
@@ -250,6 +254,7 @@ fn without_job(kept: Grounds, job: Job) -> Grounds {
   fewer
 }
 
+// A day with no job shown counts in full, so only a span that keeps some of its jobs can hide work.
 fn hides_work(span: Span, left_out: [Job]) -> Bool {
   claim every grain: Grain { result or shows_all_work(span, left_out, grain) }
 

@@ -79,7 +79,6 @@ proof fn only_the_entries_in_reach_matter(
   spec taken = leaves.filter(leave => reaches(leave.from, leave.to, start, end))
 
   claim every day in start..end { has_same_day(day, held, taken, jobs, leaves) } by {
-    unfold has_same_day(day, held, taken, jobs, leaves)
     wider_filter_is_idle(jobs, job => reaches(job.from, job.to, start, end), job => job.covers(day))
     wider_filter_is_idle(
       leaves,
@@ -101,9 +100,6 @@ proof fn is_one_span(span: Span, jobs: [Job], leaves: [Leave]) {
   require has_same_days(span.jobs, span.leaves, jobs, leaves, span.start, span.end)
   require cover_all(span.jobs, span.leaves, span.start, span.end)
   claim every day in span.start..span.end { is_accurate_on(day, span, jobs, leaves) } by {
-    prove has_same_day(day, span.jobs, span.leaves, jobs, leaves)
-    unfold has_same_day(day, span.jobs, span.leaves, jobs, leaves)
-    unfold is_accurate_on(day, span, jobs, leaves)
     filter_all(span.jobs, job => job.covers(day))
     filter_all(span.leaves, leave => leave.covers(day))
   }
@@ -127,12 +123,6 @@ proof fn parts_join(
   claim tiles(earlier + later, start, end)
   claim every span in earlier + later { lies_in(span, start, end, jobs, leaves) } by {
     prove lies_in(span, start, end, held, taken)
-    prove every day in span.start..span.end { is_accurate_on(day, span, jobs, leaves) } by {
-      prove is_accurate_on(day, span, held, taken), has_same_day(day, held, taken, jobs, leaves)
-      unfold has_same_day(day, held, taken, jobs, leaves)
-      unfold is_accurate_on(day, span, held, taken)
-      unfold is_accurate_on(day, span, jobs, leaves)
-    }
   }
 }
 

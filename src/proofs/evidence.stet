@@ -232,7 +232,6 @@ proof fn can_stand_in(
 
   age.qualifies_on_more(kept, shown, fellowship, grain)
   still_needed(shown, kept, fellowship, grain)
-  if not shown.jobs.is_empty() { prove kept.jobs.has(shown.jobs[0]) }
 }
 
 // Any choice does without a child's leave or their extension, so one of the two would be spare.
