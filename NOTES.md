@@ -7,9 +7,22 @@
    younger, for each child and at each round.
 3. **How long is a month or a year?** Taken from the calendar. Limits, caps and career ages are laid
    out from the day of the doctorate, and an extension from the child's birth. A funder that adds an
-   extension's months to the deadline instead may differ by a few days.
+   extension's months to the deadline instead may differ by a few days. That can decide a round: with
+   a doctorate on 2018-03-01, a five-year limit and a year for a child born on 2021-01-01, an age in
+   days is one over the limit on 2024-03-01.
 4. **What does the funder round?** Taken as the career age, and not the time taken off it.
 5. **Which documents are "needed"?** Taken as only those without which the round would be lost.
+6. **Is part-time parental leave a child's "actual leave"?** Taken as no, since it can only be recorded
+   as a part-time job. So two years at half time earn 365 days *and* the extension, where one whole
+   year of leave earns just one of the two. If a funder says yes, such a parent is told of a round that
+   they can't enter, and a leave needs a fraction of its own.
+7. **Will a report go to anyone but the researcher?** Taken as no. Its workings name every discounted
+   illness, even one that the documents leave out. Its ages use every discount too, so a funder who
+   sees only the documents may reach a higher age, though still an eligible one.
+8. **Should a history that looks mistaken be refused?** Taken as no, so these pass without a warning.
+   A half-time job that's entered twice counts as full time. Unemployment during a job is taken off,
+   and so is parental leave years before the child's birth. A 5% side job takes off 95% of each day
+   if the main job isn't on record.
 
 ## Rules that must always hold
 1. However my interruptions overlap, a calendar day takes at most one day off my career age, which
@@ -42,4 +55,3 @@
   shortest up, then jobs from the shortest up, and then extensions from the youngest child up.
 - A job is only documented if the round needs it, or if leaving it out would make another that's
   documented look like less work than was done.
-- The report's ages and workings use every discount, even those that the documents leave out.

@@ -81,14 +81,15 @@ grows with the square of one history's length: 500 leaves take about a second fo
 and 1,250 take about 6. It can also double with each child whose leave overlaps all the others'.
 
 ## What's proved, and what's tested
-These are proved of what `career.assess` returns, for every history and policy. The numbers are those
-of the rules in [NOTES.md](NOTES.md).
+These are proved of what `career.assess` returns, for every history and policy. The command and the
+library's `assess` both call it. The numbers are those of the rules in [NOTES.md](NOTES.md).
 
 1. A calendar day takes off at most one day, whatever overlaps. The exact age is the days since the
    doctorate, less the time away and the extensions that the policy recognizes, as far as its cap.
    It's never below zero, or above the days since the doctorate.
 2. A child who's due an extension earns either that or their leave, and no other choice for the
-   children earns more. If the policy grants both, they earn both.
+   children earns more. If the policy grants both, they earn both. Only a `parental` leave counts as
+   the child's, so part-time work for a child's sake is taken off as well as their extension.
 3. A part-time day takes off exactly one less the workload, and the clock's total is the exact sum of
    its spans. The age is rounded once, in the policy's direction and unit. Months and years end where
    the calendar says.
@@ -99,8 +100,9 @@ of the rules in [NOTES.md](NOTES.md).
    a round. This one is stated of `age.at_round`, which `assess` calls for each round.
 6. The documents are the policy's own, and the entries that they cover win the round by themselves.
    They never show less work than was done. The round is lost without any one of their leaves or
-   extensions, or without their jobs, if they have any. An illness is only among them if the round is
-   lost on the whole history less its illnesses.
+   extensions, or with none of their jobs, if they have any. That each single job is needed is only
+   tested. An illness is only among the documents if the round is lost on the whole history less its
+   illnesses, but the report's workings name it either way.
 
 To read the claims, start at `assess` in src/career.stet, and follow each `is_right`. They count in
 whole parts of a day (`Grain`, in src/fraction.stet). Most lemmas are in src/proofs/.
@@ -122,8 +124,10 @@ near the present, the turn of a century or either end of the calendar.
 without hiding some work.
 
 **Only tested,** with examples or smaller drawn inputs:
-- Reading the files, which includes that a decimal or a percentage is read exactly.
+- Reading the files, which includes that a decimal or a percentage is read exactly, and that one
+  child's name typed in two ways is refused.
 - A tie between an extension and a leave goes to the extension.
 - Which documents are left out first, apart from illness.
 - Fractions are printed in lowest terms.
 - The report's wording, that each researcher gets their own, and the command's exit codes.
+- Another project can import the library, and a long history takes seconds.
