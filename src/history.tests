@@ -31,6 +31,19 @@ test "a job has to have some work, and no more than full time" {
     == `"jobs[0].fraction": must be above 0 and at most 1`
 }
 
+test "a parental leave's fraction is written as a job's is" {
+  child = `"child": "Ada"`
+  expect refusal(child, child + `, "fraction": ` + each("0.5", `"1/2"`, `"50%"`, "1")) == "accepted"
+  expect refusal(child, child + `, "fraction": ` + each("0", `"3/2"`))
+    == `"leaves[0].fraction": must be above 0 and at most 1`
+}
+
+test "no other kind of leave has a fraction, even a whole one" {
+  kind = each(`"illness"`, `"caregiving"`, `"unemployment"`)
+  expect refusal(`"parental", "child": "Ada"`, kind + `, "fraction": ` + each(`"1/2"`, "1"))
+    == `"leaves[0]": can only have a fraction if it's parental`
+}
+
 test "an entry can last one day, but can't end before it starts" {
   expect refusal("2021-06-30", "2021-01-01") == "accepted"
   expect refusal("2021-06-30", "2020-12-31") == `"leaves[0]": ends before it starts`

@@ -50,3 +50,15 @@ pub fn aurora() -> Fellowship {
     },
   }
 }
+
+// The same limit, with rounds 365 and 516 days past it, and 6 months for giving birth.
+pub fn polaris() -> Fellowship {
+  var fellowship = aurora()
+  fellowship.name = "Polaris"
+  fellowship.rounds = [date("2026-01-01"), date("2026-06-01")]
+  fellowship.documents = []
+  fellowship.discounts.caregiving = none
+  fellowship.discounts.unemployment = Discount { documents: ["Benefit statement"] }
+  fellowship.child_extension.birth_parent = length_of("6 months")
+  fellowship
+}
