@@ -2,7 +2,7 @@ import random
 import ./age
 import ./history { Child, Researcher }
 import ./policy { Fellowship }
-import ./samples { aurora, child, date, ines, job, leave, length_of, parental }
+import ./samples { aurora, child, date, exactly, ines, job, leave, length_of, parental }
 
 // The days taken off by a round, and the children who earned an extension.
 fn outcome(
@@ -97,7 +97,7 @@ test "a long chain of overlapping leaves doesn't try every combination" {
 }
 
 // Five children's leaves are packed into ten days, against an extension of a day or two, so that
-// several choices often earn the same.
+// several choices often earn the same. They're tried whole, and with some at half time.
 test "a child only takes the leave if the extension would earn less" (seed: u64) {
   var rng = random.new(seed), researcher = ines(), fellowship = aurora()
   fellowship.child_extension.birth_parent = length_of("{1 + rng.below(2)} days")
@@ -106,6 +106,12 @@ test "a child only takes the leave if the extension would earn less" (seed: u64)
     for _ in 0..1 + rng.below(2) {
       from = 10 + rng.below(8)
       researcher.leaves.push(parental(name, "2021-01-{from}", "2021-01-{from + rng.below(3)}"))
+    }
+  }
+
+  if each(false, true) {
+    for edit taken in researcher.leaves {
+      if rng.below(2) == 0 { taken.fraction = exactly("1/2") }
     }
   }
 

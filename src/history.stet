@@ -5,7 +5,7 @@ import time { Date }
 import unicode
 import ./fraction { Fraction }
 
-// The share of full time that a job takes. Time without any work is a leave.
+// The share of full time that a job or a parental leave takes.
 pub type Workload = Fraction
   where not it.is_zero() and not it.exceeds(Fraction.one()), "must be above 0 and at most 1"
 
@@ -20,10 +20,17 @@ pub table LeaveKind | label: Str {
   unemployment      | "unemployment"
 }
 
-// Whole days away from research. It needs an end, or it would keep someone eligible forever.
-pub data Leave is Json { kind: LeaveKind, from: Date, to: Date, child: Text? }
+// Time away from research. It needs an end, or it would keep someone eligible forever.
+pub data Leave is Json {
+  kind: LeaveKind,
+  from: Date,
+  to: Date,
+  child: Text?,
+  fraction: Workload? = none,  // The share of full time that's spent away, or none for all of it.
+}
   where from <= to, "ends before it starts",
-    (kind is :parental) == (child is not none), "must name a child if, and only if, it's parental"
+    (kind is :parental) == (child is not none), "must name a child if, and only if, it's parental",
+    kind is :parental or fraction is none, "can only have a fraction if it's parental"
 
 // Many funders give a longer extension to the parent who gave birth.
 pub type Role = birth_parent | other_parent

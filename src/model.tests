@@ -2,7 +2,7 @@
 // every choice for the children. The model calls none of the library's code.
 import random { Rng }
 import time { Date }
-import ./history { Child, Job, Leave, LeaveKind, Researcher, Role }
+import ./history { Child, Job, Leave, LeaveKind, Researcher, Role, Workload }
 import ./length { Direction, Length, Rounding, Unit }
 import ./policy { ChildExtension, Discount, Discounts, Fellowship }
 import ./samples { date, exactly }
@@ -78,8 +78,7 @@ fn random_researcher(edit rng: Rng, setting: Setting) -> Researcher {
   for number in 0..rng.below(4) {
     from = random_date(edit rng, setting)
     to: Date? = if rng.below(4) == 0 { none } else { after(from, rng.below(50 * setting.stretch)) }
-    fraction = exactly("{1 + rng.below(parts_per_day)}/{parts_per_day}")
-    jobs.push(Job { title: "job {number}", from, to, fraction })
+    jobs.push(Job { title: "job {number}", from, to, fraction: random_fraction(edit rng) })
   }
 
   for number in 0..rng.below(5) {
@@ -111,7 +110,13 @@ fn random_researcher(edit rng: Rng, setting: Setting) -> Researcher {
 
 fn random_leave(edit rng: Rng, setting: Setting, kind: LeaveKind, take child: Text?) -> Leave {
   from = random_date(edit rng, setting)
-  Leave { kind, from, to: after(from, rng.below(30 * setting.stretch)), child }
+  var leave = Leave { kind, from, to: after(from, rng.below(30 * setting.stretch)), child }
+  if kind is :parental and rng.below(2) == 0 { leave.fraction = random_fraction(edit rng) }
+  leave
+}
+
+fn random_fraction(edit rng: Rng) -> Workload {
+  exactly("{1 + rng.below(parts_per_day)}/{parts_per_day}")
 }
 
 fn random_fellowship(edit rng: Rng, setting: Setting) -> Fellowship {
@@ -191,16 +196,23 @@ fn Case.earned(self, round: Date, choice: Int) -> Int {
   }
 
   workloads = @researcher.jobs.map(job => parts_in("{job.fraction}"))
+  shares = @researcher.leaves.map(leave => if leave.fraction is some(share) {
+    parts_in("{share}")
+  } else {
+    parts_per_day
+  })
+
   for day in @researcher.doctorate.through(round) {
-    if day < round { total += @away_on(day, on_leave, workloads) }
+    if day < round { total += @away_on(day, on_leave, workloads, shares) }
   }
 
   total
 }
 
-fn Case.away_on(self, day: Date, on_leave: [Text], workloads: [Int]) -> Int {
+fn Case.away_on(self, day: Date, on_leave: [Text], workloads: [Int], shares: [Int]) -> Int {
   discounts = @fellowship.discounts
-  for leave in @researcher.leaves {
+  var away = 0
+  for at, leave in @researcher.leaves {
     counts = match leave.kind {
       :parental => discounts.parental is not none and on_leave.any(name => leave.child == name)
       :illness => discounts.illness is not none
@@ -208,7 +220,7 @@ fn Case.away_on(self, day: Date, on_leave: [Text], workloads: [Int]) -> Int {
       :unemployment => discounts.unemployment is not none
     }
 
-    if counts and leave.from <= day <= leave.to { return parts_per_day }
+    if counts and leave.from <= day <= leave.to { away = max(away, shares[at]) }
   }
 
   var worked = 0
@@ -216,7 +228,8 @@ fn Case.away_on(self, day: Date, on_leave: [Text], workloads: [Int]) -> Int {
     if job.from <= day <= (job.to else day) { worked += workloads[at] }
   }
 
-  if discounts.part_time is none or worked == 0 { 0 } else { max(parts_per_day - worked, 0) }
+  if discounts.part_time is not none and worked > 0 { away += max(parts_per_day - worked, 0) }
+  min(away, parts_per_day)
 }
 
 // The parts of a day that a funder takes to have been worked, going by the jobs alone.

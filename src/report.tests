@@ -25,10 +25,22 @@ fn between(line: Str, opening: Str, closing: Str) -> Str {
 
 // What one day takes off, going by the words that are printed for it.
 fn daily_amount(cause: Str) -> Int {
-  if not cause.ends_with(" time") { return parts_per_day }
-  worked = cause.split_text(" and ")
-    .map(job => parts_in(between(job, " at ", " time").replace("full", "1")))
-  parts_per_day - worked.sum()
+  var on_leave = 0, worked = 0
+  for entry in cause.split_text(" and ") {
+    if entry.ends_with(" time") {
+      worked += parts_in(between(entry, " at ", " time").replace("full", "1"))
+    } else {
+      expect worked == 0  // Leaves come before jobs.
+      (share, rest) = entry.cut_text("-time ")
+      on_leave = max(on_leave, if rest is none { parts_per_day } else { parts_in(share) })
+    }
+  }
+
+  if worked == 0 { return on_leave }
+
+  // Jobs are only named if they take something off.
+  expect on_leave < parts_per_day and worked < parts_per_day
+  min(on_leave + parts_per_day - worked, parts_per_day)
 }
 
 fn check_workings(case: Case) {
