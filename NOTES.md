@@ -12,14 +12,10 @@
    days is one over the limit on 2024-03-01.
 4. **What does the funder round?** Taken as the career age, and not the time taken off it.
 5. **Which documents are "needed"?** Taken as only those without which the round would be lost.
-6. **Is part-time parental leave a child's "actual leave"?** Taken as no, since it can only be recorded
-   as a part-time job. So two years at half time earn 365 days *and* the extension, where one whole
-   year of leave earns just one of the two. If a funder says yes, such a parent is told of a round that
-   they can't enter, and a leave needs a fraction of its own.
-7. **Will a report go to anyone but the researcher?** Taken as no. Its workings name every discounted
+6. **Will a report go to anyone but the researcher?** Taken as no. Its workings name every discounted
    illness, even one that the documents leave out. Its ages use every discount too, so a funder who
    sees only the documents may reach a higher age, though still an eligible one.
-8. **Should a history that looks mistaken be refused?** Taken as no, so these pass without a warning.
+7. **Should a history that looks mistaken be refused?** Taken as no, so these pass without a warning.
    A half-time job that's entered twice counts as full time. Unemployment during a job is taken off,
    and so is parental leave years before the child's birth. A 5% side job takes off 95% of each day
    if the main job isn't on record.
@@ -27,11 +23,12 @@
 ## Rules that must always hold
 1. However my interruptions overlap, a calendar day takes at most one day off my career age, which
    is never below zero or above the time since my doctorate.
-2. Each child earns me the fixed extension or my actual leave, whichever helps more, and never both
-   unless the policy grants both.
-3. My part-time days are exact. Nothing is rounded until the funder's one final rounding.
+2. Each child earns me the fixed extension or my leave for them, whole or part-time, whichever helps
+   more, and never both unless the policy grants both.
+3. My days of part-time work or leave are exact. Nothing is rounded until the funder's one final
+   rounding.
 4. The round that I'm told is my last is one that I'm eligible for, and no later listed round is.
-5. Reporting another leave or another child never makes me older.
+5. Reporting another leave, whole or part-time, or another child never makes me older.
 6. The documents that I'm told to bring are enough to claim that round, and I'm not asked to
    disclose an illness that I don't need to.
 
@@ -42,7 +39,10 @@
 - A day with no job on record counts in full. Time out of work only counts as `unemployment` leave.
 - Jobs held together add up, as far as full time. A job's fraction is above 0 and at most 1.
 - A job with no `to` goes on through every future round. A leave needs a `to`, even if it's a plan.
-- A leave is whole days. Partial leave is recorded as a part-time job.
+- Only parental leave can be part-time. Any other partial leave is recorded as a part-time job.
+- A line of the workings names every claimed leave on its days, even one that a larger one covers.
+  It then names the jobs, if they fall short of full time and none of those leaves is whole.
+- A leave with a fraction below 1 is worded as "1/2-time parental leave for Ada", in lowest terms.
 - Two children's names have to differ by more than case, outer spaces or an accent's encoding. A
   leave has to name its child exactly as they're listed.
 - A child earns the whole extension at any round on or after their birth, even if that reopens a
@@ -53,5 +53,6 @@
 - A month that's too short for the starting day ends on its last day. `nearest` takes a half up.
 - When several sets of documents would do, illness is left out first, then other leave from the
   shortest up, then jobs from the shortest up, and then extensions from the youngest child up.
+  "Shortest" goes by the dates, whatever the fraction.
 - A job is only documented if the round needs it, or if leaving it out would make another that's
   documented look like less work than was done.

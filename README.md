@@ -44,8 +44,13 @@ marked ? can be left out.
 |-|-|
 | `name`, `doctorate` | The clock starts on the date of the doctorate. |
 | `jobs`? | Each has `title`, `from`, `to`? and `fraction`, such as `0.6`, `"60%"`, `"3/5"` or `"22.5/37.5"`. |
-| `leaves`? | Each has `from`, `to` and a `kind`: `parental`, `illness`, `caregiving` or `unemployment`. Parental leave also names its `child`. |
+| `leaves`? | Each has `from`, `to` and a `kind`: `parental`, `illness`, `caregiving` or `unemployment`. Parental leave also names its `child`, and has a `fraction`?, written as a job's is: the share of full time that's spent **away**, or 1 if it's left out. |
 | `children`? | Each has `name`, `born` (or the day of adoption), and the researcher's `role`: `birth_parent` or `other_parent`. |
+
+**Record part-time parental leave as leave,** with its `fraction`, since a part-time job is never taken
+as a child's. Record the job at its contracted fraction, as if there were no leave. The leave's share
+and the jobs' shortfall add up, as far as a whole day, so half-time leave from an 80% job takes off 7/10
+of each day. Where leaves overlap, only the largest share among those that are claimed counts.
 
 | A fellowship's | |
 |-|-|
@@ -53,7 +58,7 @@ marked ? can be left out.
 | `limit` | The greatest rounded age that's still eligible. |
 | `rounding` | A `direction` (`down`, `up` or `nearest`) and a `unit` (`days`, `months` or `years`). |
 | `documents`? | What every applicant sends. |
-| `discounts`? | Which kinds of leave stop the clock, and whether `part_time` slows it. Each has its `documents`?. |
+| `discounts`? | Which kinds of leave are taken off, and whether `part_time` jobs slow the clock. Part-time leave goes by `parental` alone. Each has its `documents`?. |
 | `child_extension`? | A length for a `birth_parent`? and an `other_parent`?, and its `documents`?. With `"before_doctorate": true`, earlier children earn it too. With `"adds_to_leave": true`, a child earns both it and the leave. |
 | `max_discount`? | The most that's taken off in all, extensions included. |
 

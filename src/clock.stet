@@ -15,8 +15,7 @@ pub data Timeline { spans: List<Span>, days_away: Fraction }
 pub fn Span.first_day(self) -> Date { Date.from_day_number(@start) }
 pub fn Span.last_day(self) -> Date { Date.from_day_number(@end - 1) }
 
-// The part of each day that doesn't count. Jobs held together add up, as far as full time. A day
-// with nothing on record counts in full, so a hole in a history earns nothing.
+// The part of each day that doesn't count. Leave and the jobs' shortfall add up, as far as a day.
 pub fn Span.share_away(self) -> Fraction {
   claim result.top() <= result.bottom()
   claim if not @leaves.is_empty() { result.equals(1, 1) }
@@ -24,7 +23,29 @@ pub fn Span.share_away(self) -> Fraction {
     if suits(grain, @jobs) { result.is_exactly(daily_parts(self, grain), grain) }
   }
 
-  if not @leaves.is_empty() { return Fraction.one() }
+  if @leaves.is_empty() { return @shortfall() }
+  if @has_whole_leave() { return Fraction.one() }
+
+  total = @leave_share().plus(@shortfall())
+  if total.exceeds(Fraction.one()) { Fraction.one() } else { total }
+}
+
+pub fn Span.has_whole_leave(self) -> Bool { @leaves.any(leave => not leave.is_part_time()) }
+
+// Leaves that overlap may be the same hours, as for twins, so only the largest counts.
+fn Span.leave_share(self) -> Fraction {
+  var largest = Fraction.zero()
+  for leave in @leaves {
+    share = leave.share()
+    if share.exceeds(largest) { largest = share }
+  }
+
+  largest
+}
+
+// How far the jobs, added up, fall short of full time. A day with no job on record counts in full,
+// so a hole in a history earns nothing.
+pub fn Span.shortfall(self) -> Fraction {
   if @jobs.is_empty() { return Fraction.zero() }
 
   var workload = Fraction.zero()

@@ -64,7 +64,15 @@ fn is_child_listed(leave: Leave, children: [Child]) -> Bool {
 pub fn Leave.is_for(self, child_name: Str) -> Bool { @child is some(name) and name == child_name }
 
 pub fn Leave.description(self) -> Text {
-  if @child is some(name) { "{@kind.label} for {name}" } else { "{@kind.label}" }
+  label = if @is_part_time() { "{@share()}-time {@kind.label}" } else { "{@kind.label}" }
+  if @child is some(name) { "{label} for {name}" } else { label }
+}
+
+// The part of each day that's spent away.
+pub fn Leave.share(self) -> Fraction { @fraction else Fraction.one() }
+
+pub fn Leave.is_part_time(self) -> Bool {
+  @fraction is some(share) and Fraction.one().exceeds(share)
 }
 
 pub fn Job.description(self) -> Text {

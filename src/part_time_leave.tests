@@ -4,7 +4,7 @@ import ./career
 import ./history { Leave, Researcher }
 import ./policy { Fellowship }
 import ./report
-import ./samples { child, ines, job, leave, polaris }
+import ./samples { child, ines, job, leave, parental, polaris }
 
 // Leave through 2022 and 2023, which is 730 days.
 fn two_years(name: Str, fraction: Str) -> Leave {
@@ -82,6 +82,11 @@ test "the workings name a job beside a leave only if its shortfall is taken off"
     .contains("-365  2022-01-01 to 2022-12-31, parental leave for Ada\n")
 }
 
+test "the workings name each claimed leave, even under a larger one" {
+  expect printed(with_job_and_illness("80%"))
+    .contains("-31  2023-03-01 to 2023-03-31, 1/2-time parental leave for Ada and illness\n")
+}
+
 test "part-time leave is discounted as parental leave, and not as part-time work" {
   var no_part_time = polaris(), no_parental = polaris()
   no_part_time.discounts.part_time = none
@@ -100,7 +105,7 @@ test "twins' part-time leaves on the same days don't add up" {
 
 test "a child's whole and part-time leaves are weighed against the extension together" {
   var researcher = with_ada("20%")
-  researcher.leaves.push(samples.parental("Ada", "2024-01-01", "2024-02-29"))
+  researcher.leaves.push(parental("Ada", "2024-01-01", "2024-02-29"))
 
   // Neither 146 days nor 60 would beat the extension alone.
   expect ages(researcher) == ["1986", "2137"]

@@ -90,11 +90,12 @@ fn workings(found: CareerAge, fellowship: Fellowship) -> List<Text> {
 }
 
 fn cause(span: Span) -> Text {
-  if not span.leaves.is_empty() {
-    return span.leaves.map(leave => leave.description()).join(" and ")
+  var causes = span.leaves.map(leave => leave.description())
+  if not span.has_whole_leave() and not span.shortfall().is_zero() {
+    causes.append(span.jobs.map(job => job.description()))
   }
 
-  span.jobs.map(job => job.description()).join(" and ")
+  causes.join(" and ")
 }
 
 fn document_list(evidence: [Evidence]) -> List<Text> {
