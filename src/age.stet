@@ -46,7 +46,7 @@ pub spec fn CareerAge.adds_up(self, fellowship: Fellowship) -> Bool {
     and fellowship.rounding.gives(@rounded, @days, doctorate)
     and @is_eligible == (@rounded.days(doctorate) <= fellowship.limit.days(doctorate))
     and every grain: Grain {
-      if clock.suits(grain, @claimed.jobs) {
+      if @claimed.fits(grain) {
         @days.is_exactly(exact_age(@claimed, fellowship, grain), grain)
       }
     }
@@ -124,8 +124,7 @@ pub proof fn reporting_more_never_hurts(
       and at_round(after, fellowship, round) returns some(now) {
     less = grounds.recognized(before, fellowship, round)
     more = grounds.recognized(after, fellowship, round)
-    grain = clock.grain_for(more.jobs)
-    clock.some_grain_suits(more.jobs)
+    grain = more.grain()
     more_is_recognized(before, after, fellowship, round, grain)
     no_older_on_more(was, less, now, more, fellowship, grain)
     fraction.parts_compare(now.days, was.days, grain)
@@ -138,9 +137,7 @@ pub fn on_grounds(offered: Grounds, fellowship: Fellowship) -> CareerAge {
   claim fellowship.child_extension.adds_to_leave or result.earns_once_per_child()
   claim result.is_right(offered, fellowship)
   claim every grain: Grain {
-    if clock.suits(grain, offered.jobs) {
-      result.is_eligible == qualifies(offered, fellowship, grain)
-    }
+    if offered.fits(grain) { result.is_eligible == qualifies(offered, fellowship, grain) }
   } by {
     eligible_if_qualified(result, offered, fellowship, grain)
   }

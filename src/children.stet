@@ -33,7 +33,7 @@ pub spec fn is_choice(claimed: Grounds, offered: Grounds) -> Bool {
 pub spec fn is_best(claimed: Grounds, offered: Grounds) -> Bool {
   every grain: Grain {
     every choice: Choice {
-      if clock.suits(grain, offered.jobs) {
+      if offered.fits(grain) {
         worth(offered, choice.on_leave, grain) <= claimed.earned(grain)
       }
     }

@@ -2,7 +2,7 @@
 // and runs through each at one speed. A day is in just one span, so it can't be taken off twice.
 import time { Date, DayNumber }
 import ./fraction { Fraction, Grain }
-import ./history { Job, Leave }
+import ./history { Job, Leave, Workload }
 
 part proofs/clock
 
@@ -18,9 +18,9 @@ pub fn Span.last_day(self) -> Date { Date.from_day_number(@end - 1) }
 // The part of each day that doesn't count. Leave and the jobs' shortfall add up, as far as a day.
 pub fn Span.share_away(self) -> Fraction {
   claim result.top() <= result.bottom()
-  claim if not @leaves.is_empty() { result.equals(1, 1) }
+  claim if @has_whole_leave() { result.equals(1, 1) }
   claim every grain: Grain {
-    if suits(grain, @jobs) { result.is_exactly(daily_parts(self, grain), grain) }
+    if @fits(grain) { result.is_exactly(daily_parts(self, grain), grain) }
   }
 
   if @leaves.is_empty() { return @shortfall() }
@@ -34,8 +34,18 @@ pub fn Span.has_whole_leave(self) -> Bool { @leaves.any(leave => not leave.is_pa
 
 // Leaves that overlap may be the same hours, as for twins, so only the largest counts.
 fn Span.leave_share(self) -> Fraction {
+  claim every grain: Grain {
+    if @fits(grain) { result.is_exactly(largest_share(@leaves, grain), grain) }
+  }
+
   var largest = Fraction.zero()
-  for leave in @leaves {
+  for at, leave in @leaves {
+    invariant every grain: Grain {
+      if @fits(grain) {
+        largest.is_exactly(largest_share(@leaves[..at], grain), grain)
+      }
+    }
+
     share = leave.share()
     if share.exceeds(largest) { largest = share }
   }
@@ -46,12 +56,17 @@ fn Span.leave_share(self) -> Fraction {
 // How far the jobs, added up, fall short of full time. A day with no job on record counts in full,
 // so a hole in a history earns nothing.
 pub fn Span.shortfall(self) -> Fraction {
+  claim result.top() <= result.bottom()
+  claim every grain: Grain {
+    if @fits(grain) { result.is_exactly(shortfall(@jobs, grain), grain) }
+  }
+
   if @jobs.is_empty() { return Fraction.zero() }
 
   var workload = Fraction.zero()
   for at, job in @jobs {
     invariant every grain: Grain {
-      if suits(grain, @jobs) { workload.is_exactly(worked(@jobs[..at], grain), grain) }
+      if @fits(grain) { workload.is_exactly(worked(@jobs[..at], grain), grain) }
     }
 
     workload = workload.plus(job.fraction)
@@ -66,7 +81,7 @@ pub fn Span.days_away(self) -> Fraction {
   }
 
   claim every grain: Grain {
-    if suits(grain, @jobs) { result.is_exactly(@parts_away(grain), grain) }
+    if @fits(grain) { result.is_exactly(@parts_away(grain), grain) }
   }
 
   @share_away().times(@end - @start)
@@ -84,7 +99,7 @@ pub fn run(jobs: [Job], leaves: [Leave], start: DayNumber, end: DayNumber) -> Ti
 
   // The total is exactly that of the days, taken one at a time, and also that of the spans.
   claim every grain: Grain {
-    if suits(grain, jobs) {
+    if suits(grain, jobs, leaves) {
       result.days_away.is_exactly(away_between(start, end, jobs, leaves, grain), grain)
         and result.adds_up(grain)
     }
@@ -96,7 +111,7 @@ pub fn run(jobs: [Job], leaves: [Leave], start: DayNumber, end: DayNumber) -> Ti
     // The spans so far have taken off no more than their days.
     invariant days_away.is_at_most(day_after(spans[..at], start) - start)
     invariant every grain: Grain {
-      if suits(grain, jobs) {
+      if suits(grain, jobs, leaves) {
         days_away.is_exactly(
           away_between(start, day_after(spans[..at], start), jobs, leaves, grain),
           grain,
@@ -113,7 +128,7 @@ pub fn run(jobs: [Job], leaves: [Leave], start: DayNumber, end: DayNumber) -> Ti
     }
 
     prove every grain: Grain {
-      if suits(grain, jobs) { suits(grain, span.jobs) }
+      if suits(grain, jobs, leaves) { span.fits(grain) }
     }
 
     in_span = span.days_away()
@@ -218,10 +233,12 @@ pub spec fn is_accurate_on(day: DayNumber, span: Span, jobs: [Job], leaves: [Lea
     and span.leaves == leaves.filter(leave => leave.covers(day))
 }
 
-// Whether each job's fraction is a whole number of this grain's parts.
-pub spec fn suits(grain: Grain, jobs: [Job]) -> Bool {
-  every job in jobs { job.fraction.fits(grain) }
+// Whether each entry's fraction is a whole number of this grain's parts.
+pub spec fn suits(grain: Grain, jobs: [Job], leaves: [Leave]) -> Bool {
+  (every job in jobs { job.fraction.fits(grain) }) and every leave in leaves { leave.fits(grain) }
 }
+
+pub spec fn Span.fits(self, grain: Grain) -> Bool { suits(grain, @jobs, @leaves) }
 
 // What's taken off from `start` up to but not including `end`, a day at a time.
 pub spec fn away_between(
@@ -237,12 +254,11 @@ pub spec fn away_between(
   away_between(start, end - 1, jobs, leaves, grain) + away_on(end - 1, jobs, leaves, grain)
 }
 
-// A day of leave is taken off whole, and any other by as much as its jobs fall short of full time.
+// A day loses its largest share of leave and its jobs' shortfall, as far as the whole day.
 pub spec fn away_on(day: DayNumber, jobs: [Job], leaves: [Leave], grain: Grain) -> Int {
   claim 0 <= result <= grain.per_day
 
-  if is_on_leave(day, leaves) { return grain.per_day }
-  shortfall_on(day, jobs, grain)
+  min(leave_on(day, leaves, grain) + shortfall_on(day, jobs, grain), grain.per_day)
 }
 
 pub spec fn shortfall_on(day: DayNumber, jobs: [Job], grain: Grain) -> Int {
@@ -253,8 +269,25 @@ pub spec fn shortfall_on(day: DayNumber, jobs: [Job], grain: Grain) -> Int {
   shortfall(jobs.filter(job => job.covers(day)), grain)
 }
 
-pub spec fn is_on_leave(day: DayNumber, leaves: [Leave]) -> Bool {
-  any leave in leaves { leave.covers(day) }
+pub spec fn leave_on(day: DayNumber, leaves: [Leave], grain: Grain) -> Int {
+  opaque
+
+  claim result >= 0
+  claim every leave in leaves {
+    if leave.covers(day) { leave.parts(grain) <= result }
+  }
+
+  claim result == 0 or any leave in leaves { leave.covers(day) and leave.parts(grain) == result }
+
+  largest_share(leaves.filter(leave => leave.covers(day)), grain)
+}
+
+spec fn largest_share(taken: [Leave], grain: Grain) -> Int {
+  claim result >= 0, every leave in taken { leave.parts(grain) <= result }
+  claim result == 0 or any leave in taken { leave.parts(grain) == result }
+
+  last = taken.last() else return 0
+  max(largest_share(taken[..taken.size - 1], grain), last.parts(grain))
 }
 
 pub spec fn shortfall(held: [Job], grain: Grain) -> Int {
@@ -266,7 +299,7 @@ pub spec fn shortfall(held: [Job], grain: Grain) -> Int {
 spec fn worked(held: [Job], grain: Grain) -> Int { held.sum(job => job.fraction.parts(grain)) }
 
 spec fn daily_parts(span: Span, grain: Grain) -> Int {
-  if span.leaves.is_empty() { shortfall(span.jobs, grain) } else { grain.per_day }
+  min(largest_share(span.leaves, grain) + shortfall(span.jobs, grain), grain.per_day)
 }
 
 pub spec fn Span.parts_away(self, grain: Grain) -> Int {
@@ -274,6 +307,6 @@ pub spec fn Span.parts_away(self, grain: Grain) -> Int {
 }
 
 pub spec fn Timeline.adds_up(self, grain: Grain) -> Bool {
-  @spans.all(span => suits(grain, span.jobs))
+  @spans.all(span => span.fits(grain))
     and @days_away.is_exactly(@spans.sum(span => span.parts_away(grain)), grain)
 }

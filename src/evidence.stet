@@ -32,7 +32,7 @@ pub spec fn is_right(evidence: [Evidence], offered: Grounds, fellowship: Fellows
   shown = documented(evidence, offered)
   evidence.first()?.subject == :application
     and (every item in evidence { item.has_its_documents(fellowship) })
-    and is_just_enough(shown, offered, fellowship, clock.grain_for(offered.jobs))
+    and is_just_enough(shown, offered, fellowship, offered.grain())
     and (fellowship.child_extension.adds_to_leave or children.never_both(shown))
 }
 
@@ -119,7 +119,6 @@ pub fn needed(offered: Grounds, fellowship: Fellowship) -> List<Evidence> {
   require is_enough(offered, fellowship)
   claim is_right(result, offered, fellowship)
 
-  proof clock.some_grain_suits(offered.jobs)
   kept = essential(offered, fellowship)
   spec essentials = kept
   var evidence: List<Evidence> = [
@@ -150,7 +149,7 @@ pub fn needed(offered: Grounds, fellowship: Fellowship) -> List<Evidence> {
   }
 
   proof {
-    grain = clock.grain_for(offered.jobs)
+    grain = offered.grain()
     can_stand_in(documented(evidence, offered), essentials, offered, fellowship, grain)
     no_child_is_shown_twice(documented(evidence, offered), offered, fellowship, grain)
   }
@@ -161,8 +160,8 @@ pub fn needed(offered: Grounds, fellowship: Fellowship) -> List<Evidence> {
 // Drops each ground that the researcher is still eligible without, starting with the most private.
 // One pass is enough, since dropping a ground never makes another one less needed.
 fn essential(offered: Grounds, fellowship: Fellowship) -> Grounds {
-  spec grain = clock.grain_for(offered.jobs)
-  proved require clock.suits(grain, offered.jobs), qualifies(offered, fellowship, grain)
+  spec grain = offered.grain()
+  proved require offered.fits(grain), qualifies(offered, fellowship, grain)
   claim is_just_enough(result, offered, fellowship, grain)
 
   var kept = copy offered
@@ -177,6 +176,7 @@ fn essential(offered: Grounds, fellowship: Fellowship) -> Grounds {
     invariant has_leaves_settled(kept, at, offered, fellowship, grain)
 
     spec before = kept
+    prove Grounds { ..kept, leaves: kept.leaves.without(at) }.fits(grain)  // Shortens the search.
     drop_if_spare(edit kept, fellowship, trial => _ = trial.leaves.remove(at))
     proof a_leave_is_settled(before, kept, at, sorted, offered, fellowship, grain)
   }
@@ -191,7 +191,7 @@ fn essential(offered: Grounds, fellowship: Fellowship) -> Grounds {
     spec before = kept
     fewer = without_job(kept, job)
     spec trial = fewer
-    prove clock.suits(grain, fewer.jobs)
+    prove fewer.fits(grain)
     if is_enough(fewer, fellowship) { kept = fewer }
     proof a_job_is_settled(before, trial, kept, jobs[..at + 1], after_leaves, fellowship, grain)
   }
@@ -217,7 +217,7 @@ fn drop_if_spare(edit kept: Grounds, fellowship: Fellowship, drop: fn(edit Groun
 
 fn is_enough(offered: Grounds, fellowship: Fellowship) -> Bool {
   claim every grain: Grain {
-    if clock.suits(grain, offered.jobs) { result == qualifies(offered, fellowship, grain) }
+    if offered.fits(grain) { result == qualifies(offered, fellowship, grain) }
   }
 
   age.on_grounds(offered, fellowship).is_eligible
@@ -228,7 +228,7 @@ fn without_job(kept: Grounds, job: Job) -> Grounds {
   claim result == Grounds { ..kept, jobs: result.jobs }
   claim every each in result.jobs { kept.jobs.has(each) and each != job }
   claim every grain: Grain {
-    if clock.suits(grain, kept.jobs) { result.is_within(kept, grain) }
+    if kept.fits(grain) { result.is_within(kept, grain) }
   }
 
   spans = clock.run(kept.jobs, [], kept.doctorate.day_number(), kept.round.day_number()).spans
@@ -246,7 +246,7 @@ fn without_job(kept: Grounds, job: Job) -> Grounds {
 
   fewer = Grounds { ..kept, jobs: kept.jobs.filter(each => not left_out.has(each)) }
   prove every grain: Grain {
-    if clock.suits(grain, kept.jobs) { fewer.is_within(kept, grain) }
+    if kept.fits(grain) { fewer.is_within(kept, grain) }
   } by {
     no_work_is_hidden(left_out, kept, spans, grain)
   }

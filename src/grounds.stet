@@ -88,10 +88,21 @@ pub spec fn Grounds.has_timeline(self, timeline: Timeline) -> Bool {
     and (every span in timeline.spans { clock.is_accurate(span, @jobs, @leaves) })
     and (every span in timeline.spans { span.leaves.all(leave => @leaves.has(leave)) })
     and every grain: Grain {
-      if clock.suits(grain, @jobs) {
+      if @fits(grain) {
         timeline.days_away.is_exactly(@parts_away(grain), grain) and timeline.adds_up(grain)
       }
     }
+}
+
+pub spec fn Grounds.fits(self, grain: Grain) -> Bool { clock.suits(grain, @jobs, @leaves) }
+
+// There's always such a grain, so a claim about every one that fits is never about nothing.
+pub spec fn Grounds.grain(self) -> Grain {
+  opaque
+
+  claim @fits(result) by { clock.some_grain_suits(@jobs, @leaves) }
+
+  clock.grain_for(@jobs, @leaves)
 }
 
 pub spec fn Grounds.parts_away(self, grain: Grain) -> Int {

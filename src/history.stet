@@ -3,7 +3,7 @@
 import json { Json }
 import time { Date }
 import unicode
-import ./fraction { Fraction }
+import ./fraction { Fraction, Grain }
 
 // The share of full time that a job or a parental leave takes.
 pub type Workload = Fraction
@@ -69,9 +69,27 @@ pub fn Leave.description(self) -> Text {
 }
 
 // The part of each day that's spent away.
-pub fn Leave.share(self) -> Fraction { @fraction else Fraction.one() }
+pub fn Leave.share(self) -> Fraction {
+  claim every grain: Grain {
+    if @fits(grain) { result.is_exactly(@parts(grain), grain) }
+  }
+
+  @fraction else Fraction.one()
+}
+
+pub spec fn Leave.parts(self, grain: Grain) -> Int {
+  if @fraction is some(share) { share.parts(grain) } else { grain.per_day }
+}
+
+pub spec fn Leave.fits(self, grain: Grain) -> Bool {
+  @fraction is not some(share) or share.fits(grain)
+}
 
 pub fn Leave.is_part_time(self) -> Bool {
+  claim every grain: Grain {
+    if @fits(grain) { result == (@parts(grain) < grain.per_day) }
+  }
+
   @fraction is some(share) and Fraction.one().exceeds(share)
 }
 

@@ -24,7 +24,7 @@ proof fn eligible_if_qualified(
   fellowship: Fellowship,
   grain: Grain,
 ) {
-  require age.is_right(offered, fellowship), clock.suits(grain, offered.jobs)
+  require age.is_right(offered, fellowship), offered.fits(grain)
   claim age.is_eligible == qualifies(offered, fellowship, grain)
 
   prove any choice: Choice { age.claimed == allowed(offered, choice, fellowship) } by {
@@ -42,7 +42,7 @@ proof fn eligible_if_qualified(
 }
 
 proof fn eligible_if_within_limit(age: CareerAge, fellowship: Fellowship, grain: Grain) {
-  require age.adds_up(fellowship), clock.suits(grain, age.claimed.jobs)
+  require age.adds_up(fellowship), age.claimed.fits(grain)
   claim age.is_eligible == meets_limit(age.claimed, fellowship, grain)
 
   start = age.claimed.doctorate
@@ -70,7 +70,7 @@ proof fn earns_the_most(
   fellowship: Fellowship,
   grain: Grain,
 ) {
-  require age.is_right(offered, fellowship), clock.suits(grain, offered.jobs)
+  require age.is_right(offered, fellowship), offered.fits(grain)
   claim allowed(offered, choice, fellowship).earned(grain) <= age.claimed.earned(grain)
 
   unfold children.worth(offered, choice.on_leave, grain)
@@ -228,7 +228,7 @@ proof fn no_older_on_more(
   grain: Grain,
 ) {
   require was.is_right(less, fellowship), now.is_right(more, fellowship)
-  require less.is_within(more, grain), less.jobs == more.jobs, clock.suits(grain, more.jobs)
+  require less.is_within(more, grain), less.jobs == more.jobs, more.fits(grain)
   claim was.days.fits(grain), now.days.fits(grain), now.days.parts(grain) <= was.days.parts(grain)
 
   prove every choice: Choice {

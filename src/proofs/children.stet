@@ -4,7 +4,7 @@ part of children
 
 spec fn is_priced(plan: Plan, offered: Grounds) -> Bool {
   every grain: Grain {
-    if clock.suits(grain, offered.jobs) {
+    if offered.fits(grain) {
       plan.earned.is_exactly(worth(offered, plan.on_leave, grain), grain)
     }
   }
@@ -24,7 +24,7 @@ spec fn are_sound(plans: [Plan], offered: Grounds) -> Bool {
 
 spec fn is_no_worse(on_leave: [Text], other: [Text], offered: Grounds) -> Bool {
   every grain: Grain {
-    if clock.suits(grain, offered.jobs) {
+    if offered.fits(grain) {
       worth(offered, other, grain) <= worth(offered, on_leave, grain)
     }
   }
@@ -88,9 +88,7 @@ spec fn can_match_all(plans: [Plan], offered: Grounds, undecided: [Extension]) -
 
   every grain: Grain {
     every choice: Choice {
-      if clock.suits(grain, offered.jobs) {
-        one_can_match(plans, choice, offered, undecided, grain)
-      }
+      if offered.fits(grain) { one_can_match(plans, choice, offered, undecided, grain) }
     }
   }
 }
@@ -119,7 +117,7 @@ proof fn last_plan_is_best(plans: [Plan], offered: Grounds) {
 
   prove every grain: Grain {
     every choice: Choice {
-      if clock.suits(grain, offered.jobs) {
+      if offered.fits(grain) {
         worth(offered, choice.on_leave, grain) <= under(offered, plans[0].on_leave).earned(grain)
       }
     }
@@ -138,8 +136,7 @@ proof fn a_winner_has_leave(plan: Plan, switched: Plan, offered: Grounds, child:
   require switched.on_leave == plan.on_leave + [child], switched.earned.exceeds(plan.earned)
   claim is_sound(switched, offered)
 
-  grain = clock.grain_for(offered.jobs)
-  clock.some_grain_suits(offered.jobs)
+  grain = offered.grain()
   if not has_leave(child, offered.leaves) {
     no_leave_gains_nothing(offered, plan.on_leave, child, grain)
   }
@@ -164,7 +161,7 @@ proof fn branches_can_match(
 
   prove every grain: Grain {
     every choice: Choice {
-      if clock.suits(grain, offered.jobs) {
+      if offered.fits(grain) {
         one_can_match(candidates, choice, offered, undecided[1..], grain)
       }
     }
@@ -183,7 +180,7 @@ proof fn a_branch_can_match(
   undecided: [Extension],
   grain: Grain,
 ) {
-  require not undecided.is_empty(), clock.suits(grain, offered.jobs)
+  require not undecided.is_empty(), offered.fits(grain)
   require can_match(plan, choice, offered, undecided, grain)
   require is_branched(plan, candidates, offered, undecided[0].child)
   claim one_can_match(candidates, choice, offered, undecided[1..], grain)
@@ -228,7 +225,7 @@ proof fn rivals_can_match(
 
   prove every grain: Grain {
     every choice: Choice {
-      if clock.suits(grain, offered.jobs) { one_can_match(kept, choice, offered, undecided, grain) }
+      if offered.fits(grain) { one_can_match(kept, choice, offered, undecided, grain) }
     }
   } by {
     if plans.first_where(each => can_match(each, choice, offered, undecided, grain)) is some(plan)
@@ -248,7 +245,7 @@ proof fn a_rival_can_match(
   grain: Grain,
 ) {
   require is_sound(plan, offered), is_rival(rival, plan, offered, overlapping)
-  require has_every_overlap(overlapping, offered, undecided), clock.suits(grain, offered.jobs)
+  require has_every_overlap(overlapping, offered, undecided), offered.fits(grain)
   require can_match(plan, choice, offered, undecided, grain)
   claim can_match(rival, choice, offered, undecided, grain)
 
@@ -282,36 +279,48 @@ proof fn gains_no_more(offered: Grounds, plan: [Text], rival: [Text], later: [Te
     <= worth(offered, rival + later, grain) - worth(offered, rival, grain)
 
   prove every day: DayNumber {
-    Int(stops_on(day, offered, plan + later)) + Int(stops_on(day, offered, rival))
-      <= Int(stops_on(day, offered, rival + later)) + Int(stops_on(day, offered, plan))
+    away_on(day, offered, plan + later, grain) + away_on(day, offered, rival, grain)
+      <= away_on(day, offered, rival + later, grain) + away_on(day, offered, plan, grain)
   } by {
-    stops_for_either(day, offered, plan, later)
-    stops_for_either(day, offered, rival, later)
-    prove if stops_on(day, offered, rival) and stops_on(day, offered, later) {
-      stops_on(day, offered, plan)
-    }
+    leave_is_the_larger(day, offered, plan, later, grain)
+    leave_is_the_larger(day, offered, rival, later, grain)
+
+    // Leave that both the rival and the later children have on this day is in the plan too.
+    prove min(leave_on(day, offered, rival, grain), leave_on(day, offered, later, grain))
+      <= leave_on(day, offered, plan, grain)
   }
 
   pairs_compare(offered, plan + later, rival, rival + later, plan, grain)
 }
 
-spec fn stops_on(day: DayNumber, offered: Grounds, on_leave: [Text]) -> Bool {
-  claim result == clock.is_on_leave(day, under(offered, on_leave).leaves)
-
-  any leave in offered.leaves {
-    leave.covers(day) and not is_forgone(leave, offered, on_leave)
+spec fn leave_on(day: DayNumber, offered: Grounds, on_leave: [Text], grain: Grain) -> Int {
+  claim every leave in offered.leaves {
+    if leave.covers(day) and not is_forgone(leave, offered, on_leave) {
+      leave.parts(grain) <= result
+    }
   }
+
+  claim result == 0 or any leave in offered.leaves {
+    leave.covers(day) and not is_forgone(leave, offered, on_leave) and leave.parts(grain) == result
+  }
+
+  clock.leave_on(day, under(offered, on_leave).leaves, grain)
 }
 
-proof fn stops_for_either(day: DayNumber, offered: Grounds, a: [Text], b: [Text]) {
-  claim stops_on(day, offered, a + b) == (stops_on(day, offered, a) or stops_on(day, offered, b))
+spec fn away_on(day: DayNumber, offered: Grounds, on_leave: [Text], grain: Grain) -> Int {
+  clock.away_on(day, offered.jobs, under(offered, on_leave).leaves, grain)
+}
+
+proof fn leave_is_the_larger(day: DayNumber, offered: Grounds, a: [Text], b: [Text], grain: Grain) {
+  claim leave_on(day, offered, a + b, grain)
+    == max(leave_on(day, offered, a, grain), leave_on(day, offered, b, grain))
 }
 
 // Two choices together earn no more than two others, if that's so of each day and each extension.
 proof fn pairs_compare(offered: Grounds, a: [Text], b: [Text], c: [Text], d: [Text], grain: Grain) {
   require every day: DayNumber {
-    Int(stops_on(day, offered, a)) + Int(stops_on(day, offered, b))
-      <= Int(stops_on(day, offered, c)) + Int(stops_on(day, offered, d))
+    away_on(day, offered, a, grain) + away_on(day, offered, b, grain)
+      <= away_on(day, offered, c, grain) + away_on(day, offered, d, grain)
   }
 
   require every each in offered.extensions {
@@ -369,8 +378,8 @@ proof fn days_compare(
   grain: Grain,
 ) {
   require every day: DayNumber {
-    Int(stops_on(day, offered, a)) + Int(stops_on(day, offered, b))
-      <= Int(stops_on(day, offered, c)) + Int(stops_on(day, offered, d))
+    away_on(day, offered, a, grain) + away_on(day, offered, b, grain)
+      <= away_on(day, offered, c, grain) + away_on(day, offered, d, grain)
   }
 
   decreases end - offered.doctorate.day_number()
@@ -379,8 +388,8 @@ proof fn days_compare(
 
   if offered.doctorate.day_number() < end {
     days_compare(offered, end - 1, a, b, c, d, grain)
-    prove Int(stops_on(end - 1, offered, a)) + Int(stops_on(end - 1, offered, b))
-      <= Int(stops_on(end - 1, offered, c)) + Int(stops_on(end - 1, offered, d))
+    prove away_on(end - 1, offered, a, grain) + away_on(end - 1, offered, b, grain)
+      <= away_on(end - 1, offered, c, grain) + away_on(end - 1, offered, d, grain)
   }
 }
 

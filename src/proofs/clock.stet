@@ -1,28 +1,38 @@
 part of clock
 
-// So a claim about every grain that suits the jobs is never about nothing.
-pub proof fn some_grain_suits(jobs: [Job]) {
-  claim suits(grain_for(jobs), jobs)
+pub proof fn some_grain_suits(jobs: [Job], leaves: [Leave]) {
+  claim suits(grain_for(jobs, leaves), jobs, leaves)
 
-  prove every job in jobs { job.fraction.fits(grain_for(jobs)) } by {
-    fraction.has_parts(job.fraction, job.fraction.top() * other_bottoms(jobs, job), grain_for(jobs))
+  grain = grain_for(jobs, leaves)
+  shares = shares_of(jobs, leaves)
+  prove every share in shares { share.fits(grain) } by {
+    fraction.has_parts(share, share.top() * other_bottoms(shares, share), grain)
   }
+
+  prove every job in jobs { shares.has(job.fraction) }
+  prove every leave in leaves { leave.fraction is not some(share) or shares.has(share) }
 }
 
-pub spec fn grain_for(jobs: [Job]) -> Grain { Grain { per_day: all_bottoms(jobs) } }
+pub spec fn grain_for(jobs: [Job], leaves: [Leave]) -> Grain {
+  Grain { per_day: all_bottoms(shares_of(jobs, leaves)) }
+}
 
-spec fn all_bottoms(jobs: [Job]) -> Int {
+spec fn shares_of(jobs: [Job], leaves: [Leave]) -> [Workload] {
+  jobs.map(job => job.fraction) + leaves.filter_map(leave => leave.fraction)
+}
+
+spec fn all_bottoms(shares: [Workload]) -> Int {
   claim result > 0
 
-  if jobs.is_empty() { 1 } else { jobs[0].fraction.bottom() * all_bottoms(jobs[1..]) }
+  if shares.is_empty() { 1 } else { shares[0].bottom() * all_bottoms(shares[1..]) }
 }
 
-spec fn other_bottoms(jobs: [Job], job: Job) -> Int {
-  claim if jobs.has(job) { result * job.fraction.bottom() == all_bottoms(jobs) }
+spec fn other_bottoms(shares: [Workload], share: Workload) -> Int {
+  claim if shares.has(share) { result * share.bottom() == all_bottoms(shares) }
 
-  if jobs.is_empty() { return 1 }
-  if jobs[0] == job { return all_bottoms(jobs[1..]) }
-  jobs[0].fraction.bottom() * other_bottoms(jobs[1..], job)
+  if shares.is_empty() { return 1 }
+  if shares[0] == share { return all_bottoms(shares[1..]) }
+  shares[0].bottom() * other_bottoms(shares[1..], share)
 }
 
 spec fn day_after(spans: [Span], start: DayNumber) -> DayNumber {
@@ -143,7 +153,7 @@ proof fn span_is_its_days(
   if span.start < end {
     span_is_its_days(span, start, end - 1, jobs, leaves, grain)
     prove is_accurate_on(end - 1, span, jobs, leaves)
-    prove span.leaves.is_empty() == not is_on_leave(end - 1, leaves)
+    unfold leave_on(end - 1, leaves, grain)
     prove away_on(end - 1, jobs, leaves, grain) == daily_parts(span, grain)
   }
 }

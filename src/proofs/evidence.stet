@@ -287,7 +287,7 @@ proof fn one_is_spare(
 
 spec fn shows_all_work(span: Span, left_out: [Job], grain: Grain) -> Bool {
   shown = span.jobs.filter(job => not left_out.has(job))
-  if not span.leaves.is_empty() or not clock.suits(grain, span.jobs) { return true }
+  if not span.leaves.is_empty() or not span.fits(grain) { return true }
   clock.shortfall(shown, grain) <= clock.shortfall(span.jobs, grain)
 }
 
@@ -296,7 +296,7 @@ proof fn no_work_is_hidden(left_out: [Job], kept: Grounds, spans: [Span], grain:
   spec end = kept.round.day_number()
   spec jobs = kept.jobs.filter(job => not left_out.has(job))
 
-  require clock.tiles(spans, start, end), clock.suits(grain, kept.jobs)
+  require clock.tiles(spans, start, end), kept.fits(grain)
   require every span in spans { clock.is_accurate(span, kept.jobs, []) }
   require every span in spans { shows_all_work(span, left_out, grain) }
 
@@ -309,7 +309,7 @@ proof fn no_work_is_hidden(left_out: [Job], kept: Grounds, spans: [Span], grain:
     unfold clock.shortfall_on(day, jobs, grain)
     unfold clock.shortfall_on(day, kept.jobs, grain)
     filters_commute(kept.jobs, job => not left_out.has(job), job => job.covers(day))
-    prove shows_all_work(span, left_out, grain), clock.suits(grain, span.jobs)
+    prove shows_all_work(span, left_out, grain), span.fits(grain)
   }
 }
 
