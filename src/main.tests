@@ -63,6 +63,35 @@ test "a mistake in a file is named, and nothing is reported" with scenarios {
   })
 }
 
+test "a slip in a history is named, even under a policy that discounts nothing" with scenarios {
+  (written, slip, message) = each(
+    (
+      `"Research associate", "from": "2023-09-05"`,
+      `"postdoc ", "from": "2020-09-01"`,
+      "a job entered twice, with the same title and start",
+    ),
+    ("illness", "unemployment", "unemployment during a job"),
+    (
+      "2022-03-01",
+      "2021-03-01",
+      "parental leave that starts more than 365 days before its child is born",
+    ),
+  )
+  policy = `
+    [{
+      "name": "Plain", "limit": "5 years", "rounding": {"direction": "up", "unit": "days"},
+      "rounds": ["2025-01-01"]
+    }]
+    `
+
+  with_tool(() => {
+    write_file("f", policy)
+    write_file("r", researchers.replace(written, slip))
+    expect run_command("f r")
+      == CommandResult { exit_code: 1, stderr: "career-age: r: \"[0]\": has {message}\n" }
+  })
+}
+
 test "a missing file or operand exits with 2" with scenarios {
   with_tool(() => {
     expect run_command("f x")
