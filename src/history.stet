@@ -48,6 +48,32 @@ pub data Researcher is Json {
   where has_distinct_names(children), "has two children with the same name",
     leaves.all(leave => is_child_listed(leave, children)), "has leave for an unlisted child"
 
+// An age is only given for a Researcher, so none is given for a history with one of these slips.
+pub proof fn no_history_has_a_slip(researcher: Researcher) {
+  spec jobs = researcher.jobs
+
+  // No job's work is counted twice.
+  claim every later in 0..jobs.size {
+    every earlier in 0..later {
+      jobs[earlier].from != jobs[later].from
+        or unicode.name_key(jobs[earlier].title) != unicode.name_key(jobs[later].title)
+    }
+  }
+
+  // Nobody is out of work on a day when they have a job.
+  claim every day: Int {
+    not (jobs.any(job => job.covers(day))
+      and researcher.leaves.any(leave => leave.kind is :unemployment and leave.covers(day)))
+  }
+
+  // No day of leave is over 365 days before its child's birth.
+  claim every leave in researcher.leaves {
+    every child in researcher.children {
+      if leave.child == child.name { time.days_between(leave.from, child.born) <= 365 }
+    }
+  }
+}
+
 // A child who's listed twice would earn twice, so case, outer spaces and encoding don't count.
 fn has_distinct_names(children: [Child]) -> Bool {
   children.all(child => children.count(other => other.has_name_like(child)) == 1)

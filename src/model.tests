@@ -167,7 +167,7 @@ fn random_date(edit rng: Rng, setting: Setting) -> Date {
   after(setting.start, rng.below(90 * setting.stretch))
 }
 
-fn after(start: Date, days: Int) -> Date {
+pub fn after(start: Date, days: Int) -> Date {
   start.plus_days(days) else panic("a case fits in the calendar")
 }
 

@@ -1,10 +1,12 @@
 // Histories that can't be right: a job entered twice, unemployment during a job, and parental leave
 // long before the child.
 import json { Json }
+import random
 import time { Date }
 import ./career
-import ./history { Child, Job, Leave, Researcher }
-import ./samples { child, date, job, leave, parental, polaris }
+import ./history { Child, Job, Leave, LeaveKind, Researcher }
+import ./model { after }
+import ./samples { child, date, exactly, job, leave, parental, polaris }
 
 const repeated_job = "has a job entered twice, with the same title and start"
 const unemployed_in_job = "has unemployment during a job"
@@ -55,4 +57,70 @@ test "parental leave can start 365 days before the birth, but no earlier" {
 
 test "a lone side job is taken as part-time work" {
   expect Draft { jobs: [job("2022-01-01", "2022-01-20", "5%")] }.outcome() == "2173 and 2324"
+}
+
+// The entries are packed into two weeks, and the births come about a year later, so that each slip
+// is often made or missed by a day. They may lie at either end of the calendar.
+fn random_draft(seed: u64) -> Draft {
+  var rng = random.new(seed), draft = Draft {}
+  start = date(["0000-01-01", "2020-02-20", "2022-01-01", "9998-12-01"][rng.below(4)])
+  for _ in 0..rng.below(4) {
+    title = ["Postdoc", " postdoc", "Lecturer"][rng.below(3)]
+    from = after(start, 3 + rng.below(3))
+    to: Date? = if rng.below(4) == 0 { none } else { after(from, rng.below(3)) }
+    draft.jobs.push(Job { title, from, to, fraction: exactly(["5%", "1"][rng.below(2)]) })
+  }
+
+  for name in ["Ada", "Ben"] {
+    draft.children.push(child(name, "{after(start, 364 + rng.below(8))}"))
+  }
+
+  for _ in 0..rng.below(5) {
+    kind = LeaveKind.all[rng.below(4)]
+    from = after(start, rng.below(10))
+    to = after(from, rng.below(5))
+    draft.leaves.push(
+      if kind is :parental {
+        fraction = exactly(["1/2", "1"][rng.below(2)])
+        Leave { kind, from, to, child: draft.children[rng.below(2)].name, fraction }
+      } else {
+        Leave { kind, from, to, child: none }
+      }
+    )
+  }
+
+  draft
+}
+
+// Looks at every pair of entries, and at every day of each leave.
+fn Draft.slips(self) -> List<Text> {
+  var found = List<Text>()
+  for at, held in @jobs {
+    for other in @jobs[..at] {
+      is_alike = held.title.trim().equals_no_case_ascii(other.title.trim())
+      if is_alike and held.from == other.from { found.push(repeated_job) }
+    }
+  }
+
+  for taken in @leaves {
+    for day in taken.from.through(taken.to) {
+      has_job = @jobs.any(held => held.from <= day <= (held.to else day))
+      if has_job and taken.kind is :unemployment { found.push(unemployed_in_job) }
+
+      its_child = @children.first_where(each => taken.child == each.name) else continue
+      if time.days_between(day, its_child.born) > 365 { found.push(early_leave) }
+    }
+  }
+
+  found
+}
+
+test "a history is refused just if it has a slip, and for one that it has" (seed: u64) {
+  draft = random_draft(seed)
+  _ = json.decode_strict<Researcher>(json.encode(draft)) catch e {
+    expect draft.slips().has("{e}")
+    return
+  }
+
+  expect draft.slips() == []
 }
