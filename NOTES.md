@@ -15,10 +15,6 @@
 6. **Will a report go to anyone but the researcher?** Taken as no. Its workings name every discounted
    illness, even one that the documents leave out. Its ages use every discount too, so a funder who
    sees only the documents may reach a higher age, though still an eligible one.
-7. **Should a history that looks mistaken be refused?** Taken as no, so these pass without a warning.
-   A half-time job that's entered twice counts as full time. Unemployment during a job is taken off,
-   and so is parental leave years before the child's birth. A 5% side job takes off 95% of each day
-   if the main job isn't on record.
 
 ## Rules that must always hold
 1. However my interruptions overlap, a calendar day takes at most one day off my career age, which
@@ -31,6 +27,10 @@
 5. Reporting another leave, whole or part-time, or another child never makes me older.
 6. The documents that I'm told to bring are enough to claim that round, and I'm not asked to
    disclose an illness that I don't need to.
+7. I'm never given an age, under any policy, from a history with one of these slips:
+   - two jobs with the same `from` and the same title, compared as children's names are
+   - unemployment that shares any day with any job
+   - parental leave that starts more than 365 days before its child's `born`
 
 ## Other rules
 - An entry's `from` and `to` are both among its days. An age counts the day of the doctorate, and
@@ -38,6 +38,7 @@
 - A round before the doctorate has no age, and isn't eligible.
 - A day with no job on record counts in full. Time out of work only counts as `unemployment` leave.
 - Jobs held together add up, as far as full time. A job's fraction is above 0 and at most 1.
+- A lone side job is accepted, and taken as part-time work, since the two can't be told apart.
 - A job with no `to` goes on through every future round. A leave needs a `to`, even if it's a plan.
 - Only parental leave can be part-time. Any other partial leave is recorded as a part-time job.
 - A line of the workings names every claimed leave on its days, even one that a larger one covers.

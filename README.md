@@ -52,6 +52,15 @@ as a child's. Record the job at its contracted fraction, as if there were no lea
 and the jobs' shortfall add up, as far as a whole day, so half-time leave from an 80% job takes off 7/10
 of each day. Where leaves overlap, only the largest share among those that are claimed counts.
 
+**List every job held at the time.** A lone side job can't be told from part-time work, so a 5% job
+takes off 95% of each day if the main job isn't on record.
+
+A history is refused under any policy, with a message that says which slip it has, if it lists:
+- one child twice. Names that only differ in case, outer spaces or an accent's encoding are the same.
+- two jobs with the same `from` and the same title, compared in that way.
+- unemployment that shares a day with any job. A job with no `to` never ends.
+- parental leave that starts more than 365 days before its child's `born`.
+
 | A fellowship's | |
 |-|-|
 | `name`, `rounds` | A round is the date on which a competition measures career age. |
@@ -67,7 +76,8 @@ of each day. Where leaves overlap, only the largest share among those that are c
 ## The library
 In your own project, run `stet add DIR institute/career_age`, where DIR is this folder. Call `assess`,
 or `at_round` for a single date. They and their types are in [career_age.stet](career_age.stet). The
-library reads no files and no clock.
+library reads no files and no clock. Decoding a history that's refused fails, and building one in code
+panics.
 
 ```stet
 import json
@@ -108,6 +118,9 @@ library's `assess` both call it. The numbers are those of the rules in [NOTES.md
    extensions, or with none of their jobs, if they have any. That each single job is needed is only
    tested. An illness is only among the documents if the round is lost on the whole history less its
    illnesses, but the report's workings name it either way.
+7. The history has no job entered twice, no unemployment during a job, and no parental leave more than
+   365 days before the birth. This one is stated of every `Researcher`, in src/history.stet, and holds
+   because each is checked as it's read, built or changed.
 
 To read the claims, start at `assess` in src/career.stet, and follow each `is_right`. They count in
 whole parts of a day (`Grain`, in src/fraction.stet). Most lemmas are in src/proofs/.
@@ -130,7 +143,8 @@ without hiding some work.
 
 **Only tested,** with examples or smaller drawn inputs:
 - Reading the files, which includes that a decimal or a percentage is read exactly, and that one
-  child's name typed in two ways is refused.
+  child's name or job's title typed in two ways is refused.
+- A history without one of those slips isn't refused for it, and a refusal names the right one.
 - A tie between an extension and a leave goes to the extension.
 - Which documents are left out first, apart from illness.
 - Fractions are printed in lowest terms.

@@ -65,7 +65,7 @@ test "a job before the doctorate or from the round on isn't documented" {
 }
 
 test "two jobs held together are both documented" {
-  jobs = [job("2021-01-01", "2021-12-31", "1/2"), job("2021-01-01", "2021-12-31", "1/4")]
+  jobs = [job("2021-01-01", "2021-12-31", "1/2"), job("2021-01-01", "2021-12-31", "1/4", "Tutor")]
   expect documents("2025-01-02", ines(jobs)) == ["Diploma", "Contract", "Contract"]
 }
 
@@ -78,7 +78,7 @@ test "a job that the round doesn't depend on isn't documented" {
   jobs = [
     job("2020-01-01", "2020-12-31", "1/2"),
     job("2021-01-01", "2021-12-31", "1/2"),  // These two add up to full time.
-    job("2021-01-01", "2021-12-31", "1/2"),
+    job("2021-01-01", "2021-12-31", "1/2", "Tutor"),
     job("2022-01-01", "2022-01-02", "0.9"),
   ]
   expect subjects("2025-03-01", ines(jobs)) == ["Postdoc at 1/2 time, from 2020-01-01"]
@@ -100,10 +100,9 @@ fn as_documented(case: Case, shown: [Evidence]) -> Case {
   seen.researcher.leaves =
     shown.filter_map(each => if each.subject is :leave(leave) { leave } else { none })
 
-  // A child who isn't born yet earns no extension, but can still have leave.
-  for edit child in seen.researcher.children {
+  for child in case.researcher.children {
     is_shown = shown.any(each => each.subject is :extension(given) and given.child == child.name)
-    if not is_shown { child.born = date("9999-12-31") }
+    if not is_shown { seen.unclaimed_extensions.push(child.name) }
   }
 
   seen

@@ -46,19 +46,18 @@ pub data Researcher is Json {
   children: List<Child> = [],
 }
   where has_distinct_names(children), "has two children with the same name",
-    leaves.all(leave => is_child_listed(leave, children)), "has leave for an unlisted child"
+    leaves.all(leave => is_child_listed(leave, children)), "has leave for an unlisted child",
+    has_distinct_jobs(jobs), "has a job entered twice, with the same title and start",
+    not leaves.any(leave => is_unemployment_in_a_job(leave, jobs)), "has unemployment during a job",
+    not leaves.any(leave => is_long_before_its_child(leave, children)),
+    "has parental leave that starts more than 365 days before its child is born"
 
 // An age is only given for a Researcher, so none is given for a history with one of these slips.
 pub proof fn no_history_has_a_slip(researcher: Researcher) {
   spec jobs = researcher.jobs
 
   // No job's work is counted twice.
-  claim every later in 0..jobs.size {
-    every earlier in 0..later {
-      jobs[earlier].from != jobs[later].from
-        or unicode.name_key(jobs[earlier].title) != unicode.name_key(jobs[later].title)
-    }
-  }
+  claim are_entered_once(jobs)
 
   // Nobody is out of work on a day when they have a job.
   claim every day: Int {
@@ -74,6 +73,15 @@ pub proof fn no_history_has_a_slip(researcher: Researcher) {
   }
 }
 
+spec fn are_entered_once(jobs: [Job]) -> Bool {
+  every later in 0..jobs.size {
+    every earlier in 0..later {
+      jobs[earlier].from != jobs[later].from
+        or unicode.name_key(jobs[earlier].title) != unicode.name_key(jobs[later].title)
+    }
+  }
+}
+
 // A child who's listed twice would earn twice, so case, outer spaces and encoding don't count.
 fn has_distinct_names(children: [Child]) -> Bool {
   children.all(child => children.count(other => other.has_name_like(child)) == 1)
@@ -85,6 +93,31 @@ pub fn Child.has_name_like(self, other: Child) -> Bool {
 
 fn is_child_listed(leave: Leave, children: [Child]) -> Bool {
   leave.child is none or children.any(child => leave.is_for(child.name))
+}
+
+fn has_distinct_jobs(jobs: [Job]) -> Bool {
+  claim if result { are_entered_once(jobs) }
+
+  var seen = Set<(Date, Text)>()
+  for at, job in jobs {
+    invariant are_entered_once(jobs[..at])
+    invariant every done in jobs[..at] { seen.has((done.from, unicode.name_key(done.title))) }
+
+    if not seen.add((job.from, unicode.name_key(job.title))) { return false }
+  }
+
+  true
+}
+
+fn is_unemployment_in_a_job(leave: Leave, jobs: [Job]) -> Bool {
+  leave.kind is :unemployment
+    and jobs.any(job => job.from <= leave.to and (job.to is not some(to) or leave.from <= to))
+}
+
+fn is_long_before_its_child(leave: Leave, children: [Child]) -> Bool {
+  children.any(
+    child => leave.is_for(child.name) and time.days_between(leave.from, child.born) > 365
+  )
 }
 
 pub fn Leave.is_for(self, child_name: Str) -> Bool { @child is some(name) and name == child_name }

@@ -10,7 +10,11 @@ import ./samples { date, exactly }
 // Every fraction in a case is a whole number of these.
 pub const parts_per_day = 60
 
-pub data Case { researcher: Researcher, fellowship: Fellowship }
+pub data Case {
+  researcher: Researcher,
+  fellowship: Fellowship,
+  unclaimed_extensions: List<Text> = [],  // The children who can only earn their leave.
+}
 
 // Where a case lies on the calendar, and how many times longer than a crowded one it is.
 data Setting { start: Date, stretch: Int }
@@ -48,11 +52,14 @@ pub fn long_case(seed: u64) -> Case {
 pub fn case_of_many_jobs(seed: u64) -> Case {
   var case = crowded_case(seed), rng = random.new(seed +% 1)
   doctorate = case.researcher.doctorate
-  case.researcher.jobs = List.filled_by(2 + rng.below(5), number => {
+  jobs = List.filled_by(2 + rng.below(5), number => {
     from = after(doctorate, rng.below(40) - 5)
     fraction = exactly(["1/4", "1/3", "1/2", "2/3", "1"][rng.below(5)])
     Job { title: "job {number}", from, to: after(from, rng.below(15)), fraction }
   })
+
+  case.researcher.leaves = consistent_with(jobs, case.researcher.leaves)
+  case.researcher.jobs = jobs
 
   calendar_days = 35
   round = after(doctorate, calendar_days)
@@ -83,15 +90,14 @@ fn random_researcher(edit rng: Rng, setting: Setting) -> Researcher {
 
   for number in 0..rng.below(5) {
     name = "child {number}"
-    children.push(Child {
-      name,
-      born: random_date(edit rng, setting),
-      role: Role.all[rng.below(2)],
-    })
-
+    var child = Child { name, born: random_date(edit rng, setting), role: Role.all[rng.below(2)] }
     for _ in 0..rng.below(3) {
-      leaves.push(random_leave(edit rng, setting, :parental, name))
+      leave = random_leave(edit rng, setting, :parental, name)
+      child.born = min(child.born, after(leave.from, 365))  // A later birth is refused.
+      leaves.push(leave)
     }
+
+    children.push(child)
   }
 
   for _ in 0..rng.below(4) {
@@ -103,9 +109,18 @@ fn random_researcher(edit rng: Rng, setting: Setting) -> Researcher {
     name: "Ines",
     doctorate: after(date("2020-01-28"), rng.below(5)),
     jobs,
-    leaves,
+    leaves: consistent_with(jobs, leaves),
     children,
   }
+}
+
+// Unemployment during a job is refused, so it becomes another kind of leave.
+fn consistent_with(jobs: [Job], leaves: [Leave]) -> List<Leave> {
+  leaves.map(leave => {
+    has_job = jobs.any(job => job.from <= leave.to and leave.from <= (job.to else leave.from))
+    kind: LeaveKind = if has_job and leave.kind is :unemployment { :caregiving } else { leave.kind }
+    Leave { ..leave, kind }
+  })
 }
 
 fn random_leave(edit rng: Rng, setting: Setting, kind: LeaveKind, take child: Text?) -> Leave {
@@ -189,7 +204,7 @@ fn Case.earned(self, round: Date, choice: Int) -> Int {
   for at, child in @researcher.children {
     takes_leave = (choice >> at) % 2 == 1
     if takes_leave or rule.adds_to_leave { on_leave.push(child.name) }
-    if takes_leave or child.born > round { continue }
+    if takes_leave or @unclaimed_extensions.has(child.name) or child.born > round { continue }
     if child.born < @researcher.doctorate and not rule.before_doctorate { continue }
     extension = if child.role is :birth_parent { rule.birth_parent } else { rule.other_parent }
     if extension is some(given) { total += span_of(given.count, given.unit, child.born) }

@@ -9,8 +9,8 @@ pub fn date(text: Str) -> Date { Date.read(text) else panic("that's a date") }
 pub fn exactly(text: Str) -> Fraction { Fraction.read(text) else panic("that's a fraction") }
 pub fn length_of(text: Str) -> Length { Length.read(text) else panic("that's a length") }
 
-pub fn job(from: Str, to: Str, fraction: Str) -> Job {
-  Job { title: "Postdoc", from: date(from), to: date(to), fraction: exactly(fraction) }
+pub fn job(from: Str, to: Str, fraction: Str, title: Str = "Postdoc") -> Job {
+  Job { title, from: date(from), to: date(to), fraction: exactly(fraction) }
 }
 
 pub fn leave(kind: LeaveKind, from: Str, to: Str) -> Leave {

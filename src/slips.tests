@@ -2,11 +2,13 @@
 // long before the child.
 import json { Json }
 import random
+import sim
+import tasks
 import time { Date }
 import ./career
 import ./history { Child, Job, Leave, LeaveKind, Researcher }
 import ./model { after }
-import ./samples { child, date, exactly, job, leave, parental, polaris }
+import ./samples { child, date, exactly, ines, job, leave, parental, polaris }
 
 const repeated_job = "has a job entered twice, with the same title and start"
 const unemployed_in_job = "has unemployment during a job"
@@ -53,6 +55,24 @@ test "parental leave can start 365 days before the birth, but no earlier" {
   in_time = parental("Ada", "2021-01-01", "2021-12-31")
   expect Draft { leaves: [too_early], children }.outcome() == early_leave
   expect Draft { leaves: [in_time], children }.outcome() == "1827 and 1978"
+}
+
+fn with_added(jobs: [Job], leaves: [Leave]) -> Researcher {
+  var researcher = ines([job("2022-01-01", "2022-12-31", "1")], [], [child("Ada", "2022-01-01")])
+  researcher.jobs.extend(jobs)
+  researcher.leaves.extend(leaves)
+  researcher
+}
+
+test "a caller who edits a slip into a history is stopped" {
+  sim.allow_panics(1)
+  slip = each(
+    Draft { jobs: [job("2022-01-01", "2022-06-30", "1/2")] },
+    Draft { leaves: [leave(:unemployment, "2021-01-01", "2022-01-01")] },
+    Draft { leaves: [parental("Ada", "2020-12-31", "2021-12-31")] },
+  )
+  expect tasks.isolated(() => with_added([], [])) succeeds
+  expect tasks.isolated(() => with_added(slip.jobs, slip.leaves)) fails tasks.StopReport { .. }
 }
 
 test "a lone side job is taken as part-time work" {
