@@ -1,20 +1,7 @@
 # Notes
 
 ## Open questions about the spec
-1. **Is a fixed extension an "interruption" that can overlap?** Taken as no. It's a lump sum that
-   belongs to no calendar day, so twins earn two. It still can't take a career age below zero.
-2. **Who chooses between the extension and the leave?** Taken as whichever leaves the researcher
-   younger, for each child and at each round.
-3. **How long is a month or a year?** Taken from the calendar. Limits, caps and career ages are laid
-   out from the day of the doctorate, and an extension from the child's birth. A funder that adds an
-   extension's months to the deadline instead may differ by a few days. That can decide a round: with
-   a doctorate on 2018-03-01, a five-year limit and a year for a child born on 2021-01-01, an age in
-   days is one over the limit on 2024-03-01.
-4. **What does the funder round?** Taken as the career age, and not the time taken off it.
-5. **Which documents are "needed"?** Taken as only those without which the round would be lost.
-6. **Will a report go to anyone but the researcher?** Taken as no. Its workings name every discounted
-   illness, even one that the documents leave out. Its ages use every discount too, so a funder who
-   sees only the documents may reach a higher age, though still an eligible one.
+None.
 
 ## Rules that must always hold
 1. However my interruptions overlap, a calendar day takes at most one day off my career age, which
@@ -35,25 +22,35 @@
 ## Other rules
 - An entry's `from` and `to` are both among its days. An age counts the day of the doctorate, and
   not the day of the round, so an uninterrupted career meets a five-year limit on its anniversary.
+- Months and years are taken from the calendar. Limits, caps and career ages are laid out from the
+  day of the doctorate, and an extension from the child's birth.
+- The funder rounds the career age, and not the time taken off it.
 - A round before the doctorate has no age, and isn't eligible.
 - A day with no job on record counts in full. Time out of work only counts as `unemployment` leave.
 - Jobs held together add up, as far as full time. A job's fraction is above 0 and at most 1.
 - A lone side job is accepted, and taken as part-time work, since the two can't be told apart.
 - A job with no `to` goes on through every future round. A leave needs a `to`, even if it's a plan.
+- Part-time parental leave is that child's actual leave, and a part-time job never is.
 - Only parental leave can be part-time. Any other partial leave is recorded as a part-time job.
 - A line of the workings names every claimed leave on its days, even one that a larger one covers.
   It then names the jobs, if they fall short of full time and none of those leaves is whole.
 - A leave with a fraction below 1 is worded as "1/2-time parental leave for Ada", in lowest terms.
 - Two children's names have to differ by more than case, outer spaces or an accent's encoding. A
   leave has to name its child exactly as they're listed.
+- An extension is a lump sum that belongs to no calendar day, so it overlaps nothing, and twins earn
+  two. It still can't take a career age below zero.
+- The extension or the leave is chosen for each child and at each round, by whichever leaves the
+  researcher younger.
 - A child earns the whole extension at any round on or after their birth, even if that reopens a
   window that had closed.
 - A leave is compared with the extension by the days that it adds before the round, beyond what
   illness, part-time work or another child's leave already takes off. A tie goes to the extension.
 - Twins can share a leave. At most one of them earns its days, and the other can have the extension.
 - A month that's too short for the starting day ends on its last day. `nearest` takes a half up.
+- A document is "needed" only if the round would be lost without it.
 - When several sets of documents would do, illness is left out first, then other leave from the
   shortest up, then jobs from the shortest up, and then extensions from the youngest child up.
   "Shortest" goes by the dates, whatever the fraction.
 - A job is only documented if the round needs it, or if leaving it out would make another that's
   documented look like less work than was done.
+- A report is for the researcher alone, so its workings name every discounted illness.

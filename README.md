@@ -32,6 +32,14 @@ example's funders are made up.
       - Employment contract (Research associate at 2/3 time, from 2023-09-05)
       - Birth or adoption certificate (extension of 18 months for Ada)
 
+**Don't forward the report.** It's for the researcher alone. Its workings name every discounted illness,
+even one that the documents leave out. Its ages use every discount too, so a funder who sees only the
+documents may reach a higher age, though still an eligible one.
+
+**Check a close round with the funder.** Months and years are laid out on the calendar: a limit from the
+doctorate, and an extension from the child's birth. A funder who counts months another way may differ
+by a few days, so ask them about any round that's won or lost by so little.
+
 The command exits with 1 for a mistake in a file, 2 for a wrong command line or a file that can't be
 read, and 3 if output was lost.
 
@@ -71,7 +79,7 @@ A history is refused under any policy, with a message that says which slip it ha
 | `child_extension`? | A length for a `birth_parent`? and an `other_parent`?, and its `documents`?. With `"before_doctorate": true`, earlier children earn it too. With `"adds_to_leave": true`, a child earns both it and the leave. |
 | `max_discount`? | The most that's taken off in all, extensions included. |
 
-[NOTES.md](NOTES.md) has the finer rules, and the questions to settle with each funder.
+[NOTES.md](NOTES.md) has the finer rules.
 
 ## The library
 In your own project, run `stet add DIR institute/career_age`, where DIR is this folder. Call `assess`,
@@ -103,16 +111,17 @@ library's `assess` both call it. The numbers are those of the rules in [NOTES.md
    doctorate, less the time away and the extensions that the policy recognizes, as far as its cap.
    It's never below zero, or above the days since the doctorate.
 2. A child who's due an extension earns either that or their leave, and no other choice for the
-   children earns more. If the policy grants both, they earn both. Only a `parental` leave counts as
-   the child's, so part-time work for a child's sake is taken off as well as their extension.
-3. A part-time day takes off exactly one less the workload, and the clock's total is the exact sum of
-   its spans. The age is rounded once, in the policy's direction and unit. Months and years end where
-   the calendar says.
+   children earns more. If the policy grants both, they earn both. Their leave is every `parental`
+   leave that names them, whole or part-time.
+3. A day takes off exactly its largest claimed share of leave plus its jobs' shortfall, as far as one
+   day, and the clock's total is the exact sum of its spans. The age is rounded once, in the policy's
+   direction and unit. Months and years end where the calendar says.
 4. Every listed round has this researcher's age under this policy, or none if it's before the
    doctorate. "Eligible" means that the rounded age is within the limit. The last eligible round is
    one of those rounds, and none after it is eligible. It's only missing if none is eligible.
-5. Adding leaves or children to a history never raises the exact or the rounded age, and never costs
-   a round. This one is stated of `age.at_round`, which `assess` calls for each round.
+5. Adding leaves, whole or part-time, or children to a history never raises the exact or the rounded
+   age, and never costs a round, so long as the history is still accepted. This one is stated of
+   `age.at_round`, which `assess` calls for each round.
 6. The documents are the policy's own, and the entries that they cover win the round by themselves.
    They never show less work than was done. The round is lost without any one of their leaves or
    extensions, or with none of their jobs, if they have any. That each single job is needed is only
