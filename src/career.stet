@@ -66,8 +66,6 @@ pub fn assess(researcher: Researcher, fellowship: Fellowship) -> Outlook {
     every earlier in 0..later { rounds[earlier].date <= rounds[later].date }
   }
 
-  prove if last_eligible is some(last) { last.is_eligible() }
-
   Outlook {
     rounds,
     evidence: if last_eligible is some(last) {

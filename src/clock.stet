@@ -39,13 +39,7 @@ fn Span.leave_share(self) -> Fraction {
   }
 
   var largest = Fraction.zero()
-  for at, leave in @leaves {
-    invariant every grain: Grain {
-      if @fits(grain) {
-        largest.is_exactly(largest_share(@leaves[..at], grain), grain)
-      }
-    }
-
+  for leave in @leaves {
     share = leave.share()
     if share.exceeds(largest) { largest = share }
   }

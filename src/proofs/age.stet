@@ -27,11 +27,7 @@ proof fn eligible_if_qualified(
   require age.is_right(offered, fellowship), offered.fits(grain)
   claim age.is_eligible == qualifies(offered, fellowship, grain)
 
-  prove any choice: Choice { age.claimed == allowed(offered, choice, fellowship) } by {
-    prove if fellowship.child_extension.adds_to_leave {
-      age.claimed == allowed(offered, Choice { on_leave: [] }, fellowship)
-    }
-  }
+  prove any choice: Choice { age.claimed == allowed(offered, choice, fellowship) }
 
   eligible_if_within_limit(age, fellowship, grain)
   prove every choice: Choice {

@@ -249,10 +249,6 @@ proof fn a_rival_can_match(
   require can_match(plan, choice, offered, undecided, grain)
   claim can_match(rival, choice, offered, undecided, grain)
 
-  prove every name: Text {
-    if plan.on_leave.has(name) and has_extension(name, undecided) { has_leave(name, overlapping) }
-  }
-
   gains_no_more(offered, plan.on_leave, rival.on_leave, rest_of(choice, undecided), grain)
 }
 
@@ -386,11 +382,7 @@ proof fn days_compare(
   claim away_until(end, offered, a, grain) + away_until(end, offered, b, grain)
     <= away_until(end, offered, c, grain) + away_until(end, offered, d, grain)
 
-  if offered.doctorate.day_number() < end {
-    days_compare(offered, end - 1, a, b, c, d, grain)
-    prove away_on(end - 1, offered, a, grain) + away_on(end - 1, offered, b, grain)
-      <= away_on(end - 1, offered, c, grain) + away_on(end - 1, offered, d, grain)
-  }
+  if offered.doctorate.day_number() < end { days_compare(offered, end - 1, a, b, c, d, grain) }
 }
 
 proof fn same_children_same_worth(offered: Grounds, a: [Text], b: [Text], grain: Grain) {

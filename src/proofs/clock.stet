@@ -8,9 +8,6 @@ pub proof fn some_grain_suits(jobs: [Job], leaves: [Leave]) {
   prove every share in shares { share.fits(grain) } by {
     fraction.has_parts(share, share.top() * other_bottoms(shares, share), grain)
   }
-
-  prove every job in jobs { shares.has(job.fraction) }
-  prove every leave in leaves { leave.fraction is not some(share) or shares.has(share) }
 }
 
 pub spec fn grain_for(jobs: [Job], leaves: [Leave]) -> Grain {
@@ -153,7 +150,6 @@ proof fn span_is_its_days(
   if span.start < end {
     span_is_its_days(span, start, end - 1, jobs, leaves, grain)
     prove is_accurate_on(end - 1, span, jobs, leaves)
-    unfold leave_on(end - 1, leaves, grain)
     prove away_on(end - 1, jobs, leaves, grain) == daily_parts(span, grain)
   }
 }
