@@ -1,7 +1,9 @@
 # Notes
 
 ## Open questions about the spec
-None.
+- When either of two illnesses would win a round, each is one that "I could win the round without",
+  yet a statement has to name one. It names the longer, as the report's documents do, and rule 10 is
+  read as "without naming another in its place". Is that what's meant?
 
 ## Rules that must always hold
 1. However my interruptions overlap, a calendar day takes at most one day off my career age, which
@@ -18,6 +20,11 @@ None.
    - two jobs with the same `from` and the same title, compared as children's names are
    - unemployment that shares any day with any job
    - parental leave that starts more than 365 days before its child's `born`
+8. A statement gives away nothing that it doesn't claim. If I delete from my history every leave,
+   job and child that it doesn't claim, I get the same statement, to the letter.
+9. A funder who works from the statement's entries alone reaches exactly its age. That age wins the
+   round, and is never below my report's.
+10. However much room I ask for, no statement names an illness that I could win the round without.
 
 ## Other rules
 - An entry's `from` and `to` are both among its days. An age counts the day of the doctorate, and
@@ -47,10 +54,20 @@ None.
   illness, part-time work or another child's leave already takes off. A tie goes to the extension.
 - Twins can share a leave. At most one of them earns its days, and the other can have the extension.
 - A month that's too short for the starting day ends on its last day. `nearest` takes a half up.
-- A document is "needed" only if the round would be lost without it.
+- A document is "needed" only if the round would be lost without it, or a statement's room would.
 - When several sets of documents would do, illness is left out first, then other leave from the
   shortest up, then jobs from the shortest up, and then extensions from the youngest child up.
   "Shortest" goes by the dates, whatever the fraction.
 - A job is only documented if the round needs it, or if leaving it out would make another that's
   documented look like less work than was done.
 - A report is for the researcher alone, so its workings name every discounted illness.
+- A statement claims a child if it claims their extension or any leave for them. Under a policy that
+  grants both, it may claim the leave alone, and its age then leaves out the extension.
+- A line of a statement's workings names its entries in the history's order, as the report's does. A
+  leave that's listed twice is claimed once, at its first place.
+- A statement with room claims exactly the illnesses that it would without. It starts from those and
+  everything else that the policy recognizes, and leaves entries out in the usual order, each only
+  if the room remains. If that start has less room than was asked for, it keeps all that it has.
+- The warning on room has the same words for any numbers, even 1.
+- An option that's given twice is a wrong command line. A mistake in either file is reported before
+  a name or a round is looked up, even if it's in someone else's history.
