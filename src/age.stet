@@ -19,6 +19,12 @@ pub data CareerAge {
   is_eligible: Bool,
 }
 
+// The most whole days that could be added to the exact age with the round still won. For a round
+// that's missed, it's negative, by the fewest whole days that would have to come off.
+pub fn CareerAge.margin(self, fellowship: Fellowship) -> Int {
+  fellowship.rounding.margin(@days, fellowship.limit, @claimed.doctorate)
+}
+
 // The clock never stops for the leave of a child who earned an extension.
 pub spec fn CareerAge.earns_once_per_child(self) -> Bool {
   every span in @timeline.spans {

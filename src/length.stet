@@ -59,8 +59,13 @@ pub fn Length.days_from(self, start: Date) -> Size {
   claim if @unit is :days { result == @count }
   claim result == @days(start)
 
-  count = Int(@count)
-  match @unit {
+  @unit.days_from(@count, start)
+}
+
+fn Unit.days_from(self, count: Size, start: Date) -> Size {
+  claim result == @days_in(count, start)
+
+  match self {
     :days => count
     :months => days_in_months(start, count)
     :years => days_in_months(start, count * 12)
@@ -142,7 +147,7 @@ pub fn Rounding.apply(self, days: Fraction, start: Date) -> Length {
   claim @gives(result, days, start)
 
   whole_days = days.floor() else panic("an age fits in the calendar")
-  below = whole_units(whole_days, @unit, start)
+  below = Length { count: u32(whole_units(whole_days, @unit, start)), unit: @unit }
   above = below.next()
   rounds_up = match @direction {
     :down => false
@@ -164,18 +169,34 @@ pub fn Rounding.apply(self, days: Fraction, start: Date) -> Length {
   if rounds_up { above } else { below }
 }
 
-// The longest length in this unit that fits in `days`.
-fn whole_units(days: Size, unit: Unit, start: Date) -> Length {
-  require days <= days_in_calendar
-  claim result.unit == unit
-  claim result.days_from(start) <= days < result.next().days_from(start)
+// The most whole days that could be added to `days`, and still round to within `limit`. If they're
+// already over, it's negative, by the fewest whole days that would have to come off.
+pub fn Rounding.margin(self, days: Fraction, limit: Length, start: Date) -> Int {
+  count = whole_units(limit.days_from(start), @unit, start)
+  here = @unit.days_from(count, start)
+  next = @unit.days_from(count + 1, start)
+  whole_days = days.floor() else panic("an age fits in the calendar")
+  match @direction {
+    :down => next - 1 - whole_days
+    :up => here - whole_days - Int(days.exceeds(Fraction.whole(whole_days)))
+    :nearest => {
+      half_days = days.times(2).floor() else panic("an age fits in the calendar")
+      (here + next - 1 - half_days).floor_div(2)
+    }
+  }
+}
 
-  if unit is :days { return Length { count: u32(days), unit } }
+// How many of this unit fit in `days`. It searches by halves, as a limit may be billions of years.
+fn whole_units(days: Size, unit: Unit, start: Date) -> Size {
+  claim unit.days_in(result, start) <= days < unit.days_in(result + 1, start)
 
-  for count in 0..=u32(days) {
-    length = Length { count, unit }
-    if length.next().days_from(start) > days { return length }
+  if unit is :days { return days }
+
+  var fitting: Size = 0, too_many: Size = days + 1
+  while fitting + 1 < too_many {
+    middle = (fitting + too_many) / 2
+    if unit.days_from(middle, start) <= days { fitting = middle } else { too_many = middle }
   }
 
-  panic("no unit is shorter than a day")
+  fitting
 }

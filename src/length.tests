@@ -48,3 +48,44 @@ test "rounding gives the units on either side" (start: Date, thirds: u16, unit: 
   expect 3 * below.days_from(start) <= thirds <= 3 * above.days_from(start)
   expect above.count == below.count + if is_whole { 0 } else { 1 }
 }
+
+fn margin_of(days: Str, direction: Direction, unit: Unit, limit: Str) -> Int {
+  Rounding { direction, unit }.margin(exactly(days), length_of(limit), date("2020-01-01"))
+}
+
+test "a margin runs to the last whole day that rounds to within the limit" {
+  expect margin_of("360", :up, :months, "1 year") == 6
+  expect margin_of("360.1", :up, :months, "1 year") == 5
+  expect margin_of("360.9", :down, :months, "1 year") == 36
+  expect margin_of("360.4", :nearest, :months, "1 year") == 21
+  expect margin_of("360.5", :nearest, :months, "1 year") == 20
+  expect margin_of("360", :up, :years, "18 months") == 6
+}
+
+test "a margin is negative by the whole days that would have to come off" {
+  expect margin_of("366.1", :up, :days, "1 year") == -1
+  expect margin_of("397", :down, :months, "1 year") == -1
+  expect margin_of("382.5", :nearest, :months, "1 year") == -2
+  expect margin_of("1/2", :up, :years, "0 days") == -1
+}
+
+test "the longest limit has an exact margin" {
+  limit = "4294967295 years"
+  expect margin_of("10", :up, each(Unit.all), limit)
+    == length_of(limit).days_from(date("2020-01-01")) - 10
+}
+
+test "days can be added as far as the margin, and no further" (
+  start: Date,
+  sixths: u16,
+  rounding: Rounding,
+  count: u8,
+  unit: Unit,
+) {
+  limit = Length { count, unit }
+  margin = rounding.margin(exactly("{sixths}/6"), limit, start)
+  for added in [margin, margin + 1] {
+    moved = rounding.apply(exactly("{max(Int(sixths) + 6 * added, 0)}/6"), start)
+    expect (moved.days_from(start) <= limit.days_from(start)) == (added == margin)
+  }
+}
