@@ -148,17 +148,22 @@ pub fn on_grounds(offered: Grounds, fellowship: Fellowship) -> CareerAge {
     eligible_if_qualified(result, offered, fellowship, grain)
   }
 
-  doctorate = offered.doctorate
   claimed = if fellowship.child_extension.adds_to_leave {
     offered
   } else {
     children.choose(offered)
   }
 
+  as_claimed(claimed, fellowship)
+}
+
+// The age if all of these are claimed, so any choice for the children has to be made already.
+pub fn as_claimed(take claimed: Grounds, fellowship: Fellowship) -> CareerAge {
+  doctorate = claimed.doctorate
   timeline = claimed.timeline()
   earned = timeline.days_away.plus(claimed.extension_days())
   discount = capped(earned, fellowship.max_discount, doctorate)
-  days = Fraction.whole(offered.calendar_days()).excess_over(discount)
+  days = Fraction.whole(claimed.calendar_days()).excess_over(discount)
   rounded = fellowship.rounding.apply(days, doctorate)
 
   CareerAge {

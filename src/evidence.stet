@@ -120,7 +120,18 @@ pub fn needed(offered: Grounds, fellowship: Fellowship) -> List<Evidence> {
   claim is_right(result, offered, fellowship)
 
   kept = essential(offered, fellowship)
-  spec essentials = kept
+  evidence = for_grounds(kept, fellowship)
+  proof {
+    grain = offered.grain()
+    can_stand_in(documented(evidence, offered), kept, offered, fellowship, grain)
+    no_child_is_shown_twice(documented(evidence, offered), offered, fellowship, grain)
+  }
+
+  evidence
+}
+
+// The application and each of these grounds, with the policy's documents for them.
+pub fn for_grounds(kept: Grounds, fellowship: Fellowship) -> List<Evidence> {
   var evidence: List<Evidence> = [
     Evidence { subject: :application, documents: fellowship.documents },
   ]
@@ -148,18 +159,12 @@ pub fn needed(offered: Grounds, fellowship: Fellowship) -> List<Evidence> {
     evidence.push(Evidence { subject: :extension(extension), documents })
   }
 
-  proof {
-    grain = offered.grain()
-    can_stand_in(documented(evidence, offered), essentials, offered, fellowship, grain)
-    no_child_is_shown_twice(documented(evidence, offered), offered, fellowship, grain)
-  }
-
   evidence
 }
 
 // Drops each ground that the researcher is still eligible without, starting with the most private.
 // One pass is enough, since dropping a ground never makes another one less needed.
-fn essential(offered: Grounds, fellowship: Fellowship) -> Grounds {
+pub fn essential(offered: Grounds, fellowship: Fellowship) -> Grounds {
   spec grain = offered.grain()
   proved require offered.fits(grain), qualifies(offered, fellowship, grain)
   claim is_just_enough(result, offered, fellowship, grain)

@@ -1,5 +1,6 @@
-// An outlook as text for a person to read.
+// An outlook or a statement as text for a person to read.
 import printf
+import time { Date }
 import unicode
 import ./age { CareerAge }
 import ./career { Outlook, Round }
@@ -22,13 +23,46 @@ pub fn text(researcher: Researcher, fellowship: Fellowship, outlook: Outlook) ->
     lines.push("No listed round is eligible.")
   }
 
-  // Names come from the input files, and mustn't be able to forge a line or drive the terminal.
+  joined(lines)
+}
+
+// This isn't given the history, so it can't show an entry that isn't claimed.
+pub fn statement_text(
+  researcher_name: Str,
+  fellowship: Fellowship,
+  found: CareerAge,
+  evidence: [Evidence],
+) -> Text {
+  var lines: List<Text> = [
+    "== Statement of career age: {researcher_name} ==",
+    "For {fellowship.name}, at the round of {found.claimed.round}.",
+    terms(found.claimed.doctorate, fellowship),
+    "",
+  ]
+  lines.append(workings(found, fellowship))
+  lines.append([
+    "",
+    "Career age claimed: {found.rounded}",
+    "Days to spare: {found.margin(fellowship)}",
+    "",
+    "Documents:",
+  ])
+  lines.append(document_list(evidence))
+  joined(lines)
+}
+
+// Names come from the input files, and mustn't be able to forge a line or drive the terminal.
+fn joined(lines: [Text]) -> Text {
   lines.map(line => printf.replace_control_chars(line) + "\n").join("")
 }
 
 fn heading(researcher: Researcher, fellowship: Fellowship) -> List<Text> {
+  ["== {researcher.name}: {fellowship.name} ==", terms(researcher.doctorate, fellowship)]
+}
+
+fn terms(doctorate: Date, fellowship: Fellowship) -> Text {
   limit = fellowship.limit
-  in_days = limit.days_from(researcher.doctorate)
+  in_days = limit.days_from(doctorate)
   unit = fellowship.rounding.unit
   rounding = match fellowship.rounding.direction {
     :down => "down to whole {unit.name}"
@@ -36,10 +70,7 @@ fn heading(researcher: Researcher, fellowship: Fellowship) -> List<Text> {
     :nearest => "to the nearest {unit.singular}"
   }
 
-  [
-    "== {researcher.name}: {fellowship.name} ==",
-    "Doctorate on {researcher.doctorate}. The limit is {limit} ({in_days} days), with ages rounded {rounding}.",
-  ]
+  "Doctorate on {doctorate}. The limit is {limit} ({in_days} days), with ages rounded {rounding}."
 }
 
 fn round_table(rounds: [Round]) -> List<Text> {

@@ -1,0 +1,153 @@
+import json
+import ./career
+import ./history { Leave }
+import ./samples { aurora, child, date, exactly, ines, job, leave, length_of, parental, polaris }
+
+const example_policies: Str = embed "../examples/fellowships.json"
+const example_histories: Str = embed "../examples/researchers.json"
+const example_statement: Str = embed "../examples/statement.txt"
+
+// Fellowship 0 is Aurora, and 1 is Boreal.
+fn example(fellowship: Size, round: Str) -> Statement {
+  researchers = json.decode_strict<List<Researcher>>(example_histories)
+  fellowships = json.decode_strict<List<Fellowship>>(example_policies)
+  prepare(researchers[0], fellowships[fellowship], date(round))
+}
+
+fn Statement.entries(self) -> List<Text> { @evidence[1..].map(item => item.subject.description()) }
+
+fn Statement.figures(self) -> Text { "{@age.days.mixed_text()} days, {@days_to_spare} to spare" }
+
+const adas_extension = "extension of 18 months for Ada"
+
+test "a statement shows no trace of an illness in the midst of a job" {
+  expect example(0, "2027-10-15").text == example_statement
+}
+
+test "an earlier round claims less" {
+  found = example(0, "2026-10-15")
+  expect found.entries() == [adas_extension]
+  expect found.figures() == "1764 days, 91 to spare"
+  expect found.age.rounded == length_of("57 months")
+}
+
+test "a statement may claim nothing" {
+  expect example(1, "2024-02-01").text.lines()[3..] == [
+    "",
+    "    1326  days since the doctorate",
+    "  = 1326  days of career age",
+    "",
+    "Career age claimed: 1326 days",
+    "Days to spare: 135",
+    "",
+    "Documents:",
+    "  none that the policy lists",
+  ]
+}
+
+test "a refusal says why" {
+  expect example(0, "2028-10-15") fails Refusal.missed_by(221)
+  expect example(0, "2027-10-16") fails Refusal.unlisted_round
+
+  fellowship = Fellowship { ..polaris(), rounds: [date("2019-06-01"), date("2025-01-02")] }
+  expect prepare(interrupted(), fellowship, date("2019-06-01")) fails Refusal.before_doctorate
+  expect prepare(ines(), fellowship, date("2025-01-02")) fails Refusal.missed_by(1)
+  expect "{Refusal.missed_by(1)}" == "that round is missed by 1 day"
+}
+
+fn interrupted() -> Researcher {
+  leaves = [
+    leave(:unemployment, "2020-01-01", "2020-01-20"),
+    leave(:unemployment, "2021-01-01", "2021-12-31"),
+    leave(:illness, "2024-01-01", "2024-03-31"),
+    leave(:illness, "2025-01-01", "2025-01-31"),
+  ]
+  ines([job("2023-01-01", "2023-12-31", "80%")], leaves)
+}
+
+const year_out = "unemployment, 2021-01-01 to 2021-12-31"
+const long_illness = "illness, 2024-01-01 to 2024-03-31"
+const postdoc = "Postdoc at 4/5 time, from 2023-01-01"
+
+test "an illness is only claimed at the round that needs it" {
+  earlier = prepare(interrupted(), polaris(), date("2026-01-01"))
+  expect earlier.entries() == [year_out]
+  expect earlier.figures() == "1827 days, 0 to spare"
+
+  later = prepare(interrupted(), polaris(), date("2026-06-01"))
+  expect later.entries() == [year_out, long_illness, postdoc]
+  expect later.figures() == "1814 days, 13 to spare"
+}
+
+fn capped() -> Fellowship {
+  Fellowship { ..polaris(), max_discount: length_of("400 days") }
+}
+
+test "a cap isn't mentioned if the claimed entries are within it" {
+  found = prepare(interrupted(), capped(), date("2026-01-01"))
+  expect found.figures() == "1827 days, 0 to spare"
+  expect not found.text.contains("no more than")
+  expect prepare(interrupted(), capped(), date("2026-06-01")) fails Refusal.missed_by(116)
+}
+
+fn half_time(name: Str, from: Str, to: Str) -> Leave {
+  Leave { ..parental(name, from, to), fraction: exactly("1/2") }
+}
+
+test "the workings and the documents agree on which twin has the leave" {
+  names = ["Ada", "Ben"]
+  leaves = names.map(name => half_time(name, "2022-01-01", "2023-12-31"))
+  researcher = ines([], leaves, names.map(name => child(name, "2022-01-01")))
+
+  later = prepare(researcher, polaris(), date("2026-06-01"))
+  expect later.entries() == [
+    "1/2-time parental leave for Ada, 2022-01-01 to 2023-12-31",
+    "extension of 6 months for Ben",
+  ]
+  expect later.text.lines()[5..7] == [
+    "    -365  2022-01-01 to 2023-12-31, 1/2-time parental leave for Ada",
+    "    -181  extension of 6 months for Ben",
+  ]
+  expect later.figures() == "1797 days, 30 to spare"
+
+  earlier = prepare(researcher, polaris(), date("2026-01-01"))
+  expect earlier.figures() == "1827 days, 0 to spare"
+  expect not earlier.text.contains("Ben")
+}
+
+test "a job is claimed if leaving it out would hide work" {
+  researcher = ines([
+    job("2021-01-01", "2023-12-31", "1/2"),
+    job("2022-01-01", "2022-12-31", "1/4", "Lecturer"),
+  ])
+  found = prepare(researcher, polaris(), date("2026-01-01"))
+  expect found.age.claimed.jobs == researcher.jobs
+  expect found.figures() == "1735 3/4 days, 91 to spare"
+  expect found.text.contains("\nCareer age claimed: 1736 days\n")
+  expect prepare(researcher, polaris(), date("2026-06-01")) fails Refusal.missed_by(60)
+}
+
+test "an entry is claimed even if the policy lists no document for it" {
+  var fellowship = polaris()
+  fellowship.discounts.unemployment = policy.Discount {}
+  text = prepare(interrupted(), fellowship, date("2026-01-01")).text
+  expect text.contains("-365  2021-01-01 to 2021-12-31, unemployment\n")
+  expect text.ends_with("Documents:\n  none that the policy lists\n")
+}
+
+test "a policy that grants both doesn't add an extension that isn't claimed" {
+  var fellowship = polaris()
+  fellowship.child_extension.adds_to_leave = true
+  researcher = ines([], [parental("Ada", "2022-01-01", "2022-12-31")], [child("Ada", "2022-01-01")])
+  found = prepare(researcher, fellowship, date("2026-01-01"))
+  expect found.figures() == "1827 days, 0 to spare"
+  expect not found.text.contains("extension")
+}
+
+test "overlapping leaves are named in the history's order, and once each" {
+  illness = leave(:illness, "2021-01-01", "2021-01-10")
+  researcher = ines([], [illness, leave(:caregiving, "2021-01-06", "2021-01-31"), illness])
+  fellowship = Fellowship { ..aurora(), rounds: [date("2025-02-01")] }
+  expect prepare(researcher, fellowship, date("2025-02-01")).text
+    .contains("-5  2021-01-06 to 2021-01-10, illness and caregiving leave\n")
+}
