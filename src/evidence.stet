@@ -116,10 +116,10 @@ pub spec fn has_illness(leaves: [Leave]) -> Bool {
 
 // `offered` has to make the researcher eligible.
 pub fn needed(offered: Grounds, fellowship: Fellowship) -> List<Evidence> {
-  require is_enough(offered, fellowship)
+  require is_enough(offered, fellowship, 0)
   claim is_right(result, offered, fellowship)
 
-  kept = essential(offered, fellowship)
+  kept = essential(offered, fellowship, 0)
   evidence = for_grounds(kept, fellowship)
   proof {
     grain = offered.grain()
@@ -162,9 +162,9 @@ pub fn for_grounds(kept: Grounds, fellowship: Fellowship) -> List<Evidence> {
   evidence
 }
 
-// Drops each ground that the researcher is still eligible without, starting with the most private.
-// One pass is enough, since dropping a ground never makes another one less needed.
-pub fn essential(offered: Grounds, fellowship: Fellowship) -> Grounds {
+// Drops each ground if the round is won with `spare` days to spare without it, starting with the
+// most private. One pass is enough, since dropping a ground never makes another one less needed.
+pub fn essential(offered: Grounds, fellowship: Fellowship, spare: Size) -> Grounds {
   spec grain = offered.grain()
   proved require offered.fits(grain), qualifies(offered, fellowship, grain)
   claim is_just_enough(result, offered, fellowship, grain)
@@ -182,7 +182,7 @@ pub fn essential(offered: Grounds, fellowship: Fellowship) -> Grounds {
 
     spec before = kept
     prove Grounds { ..kept, leaves: kept.leaves.without(at) }.fits(grain)  // Shortens the search.
-    drop_if_spare(edit kept, fellowship, trial => _ = trial.leaves.remove(at))
+    drop_if_spare(edit kept, fellowship, spare, trial => _ = trial.leaves.remove(at))
     proof a_leave_is_settled(before, kept, at, sorted, offered, fellowship, grain)
   }
 
@@ -197,7 +197,7 @@ pub fn essential(offered: Grounds, fellowship: Fellowship) -> Grounds {
     fewer = without_job(kept, job)
     spec trial = fewer
     prove fewer.fits(grain)
-    if is_enough(fewer, fellowship) { kept = fewer }
+    if is_enough(fewer, fellowship, spare) { kept = fewer }
     proof a_job_is_settled(before, trial, kept, jobs[..at + 1], after_leaves, fellowship, grain)
   }
 
@@ -206,7 +206,7 @@ pub fn essential(offered: Grounds, fellowship: Fellowship) -> Grounds {
     invariant has_extensions_settled(kept, at, after_jobs, fellowship, grain)
 
     spec before = kept
-    drop_if_spare(edit kept, fellowship, trial => _ = trial.extensions.remove(at))
+    drop_if_spare(edit kept, fellowship, spare, trial => _ = trial.extensions.remove(at))
     proof an_extension_is_settled(before, kept, at, after_jobs, fellowship, grain)
   }
 
@@ -214,18 +214,19 @@ pub fn essential(offered: Grounds, fellowship: Fellowship) -> Grounds {
   kept
 }
 
-fn drop_if_spare(edit kept: Grounds, fellowship: Fellowship, drop: fn(edit Grounds)) {
+fn drop_if_spare(edit kept: Grounds, fellowship: Fellowship, spare: Size, drop: fn(edit Grounds)) {
   var trial = copy kept
   drop(edit trial)
-  if is_enough(trial, fellowship) { kept = trial }
+  if is_enough(trial, fellowship, spare) { kept = trial }
 }
 
-fn is_enough(offered: Grounds, fellowship: Fellowship) -> Bool {
+fn is_enough(offered: Grounds, fellowship: Fellowship, spare: Size) -> Bool {
   claim every grain: Grain {
     if offered.fits(grain) { result == qualifies(offered, fellowship, grain) }
   }
 
-  age.on_grounds(offered, fellowship).is_eligible
+  found = age.on_grounds(offered, fellowship)
+  found.is_eligible and (spare == 0 or spare <= found.margin(fellowship))
 }
 
 // Leaves out `job`, and any other that would then make the workload look smaller than it was.

@@ -8,10 +8,10 @@ const example_histories: Str = embed "../examples/researchers.json"
 const example_statement: Str = embed "../examples/statement.txt"
 
 // Fellowship 0 is Aurora, and 1 is Boreal.
-fn example(fellowship: Size, round: Str) -> Statement {
+fn example(fellowship: Size, round: Str, spare: Int = 0) -> Statement {
   researchers = json.decode_strict<List<Researcher>>(example_histories)
   fellowships = json.decode_strict<List<Fellowship>>(example_policies)
-  prepare(researchers[0], fellowships[fellowship], date(round))
+  prepare(researchers[0], fellowships[fellowship], date(round), spare)
 }
 
 fn Statement.entries(self) -> List<Text> { @evidence[1..].map(item => item.subject.description()) }
@@ -31,6 +31,22 @@ test "an earlier round claims less" {
   expect found.age.rounded == length_of("57 months")
 }
 
+test "more is claimed for more room, but never an illness" {
+  expect example(0, "2026-10-15", 91) == example(0, "2026-10-15")
+
+  roomy = example(0, "2026-10-15", 92)
+  expect roomy.entries() == ["Research associate at 2/3 time, from 2023-09-05", adas_extension]
+  expect roomy.figures() == "1400 days, 455 to spare"
+  expect roomy.age.rounded == length_of("46 months")
+  expect example(0, "2026-10-15", each(500, 3650)) == roomy
+}
+
+test "room can take an entry where the round needs none" {
+  found = example(1, "2024-02-01", 500)
+  expect found.entries() == ["extension of 1 year for Ada"]
+  expect found.figures() == "961 days, 500 to spare"
+}
+
 test "a statement may claim nothing" {
   expect example(1, "2024-02-01").text.lines()[3..] == [
     "",
@@ -48,6 +64,7 @@ test "a statement may claim nothing" {
 test "a refusal says why" {
   expect example(0, "2028-10-15") fails Refusal.missed_by(221)
   expect example(0, "2027-10-16") fails Refusal.unlisted_round
+  expect example(0, "2027-10-15", each(-1, 3651)) fails Refusal.spare_out_of_range
 
   fellowship = Fellowship { ..polaris(), rounds: [date("2019-06-01"), date("2025-01-02")] }
   expect prepare(interrupted(), fellowship, date("2019-06-01")) fails Refusal.before_doctorate
@@ -65,6 +82,7 @@ fn interrupted() -> Researcher {
   ines([job("2023-01-01", "2023-12-31", "80%")], leaves)
 }
 
+const weeks_out = "unemployment, 2020-01-01 to 2020-01-20"
 const year_out = "unemployment, 2021-01-01 to 2021-12-31"
 const long_illness = "illness, 2024-01-01 to 2024-03-31"
 const postdoc = "Postdoc at 4/5 time, from 2023-01-01"
@@ -79,6 +97,20 @@ test "an illness is only claimed at the round that needs it" {
   expect later.figures() == "1814 days, 13 to spare"
 }
 
+test "room comes from everything but the illnesses that the round doesn't need" {
+  some_room = prepare(interrupted(), polaris(), date("2026-01-01"), 10)
+  expect some_room.entries() == [year_out, postdoc]
+  expect some_room.figures() == "1754 days, 73 to spare"
+
+  most_room = prepare(interrupted(), polaris(), date("2026-01-01"), 100)
+  expect most_room.entries() == [weeks_out, year_out, postdoc]
+  expect most_room.figures() == "1734 days, 93 to spare"
+
+  later = prepare(interrupted(), polaris(), date("2026-06-01"), 60)
+  expect later.entries() == [weeks_out, year_out, long_illness, postdoc]
+  expect later.figures() == "1794 days, 33 to spare"
+}
+
 fn capped() -> Fellowship {
   Fellowship { ..polaris(), max_discount: length_of("400 days") }
 }
@@ -88,6 +120,13 @@ test "a cap isn't mentioned if the claimed entries are within it" {
   expect found.figures() == "1827 days, 0 to spare"
   expect not found.text.contains("no more than")
   expect prepare(interrupted(), capped(), date("2026-06-01")) fails Refusal.missed_by(116)
+}
+
+test "nothing is claimed for room that a cap would take away" {
+  found = prepare(interrupted(), capped(), date("2026-01-01"), 100)
+  expect found.entries() == [year_out, postdoc]
+  expect found.figures() == "1792 days, 35 to spare"
+  expect found.text.contains("but no more than 400 days (400 days) is taken off")
 }
 
 fn half_time(name: Str, from: Str, to: Str) -> Leave {
