@@ -1,22 +1,41 @@
 // career-age FELLOWSHIPS RESEARCHERS
+//   [--statement DATE [--researcher NAME] [--fellowship NAME] [--spare DAYS]]
 //
-// Reads two JSON files, and reports on every researcher for every fellowship.
+// Reads two JSON files, and reports on every researcher for every fellowship, or prints one
+// researcher's statement for one round.
 import cli
 import io
 import json { Json }
 import system
+import time { Date }
+import unicode
 import ./career
 import ./history { Researcher }
 import ./policy { Fellowship }
 import ./report
+import ./statement { Refusal, Spare }
 
 // Finds each researcher's career age and last eligible round for each fellowship.
 data Options {
   fellowships: cli.File,  // a JSON list of fellowships and their policies
   researchers: cli.File,  // a JSON list of researchers and their histories
+  statement: Date?,       // print a statement for this round, to send to the funder
+  researcher: Text?,      // whose statement it is, if the file lists several
+  fellowship: Text?,      // which fellowship it's for, if the file lists several
+  spare: Spare?,          // the days that it should have to spare, or 0 if this is left out
 }
+  where statement is not none or researcher is none, "--researcher needs --statement",
+    statement is not none or fellowship is none, "--fellowship needs --statement",
+    statement is not none or spare is none, "--spare needs --statement"
 
-Options is cli.Cli { fellowships as "FELLOWSHIPS", researchers as "RESEARCHERS" }
+Options is cli.Cli {
+  fellowships as "FELLOWSHIPS",
+  researchers as "RESEARCHERS",
+  statement as "--statement DATE",
+  researcher as "--researcher NAME",
+  fellowship as "--fellowship NAME",
+  spare as "--spare DAYS"
+}
 
 type Failure { exit_code: u8, message: Text }
 
@@ -31,7 +50,51 @@ fn read_list<T: Json + Owned>(file: cli.File) -> List<T> {
 fn run(options: Options) {
   fellowships = read_list<Fellowship>(options.fellowships)
   researchers = read_list<Researcher>(options.researchers)
+  round = options.statement else return print_reports(researchers, fellowships)
 
+  who = position_of("researcher", options.researcher, researchers.map(each => each.name))
+  which = position_of("fellowship", options.fellowship, fellowships.map(each => each.name))
+  print_statement(researchers[who], fellowships[which], round, options.spare else 0)
+}
+
+// Finds the one name that the option `--kind` means.
+fn position_of(kind: Str, wanted: Text?, names: [Text]) -> Size {
+  if names.is_empty() {
+    fail Failure { exit_code: 2, message: "no {kind} is listed" }
+  }
+
+  name = wanted else {
+    if names.size == 1 { return 0 }
+    fail Failure { exit_code: 2, message: "--{kind} is needed, as {names.size} {kind}s are listed" }
+  }
+
+  key = unicode.name_key(name)
+  keys = names.map(each => unicode.name_key(each))
+  if keys.count(each => each == key) > 1 {
+    fail Failure { exit_code: 2, message: "--{kind} \"{name}\" matches several {kind}s" }
+  }
+
+  keys.find(key)
+    else fail Failure { exit_code: 2, message: "--{kind} \"{name}\" matches no {kind}" }
+}
+
+fn print_statement(researcher: Researcher, fellowship: Fellowship, round: Date, spare: Spare) {
+  found = statement.prepare(researcher, fellowship, round, spare) catch refusal {
+    fail Failure { exit_code: exit_code_for(refusal), message: "--statement {round}: {refusal}" }
+  }
+
+  io.with_stdout(print => print(found.text)) catch e { fail lost_output(e) }
+  if found.days_to_spare < spare {
+    Log.line("career-age: only {found.days_to_spare} of the {spare} days asked for are to spare")
+  }
+}
+
+table exit_code_for(refusal: Refusal) -> u8 {
+  :spare_out_of_range or :unlisted_round => 2
+  :before_doctorate or :missed_by(_)     => 4
+}
+
+fn print_reports(researchers: [Researcher], fellowships: [Fellowship]) {
   io.with_stdout(print => {
     var is_first = true
     for researcher in researchers {
@@ -42,12 +105,16 @@ fn run(options: Options) {
       }
     }
   }) catch e {
-    fail Failure { exit_code: 3, message: "the output is incomplete: {e}" }
+    fail lost_output(e)
   }
 }
 
+fn lost_output(cause: io.Error) -> Failure {
+  Failure { exit_code: 3, message: "the output is incomplete: {cause}" }
+}
+
 fn main() -> u8 {
-  options = cli.read<Options>("career-age") catch e { return cli.report(e) }
+  options = cli.read<Options>("career-age", reject_repeats: true) catch e { return cli.report(e) }
   run(options) catch failure {
     return io.report(failure.exit_code, "career-age: {system.unquoted_line(failure.message)}")
   }

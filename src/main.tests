@@ -4,6 +4,7 @@ import server/scenarios { CommandResult, run_command, start_command, write_file 
 const fellowships: Str = embed "../examples/fellowships.json"
 const researchers: Str = embed "../examples/researchers.json"
 const expected_report: Str = embed "../examples/report.txt"
+const expected_statement: Str = embed "../examples/statement.txt"
 
 fn with_tool(scene: fn()) {
   scenarios.run(main, autostart: false, files: [("f", fellowships), ("r", researchers)], scene)
@@ -106,5 +107,106 @@ test "a reader that goes away ends the tool with 141" with scenarios {
     process = start_command("f r")
     process.close_output()
     expect process.wait_for_exit(1m) == 141
+  })
+}
+
+const for_aurora = `f r --fellowship "Aurora Fellowship"`
+
+test "the example gives its statement" with scenarios {
+  with_tool(() => {
+    expect run_command("{for_aurora} --statement 2027-10-15")
+      == CommandResult { stdout: expected_statement }
+  })
+}
+
+test "a statement with less room than was asked for is printed, with a warning" with scenarios {
+  with_tool(() => {
+    roomy = run_command("{for_aurora} --statement 2026-10-15 --spare 92").stdout
+    expect roomy.contains("\nCareer age claimed: 46 months\nDays to spare: 455\n")
+    expect run_command("{for_aurora} --statement 2026-10-15 --spare 455")
+      == CommandResult { stdout: roomy }
+    expect run_command("{for_aurora} --statement 2026-10-15 --spare 500") == CommandResult {
+      stdout: roomy,
+      stderr: "career-age: only 455 of the 500 days asked for are to spare\n",
+    }
+  })
+}
+
+test "a fellowship is named as its file names it" with scenarios {
+  with_tool(() => {
+    command = `f r --fellowship " boreal award" --statement 2024-02-01`
+    barest = run_command(command).stdout
+    expect barest.lines()[1] == "For Boreal Award, at the round of 2024-02-01."
+    expect not barest.contains("Ada")
+
+    roomy = run_command("{command} --spare 500")
+    expect roomy.stdout.contains("\nCareer age claimed: 961 days\nDays to spare: 500\n")
+    expect roomy == CommandResult { stdout: roomy.stdout }
+  })
+}
+
+test "a researcher's name has to match just one, and can't forge a line" with scenarios {
+  with_tool(() => {
+    names = ["Omar", `Zo\u00eb\nLi`, "OMAR "]
+    listed = names.map(name => `{"doctorate": "2024-01-01", "name": "` + name + `"}`)
+    write_file("r", "[{listed.join(",")}]")
+    command = "{for_aurora} --statement 2027-10-15"
+    expect run_command("{command} --researcher \"zoe\u{308}\nli \"").stdout
+      .starts_with("== Statement of career age: Zo\u{eb}\u{fffd}Li ==\n")
+    expect run_command("{command} --researcher Omar")
+      == refused(2, `--researcher "Omar" matches several researchers`)
+    expect run_command(command) == refused(2, "--researcher is needed, as 3 researchers are listed")
+
+    write_file("r", "[]")
+    expect run_command(command) == refused(2, "no researcher is listed")
+  })
+}
+
+fn refused(exit_code: u8, message: Str) -> CommandResult {
+  CommandResult { exit_code, stderr: "career-age: {message}\n" }
+}
+
+test "a round that's missed or before the doctorate exits with 4" with scenarios {
+  with_tool(() => {
+    expect run_command("{for_aurora} --statement 2028-10-15")
+      == refused(4, "--statement 2028-10-15: that round is missed by 221 days")
+
+    write_file("r", `[{"name": "Omar", "doctorate": "2028-10-16"}]`)
+    expect run_command("{for_aurora} --statement 2028-10-15")
+      == refused(4, "--statement 2028-10-15: that round is before the doctorate")
+  })
+}
+
+test "a wrong request for a statement exits with 2, and says why" with scenarios {
+  asked = "{for_aurora} --statement 2027-10-15"
+  (command, reason) = each(
+    ("{for_aurora} --statement 2027-10-16", "isn't one of the fellowship's listed rounds"),
+    ("{for_aurora} --statement 2019-10-15", "isn't one of the fellowship's listed rounds"),
+    ("{for_aurora} --statement soon", "--statement"),
+    ("{asked} --statement 2026-10-15", "--statement"),
+    ("{asked} --spare 3651", "3650"),
+    ("{asked} --spare -1", "--spare"),
+    ("{asked} --spare 1.5", "--spare"),
+    ("{asked} --researcher Nobody", "matches no researcher"),
+    ("f r --statement 2027-10-15 --fellowship Aurora", "matches no fellowship"),
+    ("f r --statement 2027-10-15", "--fellowship is needed"),
+    ("{for_aurora}", "--fellowship needs --statement"),
+    ("f r --researcher Ines", "--researcher needs --statement"),
+    ("f r --spare 30", "--spare needs --statement"),
+    ("f r --spare 0", "--spare needs --statement"),
+  )
+
+  with_tool(() => {
+    ran = run_command(command)
+    expect ran.exit_code == 2 and ran.stdout.is_empty()
+    expect ran.stderr.lines()[0].contains(reason)
+  })
+}
+
+test "a mistake anywhere in a file stops a statement too" with scenarios {
+  with_tool(() => {
+    write_file("f", fellowships.replace("max_discount", "maximum"))
+    ran = run_command("{for_aurora} --statement 2027-10-15")
+    expect ran.exit_code == 1 and ran == run_command("f r")
   })
 }

@@ -1,5 +1,4 @@
 import json
-import ./career
 import ./history { Leave }
 import ./samples { aurora, child, date, exactly, ines, job, leave, length_of, parental, polaris }
 

@@ -27,11 +27,23 @@ echo "[{\"name\":\"Long\",\"doctorate\":\"2000-01-01\",\"jobs\":[${jobs#,}],\"le
 grep -qF '= 17423  days of career age' out
 grep -qF 'Last eligible round: 2050-01-01' out
 
+# The 30 jobs leave 450 days to spare, and no illness is claimed for more.
+"$PROGRAM" fellowships.json long.json --statement 2050-01-01 --spare 3650 > out 2> err
+test "$(grep -cF -e '- Contract' out)" = 30
+test "$(grep -cF illness out)" = 0
+grep -qF 'only 450 of the 3650 days asked for are to spare' err
+
 seq 2000 | sed 's/.*/{"name":"&","doctorate":"2010-01-01"}/' | paste -sd, - | sed 's/.*/[&]/' > many.json
 "$PROGRAM" fellowships.json many.json > out
 test "$(grep -cF 'Last eligible round: 2060-01-01' out)" = 2000
 
 code=0
 "$PROGRAM" fellowships.json many.json > /dev/full 2> err || code=$?
+test "$code" = 3
+grep -qF 'the output is incomplete' err
+
+code=0
+"$PROGRAM" fellowships.json many.json --statement 2060-01-01 --researcher 1999 > /dev/full 2> err \
+  || code=$?
 test "$code" = 3
 grep -qF 'the output is incomplete' err
