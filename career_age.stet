@@ -1,5 +1,6 @@
 // What other Stet projects import. It works out a researcher's career age at each round of a
-// fellowship, the last round that they can enter, and the documents that it takes.
+// fellowship, the last round that they can enter, and the documents that it takes. It also writes
+// the statement that they send to the funder.
 pub module
 
 import time { Date }
@@ -12,6 +13,7 @@ import ./src/grounds
 import ./src/history
 import ./src/length
 import ./src/policy
+import ./src/statement
 
 // The age at every listed round, the last eligible one, and the documents needed to claim it.
 pub fn assess(researcher: Researcher, fellowship: Fellowship) -> Outlook {
@@ -21,6 +23,17 @@ pub fn assess(researcher: Researcher, fellowship: Fellowship) -> Outlook {
 // The age on any one date, or none if that's before the doctorate.
 pub fn at_round(researcher: Researcher, fellowship: Fellowship, round: Date) -> CareerAge? {
   age.at_round(researcher, fellowship, round)
+}
+
+// The statement to send for a listed round. It has `spare` days to spare, from 0 to 3650, or as
+// many as it can without claiming another illness. Fails with a `Refusal` if there's no statement.
+pub fn statement_for(
+  researcher: Researcher,
+  fellowship: Fellowship,
+  round: Date,
+  spare: Int = 0,
+) -> Statement fails Refusal {
+  statement.prepare(researcher, fellowship, round, spare)
 }
 
 // A history.
@@ -50,6 +63,8 @@ pub type Timeline = clock.Timeline
 pub type Span = clock.Span
 pub type Evidence = evidence.Evidence
 pub type Subject = evidence.Subject
+pub type Statement = statement.Statement
+pub type Refusal = statement.Refusal
 
 // Amounts.
 pub type Fraction = fraction.Fraction

@@ -31,7 +31,22 @@ fn main() {
   round = outlook.last_eligible else return
   age = career_age.at_round(researcher, fellowship, round.date) else return
   Console.print("{round.date}: {age.days.mixed_text()}, {outlook.evidence[1].documents[0]}")
+
+  for date in fellowship.rounds {
+    found = career_age.statement_for(researcher, fellowship, date, 30) catch refusal {
+      if refusal is :missed_by(days) { Console.print("{date}: missed by {days}") }
+      continue
+    }
+
+    Console.print(found.text.lines()[1])
+    Console.print("{found.age.claimed.jobs[0].title}: {found.evidence[1].documents[0]}")
+    Console.print("{found.age.days.mixed_text()}, {found.age.rounded}, {found.days_to_spare}")
+  }
 }
 END
 
-test "$(stet run)" = '2025-03-01: 1703 1/2, Contract'
+test "$(stet run)" = '2025-03-01: 1703 1/2, Contract
+For Aurora, at the round of 2025-03-01.
+Postdoc: Contract
+1703 1/2, 1704 days, 123
+2026-03-01: missed by 242'
