@@ -73,6 +73,20 @@ pub fn case_of_many_jobs(seed: u64) -> Case {
   case
 }
 
+// Keeps just the last round, and moves the limit so that it needs a drawn share of all that can be
+// taken off. Few rounds need anything otherwise.
+pub fn Case.with_close_round(take self, seed: u64) -> Case {
+  round = @fellowship.rounds.max() else panic("a fellowship has a round")
+  @fellowship.rounds = [round]
+  if round < @researcher.doctorate { return self }
+
+  var rng = random.new(seed +% 2)
+  age = @age(round) / parts_per_day
+  limit = age + rng.below(time.days_between(@researcher.doctorate, round) - age + 1)
+  @fellowship.limit = Length { count: u32(limit), unit: :days }
+  self
+}
+
 fn random_case(edit rng: Rng, setting: Setting) -> Case {
   Case {
     researcher: random_researcher(edit rng, setting),
@@ -255,8 +269,8 @@ pub fn Case.work_on(self, day: Date) -> Int {
 }
 
 // Tries each count in turn, until it finds the one that the direction asks for.
-pub fn Case.rounded_age(self, round: Date) -> u32 {
-  age = @age(round)
+pub fn Case.rounded_age(self, round: Date, added_days: Int = 0) -> u32 {
+  age = max(@age(round) + added_days * parts_per_day, 0)
   var count: u32 = 0
   loop {
     here = span_of(count, @fellowship.rounding.unit, @researcher.doctorate)
@@ -272,15 +286,75 @@ pub fn Case.rounded_age(self, round: Date) -> u32 {
   }
 }
 
-pub fn Case.is_eligible(self, round: Date) -> Bool {
+pub fn Case.is_eligible(self, round: Date, added_days: Int = 0) -> Bool {
   start = @researcher.doctorate
   round >= start
-    and span_of(@rounded_age(round), @fellowship.rounding.unit, start)
+    and span_of(@rounded_age(round, added_days), @fellowship.rounding.unit, start)
       <= span_of(@fellowship.limit.count, @fellowship.limit.unit, start)
 }
 
+// The case with just the entries that a statement should claim, for a round that's won.
+pub fn Case.as_stated(self, round: Date, spare: Int) -> Case {
+  barest = @trimmed(round, 0).researcher.leaves
+  var start = copy self
+  start.researcher.leaves.retain(leave => leave.kind is not :illness or barest.has(leave))
+
+  var room = 0
+  for power in reverse 0..12 {
+    more = room + (1 << power)
+    if more <= spare and start.is_eligible(round, more) { room = more }
+  }
+
+  start.trimmed(round, room)
+}
+
+// Leaves entries out in the order of NOTES.md, each if `room` days are to spare without it.
+fn Case.trimmed(self, round: Date, room: Int) -> Case {
+  var kept = copy self
+  leaves = @researcher.leaves.reversed()
+    .sorted_by(leave => (leave.kind is not :illness, time.days_between(leave.from, leave.to)))
+  for leave in leaves {
+    var trial = copy kept
+    at = trial.researcher.leaves.find_last_where(each => each == leave) else panic("it's untried")
+    _ = trial.researcher.leaves.remove(at)
+    if trial.is_eligible(round, room) { kept = trial }
+  }
+
+  for job in @researcher.jobs.sorted_by(job => time.days_between(job.from, job.to else round)) {
+    trial = kept.honestly_without(job, round)
+    if trial.is_eligible(round, room) { kept = trial }
+  }
+
+  for child in reverse @researcher.children.sorted_by(child => child.born) {
+    trial = Case { ..kept, unclaimed_extensions: kept.unclaimed_extensions + [child.name] }
+    if trial.is_eligible(round, room) { kept = trial }
+  }
+
+  kept
+}
+
+// Tries every set of the other jobs, and keeps the largest that hides no work.
+fn Case.honestly_without(self, job: Job, round: Date) -> Case {
+  days = @researcher.doctorate.through(round).filter(day => day < round)
+  others = @researcher.jobs.filter(each => each != job)
+  var honest = List<Case>()
+  for left_out in 0..1 << others.size {
+    var fewer = copy self
+    fewer.researcher.jobs = others
+    for at in reverse 0..others.size {
+      if (left_out >> at) % 2 == 1 { _ = fewer.researcher.jobs.remove(at) }
+    }
+
+    if days.all(day => fewer.work_on(day) >= @work_on(day)) { honest.push(fewer) }
+  }
+
+  honest.max_by(each => each.researcher.jobs.size) else panic("showing no job hides no work")
+}
+
 // A length in parts of a day.
-fn span_of(count: Int, unit: Unit, start: Date) -> Int {
+fn span_of(count: Int, unit: Unit, from: Date) -> Int {
+  // Days to spare can run past the year 9999, and the calendar was the same 400 years earlier.
+  start = from.plus_months(if from.year < 9900 { 0 } else { -4800 }) else panic("that's a date")
   end = match unit {
     :days => start.plus_days(count)
     :months => start.plus_months(count)

@@ -3,6 +3,7 @@ import time
 import ./career
 import ./model { Case, crowded_case, long_case, parts_in, parts_per_day }
 import ./samples { aurora, date, ines }
+import ./statement
 
 fn printed(case: Case) -> Text {
   text(case.researcher, case.fellowship, career.assess(case.researcher, case.fellowship))
@@ -51,11 +52,15 @@ fn check_workings(case: Case) {
   }
 
   rows = paragraph(report, "Last eligible round: {round}") else panic("that round is reported")
-  calendar = amount(rows[1][0])
+  check_sum(rows[1..], case, round)
+}
+
+fn check_sum(rows: [List<Text>], case: Case, round: Date) {
+  calendar = amount(rows[0][0])
   expect calendar == time.days_between(case.researcher.doctorate, round) * parts_per_day
 
   var taken_off = 0, first_unused_day = case.researcher.doctorate.day_number()
-  for row in rows[2..rows.size - 1] {
+  for row in rows[1..rows.size - 1] {
     if row[0].starts_with("but no more than") {
       cap = amount(between(row[0], "(", " days)"))
       expect cap < taken_off
@@ -87,6 +92,17 @@ test "the printed workings add up to the printed age" (seed: u64) {
 }
 
 test "the printed workings add up over many years" (seed: u64) { check_workings(long_case(seed)) }
+
+test "a statement's workings add up to the age of its entries alone" (seed: u64, spare: u8) {
+  case = crowded_case(seed).with_close_round(seed)
+  round = case.fellowship.rounds[0]
+  if not case.is_eligible(round) { return }
+
+  found = statement.prepare(case.researcher, case.fellowship, round, spare)
+  first_line = "{time.days_between(case.researcher.doctorate, round)}  days since"
+  rows = paragraph(found.text, first_line) else panic("every statement has workings")
+  check_sum(rows, case.as_stated(round, spare), round)
+}
 
 fn check_table(case: Case) {
   rows = paragraph(printed(case), "Round") else panic("every report has a table")

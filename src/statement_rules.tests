@@ -1,0 +1,112 @@
+// The rules that a statement must always keep, on drawn cases and against the slow model.
+import random
+import ./career
+import ./history { Researcher }
+import ./model { Case, case_of_many_jobs, crowded_case, long_case, parts_in }
+import ./statement { Statement }
+
+test "a statement keeps its rules" (seed: u64) {
+  check(crowded_case(seed).with_close_round(seed), drawn_spare(seed, 30))
+}
+
+test "a statement keeps its rules at any round" (seed: u64) {
+  check(crowded_case(seed), drawn_spare(seed, 60))
+}
+
+test "a statement keeps its rules over many years" (seed: u64) {
+  check(long_case(seed).with_close_round(seed), drawn_spare(seed, 800))
+}
+
+test "a statement's days to spare can run past the end of the calendar" {
+  check(long_case(366).with_close_round(366), 3650)
+}
+
+test "a statement keeps its rules among overlapping jobs" (seed: u64) {
+  check(case_of_many_jobs(seed), drawn_spare(seed, 10))
+}
+
+test "a statement keeps its rules with several illnesses, each listed twice" (seed: u64) {
+  var case = crowded_case(seed)
+  leaves = case.researcher.leaves.map(leave => history.Leave {
+    ..leave,
+    kind: if leave.child is none { :illness } else { :parental },
+  })
+
+  case.researcher.leaves = leaves + leaves
+  check(case.with_close_round(seed), drawn_spare(seed, 30))
+}
+
+fn drawn_spare(seed: u64, most: Int) -> Int {
+  var rng = random.new(seed +% 3)
+  [0, 3650, rng.below(most), rng.below(most / 4)][rng.below(4)]
+}
+
+fn check(case: Case, spare: Int) {
+  outlook = career.assess(case.researcher, case.fellowship)
+  for round in case.fellowship.rounds {
+    found = statement.prepare(case.researcher, case.fellowship, round, spare) catch refusal {
+      if refusal is :missed_by(days) {
+        expect days > 0 and case.is_eligible(round, -days) and not case.is_eligible(round, 1 - days)
+      } else {
+        expect refusal is :before_doctorate and round < case.researcher.doctorate
+      }
+
+      continue
+    }
+
+    check_figures(found, case.as_stated(round, spare))
+    check_illnesses(found, case)
+    expect parts_in("{found.age.days}") >= case.age(round)
+    expect statement.prepare(only_claimed(case.researcher, found), case.fellowship, round, spare)
+      == found
+    if spare == 0 and outlook.last_eligible?.date == round {
+      expect found.evidence == outlook.evidence
+    }
+  }
+}
+
+// `stated` has just the entries that the model would claim.
+fn check_figures(found: Statement, stated: Case) {
+  claimed = found.age.claimed
+  expect claimed.leaves == stated.researcher.leaves
+  expect claimed.jobs == stated.researcher.jobs
+  expect claimed.extensions.map(extension => extension.child).sorted()
+    == stated.researcher.children
+      .map(child => child.name)
+      .filter(name => not stated.unclaimed_extensions.has(name))
+
+  round = claimed.round
+  expect parts_in("{found.age.days}") == stated.age(round)
+  expect found.age.rounded.count == stated.rounded_age(round)
+  expect stated.is_eligible(round, found.days_to_spare)
+  expect not stated.is_eligible(round, found.days_to_spare + 1)
+  expect found.text.contains(
+    "\nCareer age claimed: {found.age.rounded}\nDays to spare: {found.days_to_spare}\n"
+  )
+}
+
+// Without any one of its illnesses, the round is lost on the others and the rest of the history.
+fn check_illnesses(found: Statement, case: Case) {
+  named = found.age.claimed.leaves.filter(leave => leave.kind is :illness)
+  expect found.text.contains("illness") == not named.is_empty()
+  for illness in named {
+    var rest = copy case
+    rest.researcher.leaves.retain(
+      leave => leave.kind is not :illness or (named.has(leave) and leave != illness)
+    )
+    expect not rest.is_eligible(found.age.claimed.round)
+  }
+}
+
+fn only_claimed(researcher: Researcher, found: Statement) -> Researcher {
+  claimed = found.age.claimed
+  Researcher {
+    ..researcher,
+    jobs: researcher.jobs.filter(job => claimed.jobs.has(job)),
+    leaves: researcher.leaves.filter(leave => claimed.leaves.has(leave)),
+    children: researcher.children.filter(
+      child => claimed.leaves.any(leave => leave.child == child.name)
+        or claimed.extensions.any(extension => extension.child == child.name)
+    ),
+  }
+}
