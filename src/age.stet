@@ -22,7 +22,17 @@ pub data CareerAge {
 // The most whole days that could be added to the exact age with the round still won. For a round
 // that's missed, it's negative, by the fewest whole days that would have to come off.
 pub fn CareerAge.margin(self, fellowship: Fellowship) -> Int {
+  claim every spare: Int { (spare <= result) == @wins_with(fellowship, spare) }
+
   fellowship.rounding.margin(@days, fellowship.limit, @claimed.doctorate)
+}
+
+// Whether the exact age would round to within the limit, with `spare` days added to it.
+pub spec fn CareerAge.wins_with(self, fellowship: Fellowship, spare: Int) -> Bool {
+  opaque
+
+  top = @days.top() + spare * @days.bottom()
+  fellowship.rounding.meets(fellowship.limit, top, @days.bottom(), @claimed.doctorate)
 }
 
 // The clock never stops for the leave of a child who earned an extension.
@@ -67,12 +77,13 @@ pub spec fn CareerAge.is_right(self, offered: Grounds, fellowship: Fellowship) -
     }
 }
 
-// Whether some choice for the children gives an age that rounds to within the limit.
-pub spec fn qualifies(offered: Grounds, fellowship: Fellowship, grain: Grain) -> Bool {
+// Whether some choice for the children gives an age that rounds to within the limit, with `spare`
+// days added to it.
+pub spec fn qualifies(offered: Grounds, fellowship: Fellowship, spare: Int, grain: Grain) -> Bool {
   opaque
 
   any choice: Choice {
-    meets_limit(allowed(offered, choice, fellowship), fellowship, grain)
+    meets_limit(allowed(offered, choice, fellowship), fellowship, spare, grain)
   }
 }
 
@@ -81,13 +92,14 @@ pub spec fn allowed(offered: Grounds, choice: Choice, fellowship: Fellowship) ->
   children.under(offered, choice.on_leave)
 }
 
-pub spec fn meets_limit(claimed: Grounds, fellowship: Fellowship, grain: Grain) -> Bool {
-  start = claimed.doctorate
-  rounding = fellowship.rounding
-  any count: u32 {
-    rounding.gives_at_most(count, exact_age(claimed, fellowship, grain), grain.per_day, start)
-      and rounding.unit.days_in(count, start) <= fellowship.limit.days(start)
-  }
+pub spec fn meets_limit(
+  claimed: Grounds,
+  fellowship: Fellowship,
+  spare: Int,
+  grain: Grain,
+) -> Bool {
+  parts = exact_age(claimed, fellowship, grain) + spare * grain.per_day
+  fellowship.rounding.meets(fellowship.limit, parts, grain.per_day, claimed.doctorate)
 }
 
 // Returns none if the round is before the doctorate.
@@ -143,9 +155,22 @@ pub fn on_grounds(offered: Grounds, fellowship: Fellowship) -> CareerAge {
   claim fellowship.child_extension.adds_to_leave or result.earns_once_per_child()
   claim result.is_right(offered, fellowship)
   claim every grain: Grain {
-    if offered.fits(grain) { result.is_eligible == qualifies(offered, fellowship, grain) }
+    if offered.fits(grain) {
+      result.is_eligible == qualifies(offered, fellowship, 0, grain)
+    }
   } by {
-    eligible_if_qualified(result, offered, fellowship, grain)
+    eligible_if_it_wins(result, fellowship)
+    wins_if_qualified(result, offered, fellowship, 0, grain)
+  }
+
+  claim every grain: Grain {
+    every spare: Int {
+      if offered.fits(grain) {
+        result.wins_with(fellowship, spare) == qualifies(offered, fellowship, spare, grain)
+      }
+    }
+  } by {
+    wins_if_qualified(result, offered, fellowship, spare, grain)
   }
 
   claimed = if fellowship.child_extension.adds_to_leave {
@@ -159,6 +184,9 @@ pub fn on_grounds(offered: Grounds, fellowship: Fellowship) -> CareerAge {
 
 // The age if all of these are claimed, so any choice for the children has to be made already.
 pub fn as_claimed(take claimed: Grounds, fellowship: Fellowship) -> CareerAge {
+  claim result.claimed == claimed, result.adds_up(fellowship)
+  claim result.days.is_at_most(claimed.calendar_days())
+
   doctorate = claimed.doctorate
   timeline = claimed.timeline()
   earned = timeline.days_away.plus(claimed.extension_days())

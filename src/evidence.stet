@@ -32,8 +32,18 @@ pub spec fn is_right(evidence: [Evidence], offered: Grounds, fellowship: Fellows
   shown = documented(evidence, offered)
   evidence.first()?.subject == :application
     and (every item in evidence { item.has_its_documents(fellowship) })
-    and is_just_enough(shown, offered, fellowship, offered.grain())
+    and is_just_enough(shown, offered, fellowship, 0, offered.grain())
     and (fellowship.child_extension.adds_to_leave or children.never_both(shown))
+}
+
+// The list has the policy's documents for the application, and for exactly these grounds.
+pub spec fn covers(evidence: [Evidence], kept: Grounds, fellowship: Fellowship) -> Bool {
+  shown = documented(evidence, kept)
+  evidence.first()?.subject == :application
+    and (every item in evidence { item.has_its_documents(fellowship) })
+    and is_permutation(shown.leaves, kept.leaves)
+    and is_permutation(shown.jobs, kept.jobs)
+    and shown.extensions == kept.extensions
 }
 
 spec fn Evidence.has_its_documents(self, fellowship: Fellowship) -> Bool {
@@ -76,24 +86,26 @@ spec fn Evidence.extension(self) -> Extension? {
   if @subject is :extension(extension) { extension } else { none }
 }
 
-// Whether `shown` wins the round honestly, with nothing to spare.
+// Whether `shown` honestly wins the round with `spare` days to spare, and needs all that it has.
 pub spec fn is_just_enough(
   shown: Grounds,
   offered: Grounds,
   fellowship: Fellowship,
+  spare: Int,
   grain: Grain,
 ) -> Bool {
-  qualifies(shown, fellowship, grain)
+  qualifies(shown, fellowship, spare, grain)
     and shown.is_within(offered, grain)
     and (every job in shown.jobs { offered.jobs.has(job) })
     and (every leave in shown.leaves {
-      not qualifies(without_leave(shown, leave), fellowship, grain)
+      not qualifies(without_leave(shown, leave), fellowship, spare, grain)
     })
-    and (shown.jobs.is_empty() or not qualifies(without_jobs(shown), fellowship, grain))
+    and (shown.jobs.is_empty() or not qualifies(without_jobs(shown), fellowship, spare, grain))
     and (every each in shown.extensions {
-      not qualifies(without_extension(shown, each), fellowship, grain)
+      not qualifies(without_extension(shown, each), fellowship, spare, grain)
     })
-    and not (has_illness(shown.leaves) and qualifies(without_illness(offered), fellowship, grain))
+    and not (has_illness(shown.leaves)
+      and qualifies(without_illness(offered), fellowship, spare, grain))
 }
 
 pub spec fn without_jobs(shown: Grounds) -> Grounds { Grounds { ..shown, jobs: [] } }
@@ -123,8 +135,8 @@ pub fn needed(offered: Grounds, fellowship: Fellowship) -> List<Evidence> {
   evidence = for_grounds(kept, fellowship)
   proof {
     grain = offered.grain()
-    can_stand_in(documented(evidence, offered), kept, offered, fellowship, grain)
-    no_child_is_shown_twice(documented(evidence, offered), offered, fellowship, grain)
+    can_stand_in(documented(evidence, offered), kept, offered, fellowship, 0, grain)
+    no_child_is_shown_twice(documented(evidence, offered), offered, fellowship, 0, grain)
   }
 
   evidence
@@ -132,6 +144,8 @@ pub fn needed(offered: Grounds, fellowship: Fellowship) -> List<Evidence> {
 
 // The application and each of these grounds, with the policy's documents for them.
 pub fn for_grounds(kept: Grounds, fellowship: Fellowship) -> List<Evidence> {
+  claim covers(result, kept, fellowship)
+
   var evidence: List<Evidence> = [
     Evidence { subject: :application, documents: fellowship.documents },
   ]
@@ -166,8 +180,8 @@ pub fn for_grounds(kept: Grounds, fellowship: Fellowship) -> List<Evidence> {
 // most private. One pass is enough, since dropping a ground never makes another one less needed.
 pub fn essential(offered: Grounds, fellowship: Fellowship, spare: Size) -> Grounds {
   spec grain = offered.grain()
-  proved require offered.fits(grain), qualifies(offered, fellowship, grain)
-  claim is_just_enough(result, offered, fellowship, grain)
+  proved require offered.fits(grain), qualifies(offered, fellowship, spare, grain)
+  claim is_just_enough(result, offered, fellowship, spare, grain)
 
   var kept = copy offered
 
@@ -175,15 +189,15 @@ pub fn essential(offered: Grounds, fellowship: Fellowship, spare: Size) -> Groun
   kept.leaves.sort_by(leave => (leave.kind is :illness, time.days_between(leave.to, leave.from)))
   spec sorted = kept.leaves
   prove has_illness_last(sorted)
-  proof age.qualifies_on_more(offered, kept, fellowship, grain)
+  proof age.qualifies_on_more(offered, kept, fellowship, spare, grain)
   for at in reverse 0..kept.leaves.size {
     invariant at <= kept.leaves.size and kept.leaves[..at] == sorted[..at]
-    invariant has_leaves_settled(kept, at, offered, fellowship, grain)
+    invariant has_leaves_settled(kept, at, offered, fellowship, spare, grain)
 
     spec before = kept
     prove Grounds { ..kept, leaves: kept.leaves.without(at) }.fits(grain)  // Shortens the search.
     drop_if_spare(edit kept, fellowship, spare, trial => _ = trial.leaves.remove(at))
-    proof a_leave_is_settled(before, kept, at, sorted, offered, fellowship, grain)
+    proof a_leave_is_settled(before, kept, at, sorted, offered, fellowship, spare, grain)
   }
 
   spec after_leaves = kept
@@ -191,26 +205,35 @@ pub fn essential(offered: Grounds, fellowship: Fellowship, spare: Size) -> Groun
   // Short jobs go before long ones.
   jobs = kept.jobs.sorted_by(job => time.days_between(job.from, job.to else offered.round))
   for at, job in jobs {
-    invariant has_jobs_settled(kept, jobs[..at], after_leaves, fellowship, grain)
+    invariant has_jobs_settled(kept, jobs[..at], after_leaves, fellowship, spare, grain)
 
     spec before = kept
     fewer = without_job(kept, job)
     spec trial = fewer
     prove fewer.fits(grain)
     if is_enough(fewer, fellowship, spare) { kept = fewer }
-    proof a_job_is_settled(before, trial, kept, jobs[..at + 1], after_leaves, fellowship, grain)
+    proof a_job_is_settled(
+      before,
+      trial,
+      kept,
+      jobs[..at + 1],
+      after_leaves,
+      fellowship,
+      spare,
+      grain,
+    )
   }
 
   spec after_jobs = kept
   for at in reverse 0..kept.extensions.size {
-    invariant has_extensions_settled(kept, at, after_jobs, fellowship, grain)
+    invariant has_extensions_settled(kept, at, after_jobs, fellowship, spare, grain)
 
     spec before = kept
     drop_if_spare(edit kept, fellowship, spare, trial => _ = trial.extensions.remove(at))
-    proof an_extension_is_settled(before, kept, at, after_jobs, fellowship, grain)
+    proof an_extension_is_settled(before, kept, at, after_jobs, fellowship, spare, grain)
   }
 
-  proof all_is_settled(offered, after_leaves, after_jobs, kept, fellowship, grain)
+  proof all_is_settled(offered, after_leaves, after_jobs, kept, fellowship, spare, grain)
   kept
 }
 
@@ -222,7 +245,9 @@ fn drop_if_spare(edit kept: Grounds, fellowship: Fellowship, spare: Size, drop: 
 
 fn is_enough(offered: Grounds, fellowship: Fellowship, spare: Size) -> Bool {
   claim every grain: Grain {
-    if offered.fits(grain) { result == qualifies(offered, fellowship, grain) }
+    if offered.fits(grain) { result == qualifies(offered, fellowship, spare, grain) }
+  } by {
+    age.qualifies_with_less_room(offered, fellowship, 0, spare, grain)
   }
 
   found = age.on_grounds(offered, fellowship)

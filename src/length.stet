@@ -112,7 +112,7 @@ pub type Direction = down | up | nearest
 pub data Rounding is Json { direction: Direction, unit: Unit }
 
 // Whether top / bottom days round to no more than `count` units.
-pub spec fn Rounding.gives_at_most(self, count: u32, top: Int, bottom: Int, start: Date) -> Bool {
+pub spec fn Rounding.gives_at_most(self, count: Size, top: Int, bottom: Int, start: Date) -> Bool {
   here = @unit.days_in(count, start)
   next = @unit.days_in(count + 1, start)
   match @direction {
@@ -124,8 +124,17 @@ pub spec fn Rounding.gives_at_most(self, count: u32, top: Int, bottom: Int, star
 
 // Just one length is `rounded`, in each of the three directions.
 pub spec fn Rounding.gives(self, rounded: Length, days: Fraction, start: Date) -> Bool {
-  rounded.unit == @unit and every count: u32 {
+  rounded.unit == @unit and every count: Size {
     (rounded.count <= count) == @gives_at_most(count, days.top(), days.bottom(), start)
+  }
+}
+
+// Whether top / bottom days round to within `limit`.
+pub spec fn Rounding.meets(self, limit: Length, top: Int, bottom: Int, start: Date) -> Bool {
+  opaque
+
+  any count: Size {
+    @gives_at_most(count, top, bottom, start) and @unit.days_in(count, start) <= limit.days(start)
   }
 }
 
@@ -159,7 +168,7 @@ pub fn Rounding.apply(self, days: Fraction, start: Date) -> Length {
   }
 
   prove rounds_up == not @gives_at_most(below.count, days.top(), days.bottom(), start)
-  prove every count: u32 {
+  prove every count: Size {
     count == below.count
       or (below.count < count) == @gives_at_most(count, days.top(), days.bottom(), start)
   } by {
@@ -172,7 +181,35 @@ pub fn Rounding.apply(self, days: Fraction, start: Date) -> Length {
 // The most whole days that could be added to `days`, and still round to within `limit`. If they're
 // already over, it's negative, by the fewest whole days that would have to come off.
 pub fn Rounding.margin(self, days: Fraction, limit: Length, start: Date) -> Int {
+  claim every added: Int {
+    (added <= result) == @meets(limit, days.top() + added * days.bottom(), days.bottom(), start)
+  }
+
   count = whole_units(limit.days_from(start), @unit, start)
+  prove every added: Int {
+    @meets(limit, days.top() + added * days.bottom(), days.bottom(), start)
+      == @gives_at_most(count, days.top() + added * days.bottom(), days.bottom(), start)
+  } by {
+    the_last_count_decides(
+      self,
+      limit,
+      count,
+      days.top() + added * days.bottom(),
+      days.bottom(),
+      start,
+    )
+  }
+
+  @margin_to(count, days, start)
+}
+
+// The same, for rounding to no more than `count` units.
+fn Rounding.margin_to(self, count: Size, days: Fraction, start: Date) -> Int {
+  claim every added: Int {
+    (added <= result)
+      == @gives_at_most(count, days.top() + added * days.bottom(), days.bottom(), start)
+  }
+
   here = @unit.days_from(count, start)
   next = @unit.days_from(count + 1, start)
   whole_days = days.floor() else panic("an age fits in the calendar")
@@ -181,6 +218,13 @@ pub fn Rounding.margin(self, days: Fraction, limit: Length, start: Date) -> Int 
     :up => here - whole_days - Int(days.exceeds(Fraction.whole(whole_days)))
     :nearest => {
       half_days = days.times(2).floor() else panic("an age fits in the calendar")
+      prove half_days * days.bottom() <= 2 * days.top() < (half_days + 1) * days.bottom()
+      proof floor_decides(2 * days.top(), days.bottom(), half_days)
+      prove every added: Int {
+        (2 * days.top() < (here + next - 2 * added) * days.bottom())
+          == (half_days < here + next - 2 * added)
+      }
+
       (here + next - 1 - half_days).floor_div(2)
     }
   }
@@ -193,7 +237,11 @@ fn whole_units(days: Size, unit: Unit, start: Date) -> Size {
   if unit is :days { return days }
 
   var fitting: Size = 0, too_many: Size = days + 1
+  proof more_units_are_longer(unit, 0, too_many, start)
   while fitting + 1 < too_many {
+    invariant fitting < too_many
+    invariant unit.days_in(fitting, start) <= days < unit.days_in(too_many, start)
+
     middle = (fitting + too_many) / 2
     if unit.days_from(middle, start) <= days { fitting = middle } else { too_many = middle }
   }

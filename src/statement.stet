@@ -57,6 +57,9 @@ pub fn prepare(
 }
 
 fn entries_to_claim(offered: Grounds, fellowship: Fellowship, wanted: Spare) -> Grounds {
+  spec grain = offered.grain()
+  proved require age.qualifies(offered, fellowship, 0, grain)
+
   barest = evidence.essential(offered, fellowship, 0)
   if wanted == 0 { return barest }
 

@@ -2,55 +2,73 @@ part of age
 
 proof fn rounds_alike_in_parts(
   rounding: Rounding,
-  count: u32,
+  count: Size,
   days: Fraction,
+  added: Int,
   start: Date,
   grain: Grain,
 ) {
   require days.fits(grain)
-  claim rounding.gives_at_most(count, days.top(), days.bottom(), start)
-    == rounding.gives_at_most(count, days.parts(grain), grain.per_day, start)
+  claim rounding.gives_at_most(count, days.top() + added * days.bottom(), days.bottom(), start)
+    == rounding.gives_at_most(
+      count,
+      days.parts(grain) + added * grain.per_day,
+      grain.per_day,
+      start,
+    )
 
-  here = rounding.unit.days_in(count, start)
-  next = rounding.unit.days_in(count + 1, start)
+  here = rounding.unit.days_in(count, start) - added
+  next = rounding.unit.days_in(count + 1, start) - added
   fraction.compares_in_parts(days, here, 1, grain)
   fraction.compares_in_parts(days, next, 1, grain)
   fraction.compares_in_parts(days, here + next, 2, grain)
 }
 
-proof fn eligible_if_qualified(
+proof fn wins_if_qualified(
   age: CareerAge,
   offered: Grounds,
   fellowship: Fellowship,
+  spare: Int,
   grain: Grain,
 ) {
   require age.is_right(offered, fellowship), offered.fits(grain)
-  claim age.is_eligible == qualifies(offered, fellowship, grain)
+  claim age.wins_with(fellowship, spare) == qualifies(offered, fellowship, spare, grain)
 
   prove any choice: Choice { age.claimed == allowed(offered, choice, fellowship) }
 
-  eligible_if_within_limit(age, fellowship, grain)
+  wins_if_within_limit(age, fellowship, spare, grain)
   prove every choice: Choice {
-    if meets_limit(allowed(offered, choice, fellowship), fellowship, grain) { age.is_eligible }
+    if meets_limit(allowed(offered, choice, fellowship), fellowship, spare, grain) {
+      age.wins_with(fellowship, spare)
+    }
   } by {
     earns_the_most(age, offered, choice, fellowship, grain)
   }
 }
 
-proof fn eligible_if_within_limit(age: CareerAge, fellowship: Fellowship, grain: Grain) {
+proof fn wins_if_within_limit(age: CareerAge, fellowship: Fellowship, spare: Int, grain: Grain) {
   require age.adds_up(fellowship), age.claimed.fits(grain)
-  claim age.is_eligible == meets_limit(age.claimed, fellowship, grain)
+  claim age.wins_with(fellowship, spare) == meets_limit(age.claimed, fellowship, spare, grain)
 
   start = age.claimed.doctorate
   rounding = fellowship.rounding
-  parts = exact_age(age.claimed, fellowship, grain)
-  prove every count: u32 {
-    (age.rounded.count <= count) == rounding.gives_at_most(count, parts, grain.per_day, start)
+  top = age.days.top() + spare * age.days.bottom()
+  parts = exact_age(age.claimed, fellowship, grain) + spare * grain.per_day
+  prove every count: Size {
+    rounding.gives_at_most(count, top, age.days.bottom(), start)
+      == rounding.gives_at_most(count, parts, grain.per_day, start)
   } by {
-    rounds_alike_in_parts(rounding, count, age.days, start, grain)
+    rounds_alike_in_parts(rounding, count, age.days, spare, start, grain)
   }
+}
 
-  prove every count: u32 {
+pub proof fn eligible_if_it_wins(age: CareerAge, fellowship: Fellowship) {
+  require age.adds_up(fellowship)
+  claim age.is_eligible == age.wins_with(fellowship, 0)
+
+  start = age.claimed.doctorate
+  rounding = fellowship.rounding
+  prove every count: Size {
     if age.rounded.count <= count {
       age.rounded.days(start) <= rounding.unit.days_in(count, start)
     }
@@ -76,30 +94,55 @@ proof fn earning_more_helps(less: Grounds, more: Grounds, fellowship: Fellowship
   require less.doctorate == more.doctorate, less.round == more.round
   require less.earned(grain) <= more.earned(grain)
   claim exact_age(more, fellowship, grain) <= exact_age(less, fellowship, grain)
-  claim if meets_limit(less, fellowship, grain) { meets_limit(more, fellowship, grain) }
+  claim every spare: Int {
+    if meets_limit(less, fellowship, spare, grain) { meets_limit(more, fellowship, spare, grain) }
+  }
 }
 
-pub proof fn qualifies_on_more(less: Grounds, more: Grounds, fellowship: Fellowship, grain: Grain) {
+pub proof fn qualifies_on_more(
+  less: Grounds,
+  more: Grounds,
+  fellowship: Fellowship,
+  spare: Int,
+  grain: Grain,
+) {
   require less.is_within(more, grain)
-  claim if qualifies(less, fellowship, grain) { qualifies(more, fellowship, grain) }
+  claim if qualifies(less, fellowship, spare, grain) { qualifies(more, fellowship, spare, grain) }
 
   prove every choice: Choice {
-    if meets_limit(allowed(less, choice, fellowship), fellowship, grain) {
-      qualifies(more, fellowship, grain)
+    if meets_limit(allowed(less, choice, fellowship), fellowship, spare, grain) {
+      qualifies(more, fellowship, spare, grain)
     }
   } by {
-    qualifies_by(allowed(less, choice, fellowship), more, fellowship, grain)
+    qualifies_by(allowed(less, choice, fellowship), more, fellowship, spare, grain)
   }
+}
+
+pub proof fn qualifies_with_less_room(
+  offered: Grounds,
+  fellowship: Fellowship,
+  less: Int,
+  more: Int,
+  grain: Grain,
+) {
+  require less <= more
+  claim if qualifies(offered, fellowship, more, grain) {
+    qualifies(offered, fellowship, less, grain)
+  }
+
+  mul_monotonic(less, more, grain.per_day)
 }
 
 pub proof fn qualifies_by(
   claimed: Grounds,
   offered: Grounds,
   fellowship: Fellowship,
+  spare: Int,
   grain: Grain,
 ) {
-  require is_fair(claimed, offered, fellowship, grain), meets_limit(claimed, fellowship, grain)
-  claim qualifies(offered, fellowship, grain)
+  require is_fair(claimed, offered, fellowship, grain),
+    meets_limit(claimed, fellowship, spare, grain)
+  claim qualifies(offered, fellowship, spare, grain)
 
   can_be_matched(claimed, offered, fellowship, grain)
 }
@@ -249,8 +292,8 @@ proof fn younger_rounds_no_higher(
 
   claim now.rounded.count <= was.rounded.count, now.is_eligible or not was.is_eligible
 
-  rounds_alike_in_parts(fellowship.rounding, was.rounded.count, was.days, start, grain)
-  rounds_alike_in_parts(fellowship.rounding, was.rounded.count, now.days, start, grain)
+  rounds_alike_in_parts(fellowship.rounding, was.rounded.count, was.days, 0, start, grain)
+  rounds_alike_in_parts(fellowship.rounding, was.rounded.count, now.days, 0, start, grain)
   length.more_units_are_longer(
     fellowship.rounding.unit, now.rounded.count, was.rounded.count, start,
   )

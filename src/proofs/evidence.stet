@@ -7,9 +7,10 @@ spec fn is_tried(
   trial: Grounds,
   after: Grounds,
   fellowship: Fellowship,
+  spare: Int,
   grain: Grain,
 ) -> Bool {
-  after == if qualifies(trial, fellowship, grain) { trial } else { before }
+  after == if qualifies(trial, fellowship, spare, grain) { trial } else { before }
 }
 
 spec fn has_illness_last(leaves: [Leave]) -> Bool {
@@ -26,17 +27,18 @@ spec fn has_leaves_settled(
   at: Int,
   offered: Grounds,
   fellowship: Fellowship,
+  spare: Int,
   grain: Grain,
 ) -> Bool {
   0 <= at <= kept.leaves.size
     and kept == Grounds { ..offered, leaves: kept.leaves }
-    and qualifies(kept, fellowship, grain)
+    and qualifies(kept, fellowship, spare, grain)
     and (every leave in kept.leaves { offered.leaves.has(leave) })
     and (every leave in kept.leaves[at..] {
-      not qualifies(without_leave(kept, leave), fellowship, grain)
+      not qualifies(without_leave(kept, leave), fellowship, spare, grain)
     })
     and not (has_illness(kept.leaves[at..])
-      and qualifies(without_illness(offered), fellowship, grain))
+      and qualifies(without_illness(offered), fellowship, spare, grain))
 }
 
 proof fn a_leave_is_settled(
@@ -46,31 +48,33 @@ proof fn a_leave_is_settled(
   sorted: [Leave],
   offered: Grounds,
   fellowship: Fellowship,
+  spare: Int,
   grain: Grain,
 ) {
   spec trial = Grounds { ..before, leaves: before.leaves.without(at) }
 
-  require 0 <= at < sorted.size, has_leaves_settled(before, at + 1, offered, fellowship, grain)
+  require 0 <= at < sorted.size,
+    has_leaves_settled(before, at + 1, offered, fellowship, spare, grain)
   require before.leaves[..at + 1] == sorted[..at + 1], has_illness_last(sorted)
   require every leave in offered.leaves { sorted.has(leave) }
-  require is_tried(before, trial, after, fellowship, grain)
+  require is_tried(before, trial, after, fellowship, spare, grain)
 
-  claim has_leaves_settled(after, at, offered, fellowship, grain),
+  claim has_leaves_settled(after, at, offered, fellowship, spare, grain),
     after.leaves[..at] == sorted[..at]
 
-  if qualifies(trial, fellowship, grain) {
-    still_needed(trial, before, fellowship, grain)
+  if qualifies(trial, fellowship, spare, grain) {
+    still_needed(trial, before, fellowship, spare, grain)
     return
   }
 
   tried = before.leaves[at]
-  age.qualifies_on_more(without_leave(before, tried), trial, fellowship, grain)
+  age.qualifies_on_more(without_leave(before, tried), trial, fellowship, spare, grain)
 
   // No other kind of leave has been tried yet, so the trial had all of those.
   if tried.kind is :illness {
     prove sorted[at] == tried
     prove every leave in sorted { leave.kind is :illness or sorted[..at + 1].has(leave) }
-    age.qualifies_on_more(without_illness(offered), trial, fellowship, grain)
+    age.qualifies_on_more(without_illness(offered), trial, fellowship, spare, grain)
   }
 }
 
@@ -80,14 +84,15 @@ spec fn has_jobs_settled(
   tried: [Job],
   start: Grounds,
   fellowship: Fellowship,
+  spare: Int,
   grain: Grain,
 ) -> Bool {
   kept == Grounds { ..start, jobs: kept.jobs }
-    and qualifies(kept, fellowship, grain)
+    and qualifies(kept, fellowship, spare, grain)
     and kept.is_within(start, grain)
     and every job in kept.jobs {
       start.jobs.has(job)
-        and not (tried.has(job) and qualifies(without_jobs(start), fellowship, grain))
+        and not (tried.has(job) and qualifies(without_jobs(start), fellowship, spare, grain))
     }
 }
 
@@ -98,18 +103,19 @@ proof fn a_job_is_settled(
   tried: [Job],
   start: Grounds,
   fellowship: Fellowship,
+  spare: Int,
   grain: Grain,
 ) {
   spec last = tried.size - 1
 
-  require 0 <= last, has_jobs_settled(before, tried[..last], start, fellowship, grain)
+  require 0 <= last, has_jobs_settled(before, tried[..last], start, fellowship, spare, grain)
   require trial == Grounds { ..before, jobs: trial.jobs }, trial.is_within(before, grain)
   require every job in trial.jobs { before.jobs.has(job) and job != tried[last] }
-  require is_tried(before, trial, after, fellowship, grain)
+  require is_tried(before, trial, after, fellowship, spare, grain)
 
-  claim has_jobs_settled(after, tried, start, fellowship, grain)
+  claim has_jobs_settled(after, tried, start, fellowship, spare, grain)
 
-  age.qualifies_on_more(without_jobs(start), trial, fellowship, grain)
+  age.qualifies_on_more(without_jobs(start), trial, fellowship, spare, grain)
 }
 
 // Only extensions have been dropped, and those from `at` on have been found to be needed.
@@ -118,14 +124,15 @@ spec fn has_extensions_settled(
   at: Int,
   start: Grounds,
   fellowship: Fellowship,
+  spare: Int,
   grain: Grain,
 ) -> Bool {
   0 <= at <= kept.extensions.size
     and kept == Grounds { ..start, extensions: kept.extensions }
-    and qualifies(kept, fellowship, grain)
+    and qualifies(kept, fellowship, spare, grain)
     and kept.is_within(start, grain)
     and every each in kept.extensions[at..] {
-      not qualifies(without_extension(kept, each), fellowship, grain)
+      not qualifies(without_extension(kept, each), fellowship, spare, grain)
     }
 }
 
@@ -135,48 +142,62 @@ proof fn an_extension_is_settled(
   at: Int,
   start: Grounds,
   fellowship: Fellowship,
+  spare: Int,
   grain: Grain,
 ) {
   spec trial = Grounds { ..before, extensions: before.extensions.without(at) }
 
-  require 0 <= at, has_extensions_settled(before, at + 1, start, fellowship, grain)
-  require is_tried(before, trial, after, fellowship, grain)
+  require 0 <= at, has_extensions_settled(before, at + 1, start, fellowship, spare, grain)
+  require is_tried(before, trial, after, fellowship, spare, grain)
 
-  claim has_extensions_settled(after, at, start, fellowship, grain)
+  claim has_extensions_settled(after, at, start, fellowship, spare, grain)
 
   tried = before.extensions[at]
 
-  if qualifies(trial, fellowship, grain) {
-    still_needed(trial, before, fellowship, grain)
+  if qualifies(trial, fellowship, spare, grain) {
+    still_needed(trial, before, fellowship, spare, grain)
   } else {
-    age.qualifies_on_more(without_extension(before, tried), trial, fellowship, grain)
+    age.qualifies_on_more(without_extension(before, tried), trial, fellowship, spare, grain)
   }
 }
 
-proof fn still_needed(less: Grounds, more: Grounds, fellowship: Fellowship, grain: Grain) {
+proof fn still_needed(
+  less: Grounds,
+  more: Grounds,
+  fellowship: Fellowship,
+  spare: Int,
+  grain: Grain,
+) {
   require less.is_within(more, grain)
-  claim if qualifies(without_jobs(less), fellowship, grain) {
-    qualifies(without_jobs(more), fellowship, grain)
+  claim if qualifies(without_jobs(less), fellowship, spare, grain) {
+    qualifies(without_jobs(more), fellowship, spare, grain)
   }
 
   claim every leave: Leave {
-    if qualifies(without_leave(less, leave), fellowship, grain) {
-      qualifies(without_leave(more, leave), fellowship, grain)
+    if qualifies(without_leave(less, leave), fellowship, spare, grain) {
+      qualifies(without_leave(more, leave), fellowship, spare, grain)
     }
   } by {
     prove every each in more.leaves { each == leave or without_leave(more, leave).leaves.has(each) }
-    age.qualifies_on_more(without_leave(less, leave), without_leave(more, leave), fellowship, grain)
+    age.qualifies_on_more(
+      without_leave(less, leave),
+      without_leave(more, leave),
+      fellowship,
+      spare,
+      grain,
+    )
   }
 
   claim every each: Extension {
-    if qualifies(without_extension(less, each), fellowship, grain) {
-      qualifies(without_extension(more, each), fellowship, grain)
+    if qualifies(without_extension(less, each), fellowship, spare, grain) {
+      qualifies(without_extension(more, each), fellowship, spare, grain)
     }
   } by {
     age.qualifies_on_more(
       without_extension(less, each),
       without_extension(more, each),
       fellowship,
+      spare,
       grain,
     )
   }
@@ -188,14 +209,15 @@ proof fn all_is_settled(
   after_jobs: Grounds,
   kept: Grounds,
   fellowship: Fellowship,
+  spare: Int,
   grain: Grain,
 ) {
-  require has_leaves_settled(after_leaves, 0, offered, fellowship, grain)
-  require has_jobs_settled(after_jobs, after_leaves.jobs, after_leaves, fellowship, grain)
-  require has_extensions_settled(kept, 0, after_jobs, fellowship, grain)
-  claim is_just_enough(kept, offered, fellowship, grain)
+  require has_leaves_settled(after_leaves, 0, offered, fellowship, spare, grain)
+  require has_jobs_settled(after_jobs, after_leaves.jobs, after_leaves, fellowship, spare, grain)
+  require has_extensions_settled(kept, 0, after_jobs, fellowship, spare, grain)
+  claim is_just_enough(kept, offered, fellowship, spare, grain)
 
-  still_needed(kept, after_leaves, fellowship, grain)
+  still_needed(kept, after_leaves, fellowship, spare, grain)
 }
 
 spec fn lists(
@@ -217,12 +239,13 @@ proof fn can_stand_in(
   kept: Grounds,
   offered: Grounds,
   fellowship: Fellowship,
+  spare: Int,
   grain: Grain,
 ) {
-  require is_just_enough(kept, offered, fellowship, grain)
+  require is_just_enough(kept, offered, fellowship, spare, grain)
   require shown == Grounds { ..kept, leaves: shown.leaves, jobs: shown.jobs }
   require is_permutation(shown.leaves, kept.leaves), is_permutation(shown.jobs, kept.jobs)
-  claim is_just_enough(shown, offered, fellowship, grain)
+  claim is_just_enough(shown, offered, fellowship, spare, grain)
 
   prove every day in kept.doctorate.day_number()..kept.round.day_number() {
     clock.shortfall_on(day, shown.jobs, grain) == clock.shortfall_on(day, kept.jobs, grain)
@@ -230,8 +253,8 @@ proof fn can_stand_in(
     clock.order_of_jobs_is_ignored(day, shown.jobs, kept.jobs, grain)
   }
 
-  age.qualifies_on_more(kept, shown, fellowship, grain)
-  still_needed(shown, kept, fellowship, grain)
+  age.qualifies_on_more(kept, shown, fellowship, spare, grain)
+  still_needed(shown, kept, fellowship, spare, grain)
 }
 
 // Any choice does without a child's leave or their extension, so one of the two would be spare.
@@ -239,16 +262,17 @@ proof fn no_child_is_shown_twice(
   shown: Grounds,
   offered: Grounds,
   fellowship: Fellowship,
+  spare: Int,
   grain: Grain,
 ) {
-  require is_just_enough(shown, offered, fellowship, grain)
+  require is_just_enough(shown, offered, fellowship, spare, grain)
   claim fellowship.child_extension.adds_to_leave or children.never_both(shown)
 
   if fellowship.child_extension.adds_to_leave { return }
   prove every extension in shown.extensions {
     every leave in shown.leaves { leave.child != extension.child }
   } by {
-    one_is_spare(shown, leave, extension, fellowship, grain)
+    one_is_spare(shown, leave, extension, fellowship, spare, grain)
   }
 }
 
@@ -257,18 +281,21 @@ proof fn one_is_spare(
   leave: Leave,
   extension: Extension,
   fellowship: Fellowship,
+  spare: Int,
   grain: Grain,
 ) {
-  spec is_one_spare = qualifies(without_leave(shown, leave), fellowship, grain)
-    or qualifies(without_extension(shown, extension), fellowship, grain)
+  spec is_one_spare = qualifies(without_leave(shown, leave), fellowship, spare, grain)
+    or qualifies(without_extension(shown, extension), fellowship, spare, grain)
 
-  require qualifies(shown, fellowship, grain), leave.child == extension.child
+  require qualifies(shown, fellowship, spare, grain), leave.child == extension.child
   require not fellowship.child_extension.adds_to_leave
 
   claim is_one_spare
 
   prove every choice: Choice {
-    if age.meets_limit(age.allowed(shown, choice, fellowship), fellowship, grain) { is_one_spare }
+    if age.meets_limit(age.allowed(shown, choice, fellowship), fellowship, spare, grain) {
+      is_one_spare
+    }
   } by {
     claimed = age.allowed(shown, choice, fellowship)
     age.a_choice_is_fair(shown, choice, shown, fellowship, grain)
@@ -278,9 +305,9 @@ proof fn one_is_spare(
         each == leave or without_leave(shown, leave).leaves.has(each)
       }
 
-      age.qualifies_by(claimed, without_leave(shown, leave), fellowship, grain)
+      age.qualifies_by(claimed, without_leave(shown, leave), fellowship, spare, grain)
     } else {
-      age.qualifies_by(claimed, without_extension(shown, extension), fellowship, grain)
+      age.qualifies_by(claimed, without_extension(shown, extension), fellowship, spare, grain)
     }
   }
 }

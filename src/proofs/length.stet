@@ -34,7 +34,7 @@ proof fn rounds_to_a_neighbor(
   days: Fraction,
   start: Date,
   below: u32,
-  count: u32,
+  count: Size,
 ) {
   spec unit = rounding.unit
 
@@ -48,6 +48,41 @@ proof fn rounds_to_a_neighbor(
   if count < below { more_units_are_longer(unit, count + 1, below, start) }
 
   if below < count { more_units_are_longer(unit, below + 1, count, start) }
+}
+
+proof fn the_last_count_decides(
+  rounding: Rounding,
+  limit: Length,
+  last: Size,
+  top: Int,
+  bottom: Int,
+  start: Date,
+) {
+  spec unit = rounding.unit
+
+  require bottom > 0, unit.days_in(last, start) <= limit.days(start) < unit.days_in(last + 1, start)
+
+  claim rounding.meets(limit, top, bottom, start)
+    == rounding.gives_at_most(last, top, bottom, start)
+
+  prove every count: Size {
+    if rounding.gives_at_most(count, top, bottom, start)
+        and unit.days_in(count, start) <= limit.days(start) {
+      rounding.gives_at_most(last, top, bottom, start)
+    }
+  } by {
+    if count <= last {
+      more_units_are_longer(unit, count, last, start)
+      more_units_are_longer(unit, count + 1, last + 1, start)
+    } else {
+      more_units_are_longer(unit, last + 1, count, start)
+    }
+  }
+}
+
+proof fn floor_decides(top: Int, bottom: Int, floor: Int) {
+  require floor * bottom <= top < (floor + 1) * bottom
+  claim every whole: Int { (top < whole * bottom) == (floor < whole) }
 }
 
 proof fn matches_date_library(start: Date, months: Size) {
