@@ -122,6 +122,29 @@ pub spec fn without_illness(offered: Grounds) -> Grounds {
   Grounds { ..offered, leaves: offered.leaves.filter(leave => leave.kind is not :illness) }
 }
 
+// The illnesses in `named`, and everything else that's offered.
+pub spec fn with_illnesses(named: [Leave], offered: Grounds) -> Grounds {
+  Grounds {
+    ..offered,
+    leaves: offered.leaves.filter(leave => leave.kind is not :illness or named.has(leave)),
+  }
+}
+
+// Whether this is an illness that the others in `named`, and everything else, can do without.
+pub spec fn is_needless_illness(
+  leave: Leave,
+  named: [Leave],
+  offered: Grounds,
+  fellowship: Fellowship,
+  spare: Int,
+  grain: Grain,
+) -> Bool {
+  opaque
+
+  leave.kind is :illness
+    and qualifies(without_leave(with_illnesses(named, offered), leave), fellowship, spare, grain)
+}
+
 pub spec fn has_illness(leaves: [Leave]) -> Bool {
   any leave in leaves { leave.kind is :illness }
 }
@@ -182,6 +205,9 @@ pub fn essential(offered: Grounds, fellowship: Fellowship, spare: Size) -> Groun
   spec grain = offered.grain()
   proved require offered.fits(grain), qualifies(offered, fellowship, spare, grain)
   claim is_just_enough(result, offered, fellowship, spare, grain)
+  claim every leave in result.leaves {
+    not is_needless_illness(leave, result.leaves, offered, fellowship, spare, grain)
+  }
 
   var kept = copy offered
 
@@ -193,11 +219,13 @@ pub fn essential(offered: Grounds, fellowship: Fellowship, spare: Size) -> Groun
   for at in reverse 0..kept.leaves.size {
     invariant at <= kept.leaves.size and kept.leaves[..at] == sorted[..at]
     invariant has_leaves_settled(kept, at, offered, fellowship, spare, grain)
+    invariant has_illnesses_settled(kept.leaves, at, offered, fellowship, spare, grain)
 
     spec before = kept
     prove Grounds { ..kept, leaves: kept.leaves.without(at) }.fits(grain)  // Shortens the search.
     drop_if_spare(edit kept, fellowship, spare, trial => _ = trial.leaves.remove(at))
     proof a_leave_is_settled(before, kept, at, sorted, offered, fellowship, spare, grain)
+    proof an_illness_is_settled(before, kept, at, sorted, offered, fellowship, spare, grain)
   }
 
   spec after_leaves = kept

@@ -1,12 +1,16 @@
 // A statement of career age at one round, to send to the funder. It's worked out from just the
 // entries that it claims, so it shows no trace of any other.
 import time { Date }
-import ./age { CareerAge }
+import ./age { CareerAge, qualifies }
+import ./children
 import ./evidence { Evidence }
+import ./fraction { Grain }
 import ./grounds { Grounds }
-import ./history { Researcher }
+import ./history { Leave, Researcher }
 import ./policy { Fellowship }
 import ./report
+
+part proofs/statement
 
 // The days to spare that can be asked for.
 pub type Spare = Int where 0 <= it <= 3650
@@ -32,6 +36,43 @@ pub Refusal is Shown {
   }
 }
 
+// The age, the days to spare and the documents are those of the claimed entries alone.
+pub spec fn Statement.adds_up(self, fellowship: Fellowship) -> Bool {
+  @age.adds_up(fellowship)
+    and @age.is_eligible
+    and (every added: Int {
+      (added <= @days_to_spare) == @age.wins_with(fellowship, added)
+    })
+    and evidence.covers(@evidence, @age.claimed, fellowship)
+}
+
+pub spec fn Statement.is_right(self, offered: Grounds, fellowship: Fellowship, spare: Int) -> Bool {
+  @adds_up(fellowship)
+    and is_well_chosen(@age.claimed, offered, fellowship, spare, min(spare, @days_to_spare))
+}
+
+// These entries are just enough for `room` days to spare. That's all that was `wanted`, unless more
+// would take another illness. Each of their illnesses is needed to win the round at all.
+pub spec fn is_well_chosen(
+  claimed: Grounds,
+  offered: Grounds,
+  fellowship: Fellowship,
+  wanted: Int,
+  room: Int,
+) -> Bool {
+  opaque
+
+  grain = offered.grain()
+  fullest = evidence.with_illnesses(claimed.leaves, offered)
+  0 <= room <= wanted
+    and evidence.is_just_enough(claimed, offered, fellowship, room, grain)
+    and (fellowship.child_extension.adds_to_leave or children.never_both(claimed))
+    and (room == wanted or not qualifies(fullest, fellowship, room + 1, grain))
+    and every leave in claimed.leaves {
+      not evidence.is_needless_illness(leave, claimed.leaves, offered, fellowship, 0, grain)
+    }
+}
+
 // Leaves `spare` days to spare, or as many as it can without claiming another illness.
 pub fn prepare(
   researcher: Researcher,
@@ -39,29 +80,68 @@ pub fn prepare(
   round: Date,
   spare: Int = 0,
 ) -> Statement {
+  spec is_valid = 0 <= spare <= 3650 and fellowship.rounds.has(round)
+
+  claim if succeeds {
+    is_valid
+      and researcher.doctorate <= round
+      and result.is_right(grounds.recognized(researcher, fellowship, round), fellowship, spare)
+  }
+
+  // There's a statement for every round that the report finds eligible, and it's never younger.
+  claim if is_valid and age.at_round(researcher, fellowship, round) returns some(reported) {
+    succeeds == reported.is_eligible
+      and if succeeds {
+        not reported.days.exceeds(result.age.days)
+          and reported.rounded.count <= result.age.rounded.count
+      }
+  }
+
+  claim if fails Refusal.missed_by(days)
+      and age.at_round(researcher, fellowship, round) returns some(reported) {
+    every taken_off: Int {
+      (days <= taken_off) == reported.wins_with(fellowship, -taken_off)
+    }
+  }
+
   wanted = Spare.of(spare) else fail Refusal.spare_out_of_range
   if not fellowship.rounds.has(round) { fail Refusal.unlisted_round }
-  offered = grounds.offered(researcher, fellowship, round) else fail Refusal.before_doctorate
-  margin = age.on_grounds(offered, fellowship).margin(fellowship)
+  best = age.at_round(researcher, fellowship, round) else fail Refusal.before_doctorate
+  margin = best.margin(fellowship)
+  proof age.eligible_if_it_wins(best, fellowship)
   if margin < 0 { fail Refusal.missed_by(-margin) }
 
+  offered = grounds.offered(researcher, fellowship, round) else panic("that round has an age")
+  proof age.wins_if_qualified(best, offered, fellowship, 0, offered.grain())
   kept = entries_to_claim(offered, fellowship, wanted)
   found = age.as_claimed(in_listed_order(kept, offered), fellowship)
+  days_to_spare = found.margin(fellowship)
   documents = evidence.for_grounds(kept, fellowship)
+  proof {
+    age.eligible_if_it_wins(found, fellowship)
+    the_choice_is_stated(found, days_to_spare, kept, offered, fellowship, wanted)
+    never_younger(found, best, offered, fellowship, wanted, min(wanted, days_to_spare))
+  }
+
   Statement {
     text: report.statement_text(researcher.name, fellowship, found, documents),
-    days_to_spare: found.margin(fellowship),
     age: found,
+    days_to_spare,
     evidence: documents,
   }
 }
 
 fn entries_to_claim(offered: Grounds, fellowship: Fellowship, wanted: Spare) -> Grounds {
   spec grain = offered.grain()
-  proved require age.qualifies(offered, fellowship, 0, grain)
+  proved require qualifies(offered, fellowship, 0, grain)
+  claim any room: Int { is_well_chosen(result, offered, fellowship, wanted, room) }
 
   barest = evidence.essential(offered, fellowship, 0)
-  if wanted == 0 { return barest }
+  if wanted == 0 {
+    proof evidence.no_child_is_shown_twice(barest, offered, fellowship, 0, grain)
+    prove is_well_chosen(barest, offered, fellowship, 0, 0)
+    return barest
+  }
 
   // Room is never bought with an illness. The round needs each of these, so none is left out later.
   start = Grounds {
@@ -69,12 +149,18 @@ fn entries_to_claim(offered: Grounds, fellowship: Fellowship, wanted: Spare) -> 
     leaves: offered.leaves.filter(leave => leave.kind is not :illness or barest.leaves.has(leave)),
   }
 
-  available = age.on_grounds(start, fellowship).margin(fellowship)
-  evidence.essential(start, fellowship, min(wanted, available))
+  prove start == evidence.with_illnesses(barest.leaves, offered), start.fits(grain)
+  proof the_start_will_do(barest, offered, fellowship)
+  room = min(wanted, age.on_grounds(start, fellowship).margin(fellowship))
+  kept = evidence.essential(start, fellowship, room)
+  proof room_is_well_chosen(kept, barest, offered, fellowship, wanted, room)
+  kept
 }
 
 // The workings name overlapping leaves in the history's order.
 fn in_listed_order(kept: Grounds, offered: Grounds) -> Grounds {
+  claim is_reordered(result, kept)
+
   Grounds {
     ..kept,
     leaves: kept.leaves.sorted_by(

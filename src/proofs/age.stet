@@ -24,7 +24,7 @@ proof fn rounds_alike_in_parts(
   fraction.compares_in_parts(days, here + next, 2, grain)
 }
 
-proof fn wins_if_qualified(
+pub proof fn wins_if_qualified(
   age: CareerAge,
   offered: Grounds,
   fellowship: Fellowship,
@@ -88,6 +88,29 @@ proof fn earns_the_most(
   claim allowed(offered, choice, fellowship).earned(grain) <= age.claimed.earned(grain)
 
   unfold children.worth(offered, choice.on_leave, grain)
+}
+
+// With no child's choice left to make, no choice beats claiming everything.
+pub proof fn wins_as_claimed(age: CareerAge, fellowship: Fellowship, spare: Int, grain: Grain) {
+  spec claimed = age.claimed
+
+  require age.adds_up(fellowship), claimed.fits(grain), is_fair(claimed, claimed, fellowship, grain)
+
+  claim age.wins_with(fellowship, spare) == qualifies(claimed, fellowship, spare, grain)
+
+  wins_if_within_limit(age, fellowship, spare, grain)
+  if age.wins_with(fellowship, spare) { qualifies_by(claimed, claimed, fellowship, spare, grain) }
+  prove every choice: Choice {
+    if meets_limit(allowed(claimed, choice, fellowship), fellowship, spare, grain) {
+      meets_limit(claimed, fellowship, spare, grain)
+    }
+  } by {
+    chosen = allowed(claimed, choice, fellowship)
+    a_choice_is_fair(claimed, choice, claimed, fellowship, grain)
+    more_is_taken_off(chosen, claimed, claimed.round.day_number(), grain)
+    sum_of_fewer(chosen.extensions, claimed.extensions, extension => extension.days)
+    earning_more_helps(chosen, claimed, fellowship, grain)
+  }
 }
 
 proof fn earning_more_helps(less: Grounds, more: Grounds, fellowship: Fellowship, grain: Grain) {
@@ -277,6 +300,27 @@ proof fn no_older_on_more(
   can_be_matched(was.claimed, more, fellowship, grain)
   earns_the_most(now, more, matching(was.claimed, more), fellowship, grain)
   earning_more_helps(was.claimed, now.claimed, fellowship, grain)
+}
+
+// No honest claim gives a lower age than everything that's offered does.
+pub proof fn no_younger_on_less(
+  stated: CareerAge,
+  best: CareerAge,
+  offered: Grounds,
+  fellowship: Fellowship,
+  grain: Grain,
+) {
+  require stated.adds_up(fellowship), is_fair(stated.claimed, offered, fellowship, grain)
+  require best.is_right(offered, fellowship), offered.fits(grain), stated.claimed.fits(grain)
+  claim best.days.top() * stated.days.bottom() <= stated.days.top() * best.days.bottom()
+  claim best.rounded.count <= stated.rounded.count
+
+  can_be_matched(stated.claimed, offered, fellowship, grain)
+  earns_the_most(best, offered, matching(stated.claimed, offered), fellowship, grain)
+  earning_more_helps(stated.claimed, best.claimed, fellowship, grain)
+  prove best.claimed.fits(grain)
+  fraction.parts_compare(best.days, stated.days, grain)
+  younger_rounds_no_higher(stated, best, fellowship, grain)
 }
 
 proof fn younger_rounds_no_higher(

@@ -78,6 +78,77 @@ proof fn a_leave_is_settled(
   }
 }
 
+spec fn has_illnesses_settled(
+  kept: [Leave],
+  at: Int,
+  offered: Grounds,
+  fellowship: Fellowship,
+  spare: Int,
+  grain: Grain,
+) -> Bool {
+  0 <= at <= kept.size and every leave in kept[at..] {
+    not is_needless_illness(leave, kept, offered, fellowship, spare, grain)
+  }
+}
+
+proof fn an_illness_is_settled(
+  before: Grounds,
+  after: Grounds,
+  at: Int,
+  sorted: [Leave],
+  offered: Grounds,
+  fellowship: Fellowship,
+  spare: Int,
+  grain: Grain,
+) {
+  spec trial = Grounds { ..before, leaves: before.leaves.without(at) }
+
+  require 0 <= at < sorted.size, before == Grounds { ..offered, leaves: before.leaves }
+  require has_illnesses_settled(before.leaves, at + 1, offered, fellowship, spare, grain)
+  require before.leaves[..at + 1] == sorted[..at + 1], has_illness_last(sorted)
+  require every leave in offered.leaves { sorted.has(leave) }
+  require is_tried(before, trial, after, fellowship, spare, grain)
+
+  claim has_illnesses_settled(after.leaves, at, offered, fellowship, spare, grain)
+
+  if qualifies(trial, fellowship, spare, grain) {
+    illness_is_still_needed(trial.leaves, before.leaves, offered, fellowship, spare, grain)
+    return
+  }
+
+  // No other kind of leave has been tried yet, so the trial had all of those.
+  tried = before.leaves[at]
+  if tried.kind is :illness {
+    prove sorted[at] == tried
+    prove every leave in sorted { leave.kind is :illness or sorted[..at + 1].has(leave) }
+    rest = without_leave(with_illnesses(before.leaves, offered), tried)
+    prove every leave in rest.leaves { before.leaves.has(leave) and leave != tried }
+    age.qualifies_on_more(rest, trial, fellowship, spare, grain)
+  }
+
+  prove not is_needless_illness(tried, before.leaves, offered, fellowship, spare, grain)
+}
+
+pub proof fn illness_is_still_needed(
+  fewer: [Leave],
+  more: [Leave],
+  offered: Grounds,
+  fellowship: Fellowship,
+  spare: Int,
+  grain: Grain,
+) {
+  require every leave in fewer { leave.kind is not :illness or more.has(leave) }
+  claim every leave: Leave {
+    if is_needless_illness(leave, fewer, offered, fellowship, spare, grain) {
+      is_needless_illness(leave, more, offered, fellowship, spare, grain)
+    }
+  } by {
+    on_fewer = without_leave(with_illnesses(fewer, offered), leave)
+    on_more = without_leave(with_illnesses(more, offered), leave)
+    age.qualifies_on_more(on_fewer, on_more, fellowship, spare, grain)
+  }
+}
+
 // Only jobs have been dropped, and if the round can do without any, so has each that was `tried`.
 spec fn has_jobs_settled(
   kept: Grounds,
@@ -234,7 +305,7 @@ spec fn lists(
     and evidence.filter_map(item => item.extension()) == extensions
 }
 
-proof fn can_stand_in(
+pub proof fn can_stand_in(
   shown: Grounds,
   kept: Grounds,
   offered: Grounds,
@@ -258,7 +329,7 @@ proof fn can_stand_in(
 }
 
 // Any choice does without a child's leave or their extension, so one of the two would be spare.
-proof fn no_child_is_shown_twice(
+pub proof fn no_child_is_shown_twice(
   shown: Grounds,
   offered: Grounds,
   fellowship: Fellowship,

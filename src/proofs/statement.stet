@@ -1,0 +1,157 @@
+// Why a second pass, for room, names no needless illness: it only has those that the first needed.
+part of statement
+
+proof fn the_start_will_do(barest: Grounds, offered: Grounds, fellowship: Fellowship) {
+  spec grain = offered.grain()
+  spec start = evidence.with_illnesses(barest.leaves, offered)
+
+  require evidence.is_just_enough(barest, offered, fellowship, 0, grain)
+
+  claim start.grain() == grain, qualifies(start, fellowship, 0, grain)
+
+  illness_has_no_fraction(offered.leaves, barest.leaves)
+  unfold start.grain()
+  unfold offered.grain()
+  age.qualifies_on_more(barest, start, fellowship, 0, grain)
+}
+
+proof fn illness_has_no_fraction(leaves: [Leave], named: [Leave]) {
+  decreases leaves.size
+  claim leaves
+      .filter(leave => leave.kind is not :illness or named.has(leave))
+      .filter_map(leave => leave.fraction)
+    == leaves.filter_map(leave => leave.fraction)
+
+  if not leaves.is_empty() { illness_has_no_fraction(leaves[..leaves.size - 1], named) }
+}
+
+proof fn room_is_well_chosen(
+  kept: Grounds,
+  barest: Grounds,
+  offered: Grounds,
+  fellowship: Fellowship,
+  wanted: Int,
+  room: Int,
+) {
+  spec grain = offered.grain()
+  spec start = evidence.with_illnesses(barest.leaves, offered)
+
+  require every leave in barest.leaves {
+    not evidence.is_needless_illness(leave, barest.leaves, offered, fellowship, 0, grain)
+  }
+
+  require 0 <= room <= wanted, room == wanted or not qualifies(start, fellowship, room + 1, grain)
+  require evidence.is_just_enough(kept, start, fellowship, room, grain)
+
+  claim is_well_chosen(kept, offered, fellowship, wanted, room)
+
+  evidence.illness_is_still_needed(kept.leaves, barest.leaves, offered, fellowship, 0, grain)
+  evidence.no_child_is_shown_twice(kept, start, fellowship, room, grain)
+  age.qualifies_on_more(
+    evidence.with_illnesses(kept.leaves, offered),
+    start,
+    fellowship,
+    room + 1,
+    grain,
+  )
+  age.qualifies_on_more(
+    evidence.without_illness(offered),
+    evidence.without_illness(start),
+    fellowship,
+    room,
+    grain,
+  )
+  prove evidence.is_just_enough(kept, offered, fellowship, room, grain)
+}
+
+spec fn is_reordered(shown: Grounds, kept: Grounds) -> Bool {
+  shown == Grounds { ..kept, leaves: shown.leaves } and is_permutation(shown.leaves, kept.leaves)
+}
+
+proof fn the_choice_is_stated(
+  found: CareerAge,
+  margin: Int,
+  kept: Grounds,
+  offered: Grounds,
+  fellowship: Fellowship,
+  wanted: Int,
+) {
+  spec is_stated = is_well_chosen(found.claimed, offered, fellowship, wanted, min(wanted, margin))
+
+  require any room: Int { is_well_chosen(kept, offered, fellowship, wanted, room) }
+  require found.adds_up(fellowship), is_reordered(found.claimed, kept)
+  require every added: Int { (added <= margin) == found.wins_with(fellowship, added) }
+
+  claim is_stated, margin >= 0
+
+  prove every room: Int {
+    if is_well_chosen(kept, offered, fellowship, wanted, room) { is_stated }
+  } by {
+    order_is_ignored(found.claimed, kept, offered, fellowship, wanted, room)
+    room_is_the_margin(found, margin, offered, fellowship, wanted, room)
+  }
+}
+
+proof fn order_is_ignored(
+  shown: Grounds,
+  kept: Grounds,
+  offered: Grounds,
+  fellowship: Fellowship,
+  wanted: Int,
+  room: Int,
+) {
+  require is_well_chosen(kept, offered, fellowship, wanted, room), is_reordered(shown, kept)
+  claim is_well_chosen(shown, offered, fellowship, wanted, room)
+
+  grain = offered.grain()
+  unfold is_well_chosen(kept, offered, fellowship, wanted, room)
+  evidence.can_stand_in(shown, kept, offered, fellowship, room, grain)
+  evidence.no_child_is_shown_twice(shown, offered, fellowship, room, grain)
+  evidence.illness_is_still_needed(shown.leaves, kept.leaves, offered, fellowship, 0, grain)
+  age.qualifies_on_more(
+    evidence.with_illnesses(shown.leaves, offered),
+    evidence.with_illnesses(kept.leaves, offered),
+    fellowship,
+    room + 1,
+    grain,
+  )
+}
+
+proof fn room_is_the_margin(
+  found: CareerAge,
+  margin: Int,
+  offered: Grounds,
+  fellowship: Fellowship,
+  wanted: Int,
+  room: Int,
+) {
+  require is_well_chosen(found.claimed, offered, fellowship, wanted, room),
+    found.adds_up(fellowship)
+  require every added: Int { (added <= margin) == found.wins_with(fellowship, added) }
+  claim room == min(wanted, margin)
+
+  grain = offered.grain()
+  unfold is_well_chosen(found.claimed, offered, fellowship, wanted, room)
+  age.wins_as_claimed(found, fellowship, room, grain)
+  age.wins_as_claimed(found, fellowship, room + 1, grain)
+  fullest = evidence.with_illnesses(found.claimed.leaves, offered)
+  age.qualifies_on_more(found.claimed, fullest, fellowship, room + 1, grain)
+}
+
+proof fn never_younger(
+  found: CareerAge,
+  best: CareerAge,
+  offered: Grounds,
+  fellowship: Fellowship,
+  wanted: Int,
+  room: Int,
+) {
+  require is_well_chosen(found.claimed, offered, fellowship, wanted, room),
+    found.adds_up(fellowship)
+  require best.is_right(offered, fellowship)
+  claim best.days.top() * found.days.bottom() <= found.days.top() * best.days.bottom()
+  claim best.rounded.count <= found.rounded.count
+
+  unfold is_well_chosen(found.claimed, offered, fellowship, wanted, room)
+  age.no_younger_on_less(found, best, offered, fellowship, offered.grain())
+}
