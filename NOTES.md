@@ -67,7 +67,7 @@
   leave that's listed twice is claimed once, at its first place.
 - A statement with room claims exactly the illnesses that it would without. It starts from those and
   everything else that the policy recognizes, and leaves entries out in the usual order, each only
-  if the room remains. If that start has less room than was asked for, it keeps all that it has.
+  if the room remains. If that start has less room than was asked for, the room that it has is used.
 - The warning on room has the same words for any numbers, even 1.
 - An option that's given twice is a wrong command line. A mistake in either file is reported before
   a name or a round is looked up, even if it's in someone else's history.

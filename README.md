@@ -2,7 +2,7 @@
 
 Works out a researcher's career age after parental leave, illness and part-time work. For each
 fellowship it gives the age at every round, the last eligible round, and the documents needed to
-claim it. It's a Stet library, with a small command.
+claim it. It also writes the statement to send to the funder. It's a Stet library, with a small command.
 
     stet build
     tmp/main examples/fellowships.json examples/researchers.json
@@ -34,14 +34,54 @@ example's funders are made up.
 
 **Don't forward the report.** It's for the researcher alone. Its workings name every discounted illness,
 even one that the documents leave out. Its ages use every discount too, so a funder who sees only the
-documents may reach a higher age, though still an eligible one.
+documents may reach a higher age, though still an eligible one. Send [a statement](#the-statement).
 
 **Check a close round with the funder.** Months and years are laid out on the calendar: a limit from the
 doctorate, and an extension from the child's birth. A funder who counts months another way may differ
 by a few days, so ask them about any round that's won or lost by so little.
 
 The command exits with 1 for a mistake in a file, 2 for a wrong command line or a file that can't be
-read, and 3 if output was lost.
+read, 3 if output was lost, and 4 if a statement's round is missed or before the doctorate.
+
+## The statement
+**This is what to send to the funder.** It's for any one listed round, and claims only the leaves, jobs
+and extensions that the round needs. Its workings and its age come from those alone.
+
+    tmp/main examples/fellowships.json examples/researchers.json \
+      --statement 2027-10-15 --fellowship "Aurora Fellowship"
+
+That prints:
+
+    == Statement of career age: Ines Tremblay ==
+    For Aurora Fellowship, at the round of 2027-10-15.
+    Doctorate on 2020-06-15. The limit is 5 years (1826 days), with ages rounded down to whole months.
+
+        2678  days since the doctorate
+        -364  2023-09-05 to 2026-08-31, Research associate at 2/3 time
+        -549  extension of 18 months for Ada
+      = 1765  days of career age
+
+    Career age claimed: 58 months
+    Days to spare: 90
+
+    Documents:
+      - Doctoral diploma (every application)
+      - Employment contract (Research associate at 2/3 time, from 2023-09-05)
+      - Birth or adoption certificate (extension of 18 months for Ada)
+
+| Option | |
+|-|-|
+| `--statement DATE` | One of the fellowship's listed rounds. The other options need this one. |
+| `--researcher NAME`, `--fellowship NAME` | Each has to match just one name, apart from case, outer spaces or an accent's encoding. It can be left out if its file lists only one. |
+| `--spare DAYS` | Asks for at least this many days to spare, from 0 to 3650. It's 0 if left out. |
+
+The days to spare are the most whole days that could be added to the exact age with the round still won.
+The barest claim can win by a day, so use `--spare` to leave room for a funder who counts another way.
+That may claim more entries, but never another illness. If there isn't that much room, the statement has
+all that there is, and standard error warns "only 455 of the 500 days asked for are to spare".
+
+A round that isn't won has no statement. Standard error says "before the doctorate", or "missed by 221
+days", the fewest whole days that would have to come off the report's exact age.
 
 ## The input
 Each file is a JSON list, as in [examples/](examples). Dates are `YYYY-MM-DD`, and a length is a
@@ -83,9 +123,9 @@ A history is refused under any policy, with a message that says which slip it ha
 
 ## The library
 In your own project, run `stet add DIR institute/career_age`, where DIR is this folder. Call `assess`,
-or `at_round` for a single date. They and their types are in [career_age.stet](career_age.stet). The
-library reads no files and no clock. Decoding a history that's refused fails, and building one in code
-panics.
+`at_round` for a single date, or `statement_for`. They and their types are in
+[career_age.stet](career_age.stet). The library reads no files and no clock. Decoding a history that's
+refused fails, and building one in code panics.
 
 ```stet
 import json
@@ -99,9 +139,15 @@ pub fn last_round(history_json: Str, policy_json: Str) -> Text {
 }
 ```
 
+`statement_for(researcher, fellowship, round, spare)` returns the statement's `text`, its entries
+(`age.claimed`), its exact and rounded age (`age.days`, `age.rounded`), its documents (`evidence`) and its
+`days_to_spare`, which may be fewer than `spare`. Otherwise it fails with a `Refusal`: `missed_by(days)`,
+`before_doctorate`, `unlisted_round` or `spare_out_of_range`.
+
 Ten thousand ordinary histories take about 2 seconds against the example's two fellowships. The time
 grows with the square of one history's length: 500 leaves take about a second for each fellowship,
-and 1,250 take about 6. It can also double with each child whose leave overlaps all the others'.
+and 1,250 take about 6. It can also double with each child whose leave overlaps all the others'. A
+statement takes about as long as that history's report, or twice as long with `--spare`.
 
 ## What's proved, and what's tested
 These are proved of what `career.assess` returns, for every history and policy. The command and the
@@ -131,11 +177,28 @@ library's `assess` both call it. The numbers are those of the rules in [NOTES.md
    365 days before the birth. This one is stated of every `Researcher`, in src/history.stet, and holds
    because each is checked as it's read, built or changed.
 
-To read the claims, start at `assess` in src/career.stet, and follow each `is_right`. They count in
-whole parts of a day (`Grain`, in src/fraction.stet). Most lemmas are in src/proofs/.
+These are proved of the values that `statement.prepare` returns, which the command and the library's
+`statement_for` both call. Rule 8, and a statement's text, are only tested.
+
+9. A statement's age is that of its entries alone, as far as the cap. It wins the round, and is never
+   below the report's. The entries are ones that the policy recognizes, never show less work than was
+   done, and give no child both leave and an extension unless the policy does. The documents are the
+   policy's own, for the application and for exactly those entries.
+10. Without any one of its illnesses, the round is lost on its other illnesses and everything else in
+    the history that isn't an illness, whatever room was asked for.
+
+So are these:
+- There's a statement for exactly the listed rounds that the report finds eligible, for any room from 0
+  to 3650 days. The days to spare, and the days by which a round is missed, are exact.
+- A statement has the room that was asked for, or else all that can be had without another illness. It
+  would fall short of that without any one of its leaves or extensions, or with none of its jobs.
+
+To read the claims, start at `assess` in src/career.stet or `prepare` in src/statement.stet, and follow
+each `is_right`. They count in whole parts of a day (`Grain`, in src/fraction.stet). Most lemmas are in
+src/proofs/.
 
 **Where the proofs stop.** They start from a history and a policy that have been read, and end before
-the report is written. They're about calls that return, so it isn't proved that `assess` never panics,
+any text is written. They're about calls that return, so it isn't proved that a call never panics,
 or how long it takes. They rely on the claims of Stet's own libraries for dates and big numbers.
 
 **Checked on every call:** that the divisor which reduces a fraction divides it exactly. A history
@@ -150,6 +213,11 @@ near the present, the turn of a century or either end of the calendar.
 **Only tested,** against the same model: no smaller set of the documented jobs would win the round
 without hiding some work.
 
+**Only tested,** on drawn cases: a statement is the same, to the letter, once all that it doesn't claim
+is deleted from the history (rule 8). It claims the entries that the model does, which settles the order
+in which they're left out and that room doesn't change its illnesses. Its printed workings add up. At the
+last eligible round, with no room asked for, it has the report's documents.
+
 **Only tested,** with examples or smaller drawn inputs:
 - Reading the files, which includes that a decimal or a percentage is read exactly, and that one
   child's name or job's title typed in two ways is refused.
@@ -157,5 +225,6 @@ without hiding some work.
 - A tie between an extension and a leave goes to the extension.
 - Which documents are left out first, apart from illness.
 - Fractions are printed in lowest terms.
-- The report's wording, that each researcher gets their own, and the command's exit codes.
+- The wording of reports, statements and refusals, and that each researcher gets their own report.
+- The command's options, its choice of a researcher and a fellowship, its warning and its exit codes.
 - Another project can import the library, and a long history takes seconds.
