@@ -169,8 +169,6 @@ pub fn on_grounds(offered: Grounds, fellowship: Fellowship) -> CareerAge {
         result.wins_with(fellowship, spare) == qualifies(offered, fellowship, spare, grain)
       }
     }
-  } by {
-    wins_if_qualified(result, offered, fellowship, spare, grain)
   }
 
   claimed = if fellowship.child_extension.adds_to_leave {

@@ -219,6 +219,8 @@ pub fn essential(offered: Grounds, fellowship: Fellowship, spare: Size) -> Groun
   for at in reverse 0..kept.leaves.size {
     invariant at <= kept.leaves.size and kept.leaves[..at] == sorted[..at]
     invariant has_leaves_settled(kept, at, offered, fellowship, spare, grain)
+
+    // Each illness is tried while everything else is still there.
     invariant has_illnesses_settled(kept.leaves, at, offered, fellowship, spare, grain)
 
     spec before = kept
@@ -274,8 +276,6 @@ fn drop_if_spare(edit kept: Grounds, fellowship: Fellowship, spare: Size, drop: 
 fn is_enough(offered: Grounds, fellowship: Fellowship, spare: Size) -> Bool {
   claim every grain: Grain {
     if offered.fits(grain) { result == qualifies(offered, fellowship, spare, grain) }
-  } by {
-    age.qualifies_with_less_room(offered, fellowship, 0, spare, grain)
   }
 
   found = age.on_grounds(offered, fellowship)

@@ -219,7 +219,6 @@ fn Rounding.margin_to(self, count: Size, days: Fraction, start: Date) -> Int {
     :nearest => {
       half_days = days.times(2).floor() else panic("an age fits in the calendar")
       prove half_days * days.bottom() <= 2 * days.top() < (half_days + 1) * days.bottom()
-      proof floor_decides(2 * days.top(), days.bottom(), half_days)
       prove every added: Int {
         (2 * days.top() < (here + next - 2 * added) * days.bottom())
           == (half_days < here + next - 2 * added)
@@ -239,9 +238,6 @@ fn whole_units(days: Size, unit: Unit, start: Date) -> Size {
   var fitting: Size = 0, too_many: Size = days + 1
   proof more_units_are_longer(unit, 0, too_many, start)
   while fitting + 1 < too_many {
-    invariant fitting < too_many
-    invariant unit.days_in(fitting, start) <= days < unit.days_in(too_many, start)
-
     middle = (fitting + too_many) / 2
     if unit.days_from(middle, start) <= days { fitting = middle } else { too_many = middle }
   }

@@ -112,7 +112,6 @@ pub fn prepare(
   if margin < 0 { fail Refusal.missed_by(-margin) }
 
   offered = grounds.offered(researcher, fellowship, round) else panic("that round has an age")
-  proof age.wins_if_qualified(best, offered, fellowship, 0, offered.grain())
   kept = entries_to_claim(offered, fellowship, wanted)
   found = age.as_claimed(in_listed_order(kept, offered), fellowship)
   days_to_spare = found.margin(fellowship)
@@ -139,7 +138,6 @@ fn entries_to_claim(offered: Grounds, fellowship: Fellowship, wanted: Spare) -> 
   barest = evidence.essential(offered, fellowship, 0)
   if wanted == 0 {
     proof evidence.no_child_is_shown_twice(barest, offered, fellowship, 0, grain)
-    prove is_well_chosen(barest, offered, fellowship, 0, 0)
     return barest
   }
 
@@ -149,7 +147,6 @@ fn entries_to_claim(offered: Grounds, fellowship: Fellowship, wanted: Spare) -> 
     leaves: offered.leaves.filter(leave => leave.kind is not :illness or barest.leaves.has(leave)),
   }
 
-  prove start == evidence.with_illnesses(barest.leaves, offered), start.fits(grain)
   proof the_start_will_do(barest, offered, fellowship)
   room = min(wanted, age.on_grounds(start, fellowship).margin(fellowship))
   kept = evidence.essential(start, fellowship, room)

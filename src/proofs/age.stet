@@ -106,7 +106,6 @@ pub proof fn wins_as_claimed(age: CareerAge, fellowship: Fellowship, spare: Int,
     }
   } by {
     chosen = allowed(claimed, choice, fellowship)
-    a_choice_is_fair(claimed, choice, claimed, fellowship, grain)
     more_is_taken_off(chosen, claimed, claimed.round.day_number(), grain)
     sum_of_fewer(chosen.extensions, claimed.extensions, extension => extension.days)
     earning_more_helps(chosen, claimed, fellowship, grain)
@@ -139,21 +138,6 @@ pub proof fn qualifies_on_more(
   } by {
     qualifies_by(allowed(less, choice, fellowship), more, fellowship, spare, grain)
   }
-}
-
-pub proof fn qualifies_with_less_room(
-  offered: Grounds,
-  fellowship: Fellowship,
-  less: Int,
-  more: Int,
-  grain: Grain,
-) {
-  require less <= more
-  claim if qualifies(offered, fellowship, more, grain) {
-    qualifies(offered, fellowship, less, grain)
-  }
-
-  mul_monotonic(less, more, grain.per_day)
 }
 
 pub proof fn qualifies_by(
@@ -292,10 +276,6 @@ proof fn no_older_on_more(
   require was.is_right(less, fellowship), now.is_right(more, fellowship)
   require less.is_within(more, grain), less.jobs == more.jobs, more.fits(grain)
   claim was.days.fits(grain), now.days.fits(grain), now.days.parts(grain) <= was.days.parts(grain)
-
-  prove every choice: Choice {
-    is_fair(allowed(less, choice, fellowship), more, fellowship, grain)
-  }
 
   can_be_matched(was.claimed, more, fellowship, grain)
   earns_the_most(now, more, matching(was.claimed, more), fellowship, grain)

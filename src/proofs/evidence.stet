@@ -119,14 +119,10 @@ proof fn an_illness_is_settled(
   // No other kind of leave has been tried yet, so the trial had all of those.
   tried = before.leaves[at]
   if tried.kind is :illness {
-    prove sorted[at] == tried
-    prove every leave in sorted { leave.kind is :illness or sorted[..at + 1].has(leave) }
     rest = without_leave(with_illnesses(before.leaves, offered), tried)
     prove every leave in rest.leaves { before.leaves.has(leave) and leave != tried }
     age.qualifies_on_more(rest, trial, fellowship, spare, grain)
   }
-
-  prove not is_needless_illness(tried, before.leaves, offered, fellowship, spare, grain)
 }
 
 pub proof fn illness_is_still_needed(

@@ -80,11 +80,6 @@ proof fn the_last_count_decides(
   }
 }
 
-proof fn floor_decides(top: Int, bottom: Int, floor: Int) {
-  require floor * bottom <= top < (floor + 1) * bottom
-  claim every whole: Int { (top < whole * bottom) == (floor < whole) }
-}
-
 proof fn matches_date_library(start: Date, months: Size) {
   claim if start.plus_months(months) is some(end) {
     day_reached(start, months) - day_reached(start, 0) == time.days_between(start, end)

@@ -10,8 +10,6 @@ proof fn the_start_will_do(barest: Grounds, offered: Grounds, fellowship: Fellow
   claim start.grain() == grain, qualifies(start, fellowship, 0, grain)
 
   illness_has_no_fraction(offered.leaves, barest.leaves)
-  unfold start.grain()
-  unfold offered.grain()
   age.qualifies_on_more(barest, start, fellowship, 0, grain)
 }
 
@@ -104,9 +102,7 @@ proof fn order_is_ignored(
   claim is_well_chosen(shown, offered, fellowship, wanted, room)
 
   grain = offered.grain()
-  unfold is_well_chosen(kept, offered, fellowship, wanted, room)
   evidence.can_stand_in(shown, kept, offered, fellowship, room, grain)
-  evidence.no_child_is_shown_twice(shown, offered, fellowship, room, grain)
   evidence.illness_is_still_needed(shown.leaves, kept.leaves, offered, fellowship, 0, grain)
   age.qualifies_on_more(
     evidence.with_illnesses(shown.leaves, offered),
@@ -133,6 +129,8 @@ proof fn room_is_the_margin(
   grain = offered.grain()
   unfold is_well_chosen(found.claimed, offered, fellowship, wanted, room)
   age.wins_as_claimed(found, fellowship, room, grain)
+
+  // If these entries had a day more to spare, so would the fullest claim.
   age.wins_as_claimed(found, fellowship, room + 1, grain)
   fullest = evidence.with_illnesses(found.claimed.leaves, offered)
   age.qualifies_on_more(found.claimed, fullest, fellowship, room + 1, grain)
