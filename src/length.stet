@@ -181,6 +181,7 @@ pub fn Rounding.apply(self, days: Fraction, start: Date) -> Length {
 // The most whole days that could be added to `days`, and still round to within `limit`. If they're
 // already over, it's negative, by the fewest whole days that would have to come off.
 pub fn Rounding.margin(self, days: Fraction, limit: Length, start: Date) -> Int {
+  require not days.exceeds(Fraction.whole(days_in_calendar))
   claim every added: Int {
     (added <= result) == @meets(limit, days.top() + added * days.bottom(), days.bottom(), start)
   }
