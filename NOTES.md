@@ -1,9 +1,10 @@
 # Notes
 
 ## Open questions about the spec
-- When either of two illnesses would win a round, each is one that "I could win the round without",
-  yet a statement has to name one. It names the longer, as the report's documents do, and rule 10 is
-  read as "without naming another in its place". Is that what's meant?
+- Leaving out a job with no papers can make another that was held with it look like less work than
+  was done: a 5% side job would take off 95% of each day once the main job is marked. A statement
+  from just "the rest of the history" would then break rule 9, so it leaves out that other job too,
+  whole, even if they share only a day. That can lose a round for want of papers. Is that acceptable?
 
 ## Rules that must always hold
 1. However my interruptions overlap, a calendar day takes at most one day off my career age, which
@@ -24,7 +25,11 @@
    job and child that it doesn't claim, I get the same statement, to the letter.
 9. A funder who works from the statement's entries alone reaches exactly its age. That age wins the
    round, and is never below my report's.
-10. However much room I ask for, no statement names an illness that I could win the round without.
+10. However much room I ask for, no statement names an illness that I could win the round without,
+    on the other papers that I have and without naming another in its place.
+11. No statement claims or names an entry that I've marked `"papers": false`, however much room I
+    ask for.
+12. Marking entries changes nothing in my report, to the letter.
 
 ## Other rules
 - An entry's `from` and `to` are both among its days. An age counts the day of the doctorate, and
@@ -61,13 +66,19 @@
 - A job is only documented if the round needs it, or if leaving it out would make another that's
   documented look like less work than was done.
 - A report is for the researcher alone, so its workings name every discounted illness.
+- When either of two illnesses would win a round, a statement names the longer.
+- A statement starts from the entries that aren't marked, less any job that would then look like
+  less work than was done between the doctorate and the round. Its room, and the days by which a
+  round is missed, are counted from the same entries.
+- A mark is on one entry, so a leave that's listed twice can be claimed unless both are marked.
+- A marked entry still counts toward the slips of rule 7.
 - A statement claims a child if it claims their extension or any leave for them. Under a policy that
   grants both, it may claim the leave alone, and its age then leaves out the extension.
 - A line of a statement's workings names its entries in the history's order, as the report's does. A
   leave that's listed twice is claimed once, at its first place.
 - A statement with room claims exactly the illnesses that it would without. It starts from those and
-  everything else that the policy recognizes, and leaves entries out in the usual order, each only
-  if the room remains. If that start has less room than was asked for, the room that it has is used.
+  everything else that it can claim, and leaves entries out in the usual order, each only if the
+  room remains. If that start has less room than was asked for, the room that it has is used.
 - The warning on room has the same words for any numbers, even 1.
 - An option that's given twice is a wrong command line. A mistake in either file is reported before
   a name or a round is looked up, even if it's in someone else's history.
