@@ -10,8 +10,13 @@ pub type Workload = Fraction
   where not it.is_zero() and not it.exceeds(Fraction.one()), "must be above 0 and at most 1"
 
 // A job with no `to` goes on through every future round.
-pub data Job is Json { title: Text, from: Date, to: Date?, fraction: Workload }
-  where from <= (to else from), "ends before it starts"
+pub data Job is Json {
+  title: Text,
+  from: Date,
+  to: Date?,
+  fraction: Workload,
+  papers: Bool = true,  // Without them, the report counts it but a statement can't.
+} where from <= (to else from), "ends before it starts"
 
 pub table LeaveKind | label: Str {
   parental          | "parental leave"
@@ -27,6 +32,7 @@ pub data Leave is Json {
   to: Date,
   child: Text?,
   fraction: Workload? = none,  // The share of full time that's spent away, or none for all of it.
+  papers: Bool = true,         // As for a job.
 }
   where from <= to, "ends before it starts",
     (kind is :parental) == (child is not none), "must name a child if, and only if, it's parental",

@@ -67,3 +67,11 @@ test "a child can't be listed twice under names that only differ in how they wer
 test "an accent is enough to tell two children apart" {
   expect refusal("Ben", "Rene", sample.replace("Ada", "Ren\u{e9}")) == "accepted"
 }
+
+test "a job or a leave has its papers unless it's marked" {
+  (field, has_papers) = each(("", true), (`, "papers": true`, true), (`, "papers": false`, false))
+  text = sample.replace("0.6", "0.6{field}").replace(`"parental"`, `"parental"` + field)
+  researcher = json.decode_strict<Researcher>(text)
+  expect researcher.jobs[0].papers == has_papers
+  expect researcher.leaves[0].papers == has_papers
+}

@@ -210,3 +210,47 @@ test "a mistake anywhere in a file stops a statement too" with scenarios {
     expect ran.exit_code == 1 and ran == run_command("f r")
   })
 }
+
+// The example's history, with `papers` on the entry that has this value.
+fn with_papers(entry: Str, papers: Str, history: Str = researchers) -> Text {
+  history.replace(entry, "{entry}, \"papers\": {papers}")
+}
+
+const the_job = `"Research associate"`
+const the_illness = `"illness"`
+const adas_leave = `"parental"`
+const ada = `"birth_parent"`
+
+test "the report counts a marked entry, and lists its documents" with scenarios {
+  with_tool(() => {
+    write_file("r", with_papers(each(the_job, the_illness, adas_leave), "false"))
+    expect run_command("f r") == CommandResult { stdout: expected_report }
+  })
+}
+
+test "papers that aren't true or false, or are on a child, are a mistake" with scenarios {
+  (entry, papers, reason) = each(
+    (the_job, `"no"`, "jobs[1].papers"),
+    (the_job, `"false"`, "jobs[1].papers"),
+    (the_job, "null", "jobs[1].papers"),
+    (the_illness, "0", "leaves[1].papers"),
+    (the_illness, "null", "leaves[1].papers"),
+    (ada, "false", `children[0]": line 14: the name at column 80 isn't allowed here`),
+    (ada, "true", `children[0]": line 14: the name at column 80 isn't allowed here`),
+  )
+
+  with_tool(() => {
+    write_file("r", with_papers(entry, papers))
+    ran = run_command(each("f r", "{for_aurora} --statement 2027-10-15"))
+    expect ran.exit_code == 1 and ran.stdout.is_empty()
+    expect ran.stderr.contains(reason)
+  })
+}
+
+test "a marked job still can't share a day with unemployment" with scenarios {
+  with_tool(() => {
+    write_file("r", with_papers(the_job, "false").replace("illness", "unemployment"))
+    expect run_command("{for_aurora} --statement 2026-10-15")
+      == refused(1, `r: "[0]": has unemployment during a job`)
+  })
+}

@@ -87,6 +87,14 @@ pub fn Case.with_close_round(take self, seed: u64) -> Case {
   self
 }
 
+// Marks about a third of the jobs and leaves as having no papers.
+pub fn Case.with_marks(take self, seed: u64) -> Case {
+  var rng = random.new(seed +% 4)
+  @researcher.jobs = @researcher.jobs.map(job => Job { ..job, papers: rng.below(3) > 0 })
+  @researcher.leaves = @researcher.leaves.map(leave => Leave { ..leave, papers: rng.below(3) > 0 })
+  self
+}
+
 fn random_case(edit rng: Rng, setting: Setting) -> Case {
   Case {
     researcher: random_researcher(edit rng, setting),

@@ -1,7 +1,7 @@
 // These tests read the printed report back, as a person with a calculator would.
 import time
 import ./career
-import ./model { Case, crowded_case, long_case, parts_in, parts_per_day }
+import ./model { Case, case_of_many_jobs, crowded_case, long_case, parts_in, parts_per_day }
 import ./samples { aurora, date, ines }
 import ./statement
 
@@ -135,6 +135,14 @@ test "every document is printed, in order" (seed: u64) {
     expect rows[1..].map(row => row[0]) == ["none that the policy lists"]
   } else {
     expect rows[1..].map(row => "{between(row[0], "- ", " (")}") == names
+  }
+}
+
+test "marking entries changes nothing in a report" (seed: u64) {
+  var repeated = crowded_case(seed).with_close_round(seed)
+  repeated.researcher.leaves += copy repeated.researcher.leaves
+  for case in [crowded_case(seed), long_case(seed), case_of_many_jobs(seed), repeated] {
+    expect printed(case.with_marks(seed)) == printed(case)
   }
 }
 
