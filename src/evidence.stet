@@ -238,7 +238,7 @@ pub fn essential(offered: Grounds, fellowship: Fellowship, spare: Size) -> Groun
     invariant has_jobs_settled(kept, jobs[..at], after_leaves, fellowship, spare, grain)
 
     spec before = kept
-    fewer = without_job(kept, job)
+    fewer = leaving_out(kept, [job])
     spec trial = fewer
     prove fewer.fits(grain)
     if is_enough(fewer, fellowship, spare) { kept = fewer }
@@ -282,20 +282,26 @@ fn is_enough(offered: Grounds, fellowship: Fellowship, spare: Size) -> Bool {
   found.is_eligible and (spare == 0 or spare <= found.margin(fellowship))
 }
 
-// Leaves out `job`, and any other that would then make the workload look smaller than it was.
-fn without_job(kept: Grounds, job: Job) -> Grounds {
+// All that can honestly be claimed without the entries that have no papers.
+pub fn on_paper(offered: Grounds) -> Grounds {
+  fewer = leaving_out(offered, offered.jobs.filter(job => not job.papers))
+  Grounds { ..fewer, leaves: offered.leaves.filter(leave => leave.papers) }
+}
+
+// Leaves out `jobs`, and any other that would then make the workload look smaller than it was.
+fn leaving_out(kept: Grounds, jobs: [Job]) -> Grounds {
   claim result == Grounds { ..kept, jobs: result.jobs }
-  claim every each in result.jobs { kept.jobs.has(each) and each != job }
+  claim every each in result.jobs { kept.jobs.has(each) and not jobs.has(each) }
   claim every grain: Grain {
     if kept.fits(grain) { result.is_within(kept, grain) }
   }
 
   spans = clock.run(kept.jobs, [], kept.doctorate.day_number(), kept.round.day_number()).spans
-  var left_out: List<Job> = [job]
+  var left_out = copy jobs
 
   // A span that's been mended has no jobs left to show, so each pass settles at least one for good.
   while spans.any(span => hides_work(span, left_out)) {
-    invariant left_out.has(job)
+    invariant every job in jobs { left_out.has(job) }
 
     // Going both ways follows a chain of overlapping jobs to its ends in one pass.
     for span in spans + spans.reversed() {

@@ -254,3 +254,64 @@ test "a marked job still can't share a day with unemployment" with scenarios {
       == refused(1, `r: "[0]": has unemployment during a job`)
   })
 }
+
+test "a marked job isn't claimed, even for room" with scenarios {
+  with_tool(() => {
+    write_file("r", with_papers(the_job, "false"))
+    barest = run_command("{for_aurora} --statement 2026-10-15")
+    expect barest == CommandResult { stdout: barest.stdout }
+    expect barest.stdout.lines()[4..] == [
+      "    2313  days since the doctorate",
+      "    -549  extension of 18 months for Ada",
+      "  = 1764  days of career age",
+      "",
+      "Career age claimed: 57 months",
+      "Days to spare: 91",
+      "",
+      "Documents:",
+      "  - Doctoral diploma (every application)",
+      "  - Birth or adoption certificate (extension of 18 months for Ada)",
+    ]
+    expect run_command("{for_aurora} --statement 2026-10-15 --spare 92") == CommandResult {
+      stdout: barest.stdout,
+      stderr: "career-age: only 91 of the 92 days asked for are to spare\n",
+    }
+  })
+}
+
+test "a marked illness that isn't claimed only changes the days missed by" with scenarios {
+  with_tool(() => {
+    write_file("r", with_papers(the_illness, "false", with_papers(the_job, "true")))
+    expect run_command("{for_aurora} --statement 2027-10-15")
+      == CommandResult { stdout: expected_statement }
+    expect run_command("{for_aurora} --statement 2028-10-15")
+      == refused(4, "--statement 2028-10-15: that round is missed by 276 days")
+  })
+}
+
+const for_boreal = `f r --fellowship "Boreal Award"`
+
+test "a child whose leave is marked still earns the extension" with scenarios {
+  with_tool(() => {
+    command = "{for_boreal} --statement 2025-02-01 --spare 200"
+    unmarked = run_command(command).stdout
+    expect unmarked.contains("parental leave for Ada")
+    expect unmarked.contains("\nCareer age claimed: 962 days\nDays to spare: 499\n")
+
+    write_file("r", with_papers(adas_leave, "false"))
+    ran = run_command(command)
+    expect ran.exit_code == 0
+    expect ran.stderr == "career-age: only 134 of the 200 days asked for are to spare\n"
+    expect ran.stdout.lines()[4..] == [
+      "    1692  days since the doctorate",
+      "    -365  extension of 1 year for Ada",
+      "  = 1327  days of career age",
+      "",
+      "Career age claimed: 1327 days",
+      "Days to spare: 134",
+      "",
+      "Documents:",
+      "  - Birth or adoption certificate (extension of 1 year for Ada)",
+    ]
+  })
+}

@@ -73,7 +73,8 @@ pub spec fn is_well_chosen(
     }
 }
 
-// Leaves `spare` days to spare, or as many as it can without claiming another illness.
+// Claims only entries that have papers. Leaves `spare` days to spare, or as many as it can without
+// claiming another illness.
 pub fn prepare(
   researcher: Researcher,
   fellowship: Fellowship,
@@ -106,12 +107,13 @@ pub fn prepare(
 
   wanted = Spare.of(spare) else fail Refusal.spare_out_of_range
   if not fellowship.rounds.has(round) { fail Refusal.unlisted_round }
-  best = age.at_round(researcher, fellowship, round) else fail Refusal.before_doctorate
+  whole = grounds.offered(researcher, fellowship, round) else fail Refusal.before_doctorate
+  offered = evidence.on_paper(whole)
+  best = age.on_grounds(offered, fellowship)
   margin = best.margin(fellowship)
   proof age.eligible_if_it_wins(best, fellowship)
   if margin < 0 { fail Refusal.missed_by(-margin) }
 
-  offered = grounds.offered(researcher, fellowship, round) else panic("that round has an age")
   kept = entries_to_claim(offered, fellowship, wanted)
   found = age.as_claimed(in_listed_order(kept, offered), fellowship)
   days_to_spare = found.margin(fellowship)

@@ -1,5 +1,6 @@
 import json
-import ./history { Leave }
+import ./career
+import ./history { Job, Leave }
 import ./samples { aurora, child, date, exactly, ines, job, leave, length_of, parental, polaris }
 
 const example_policies: Str = embed "../examples/fellowships.json"
@@ -188,4 +189,92 @@ test "overlapping leaves are named in the history's order, and once each" {
   fellowship = Fellowship { ..aurora(), rounds: [date("2025-02-01")] }
   expect prepare(researcher, fellowship, date("2025-02-01")).text
     .contains("-5  2021-01-06 to 2021-01-10, illness and caregiving leave\n")
+}
+
+// A round 90 days past the limit, and four leaves that would each win it. The first `marked` of
+// them have no papers.
+fn among_four_leaves(marked: Int, spare: Int = 0) -> Statement {
+  var leaves: List<Leave> = [
+    leave(:caregiving, "2021-01-01", "2021-12-31"),
+    leave(:unemployment, "2022-01-01", "2022-06-30"),
+    leave(:illness, "2023-01-01", "2023-04-30"),
+    leave(:illness, "2024-01-01", "2024-04-09"),
+  ]
+  for at in 0..marked { leaves[at].papers = false }
+
+  var fellowship = Fellowship { ..aurora(), rounds: [date("2025-04-01")] }
+  fellowship.discounts.unemployment = polaris().discounts.unemployment
+  expect printed_report(ines([], leaves), fellowship)
+    == printed_report(ines([], leaves.map(each => Leave { ..each, papers: true })), fellowship)
+  prepare(ines([], leaves), fellowship, date("2025-04-01"), spare)
+}
+
+fn printed_report(researcher: Researcher, fellowship: Fellowship) -> Text {
+  report.text(researcher, fellowship, career.assess(researcher, fellowship))
+}
+
+test "another leave is claimed in a marked one's place, and an illness last" {
+  (marked, entry, figures) = each(
+    (0, "caregiving leave, 2021-01-01 to 2021-12-31", "1552 days, 275 to spare"),
+    (1, "unemployment, 2022-01-01 to 2022-06-30", "1736 days, 91 to spare"),
+    (2, "illness, 2023-01-01 to 2023-04-30", "1797 days, 30 to spare"),
+    (3, "illness, 2024-01-01 to 2024-04-09", "1817 days, 10 to spare"),
+  )
+  found = among_four_leaves(marked)
+  expect found.entries() == [entry]
+  expect found.figures() == figures
+  expect among_four_leaves(4) fails Refusal.missed_by(90)
+}
+
+test "room isn't bought with a marked leave, or with an illness in its place" {
+  marked = each(1, 2, 3)
+  expect among_four_leaves(marked, 3650) == among_four_leaves(marked)
+}
+
+test "a leave that's listed twice is claimed unless both are marked" {
+  listed = leave(:unemployment, "2021-01-01", "2021-12-31")
+  marked = Leave { ..listed, papers: false }
+  expect prepare(ines([], [marked, listed]), polaris(), date("2026-01-01")).age.claimed.leaves
+    == [listed]
+  expect prepare(ines([], [marked, marked]), polaris(), date("2026-01-01")) fails Refusal.missed_by(
+    365
+  )
+}
+
+fn without_papers(take listed: Job) -> Job { Job { ..listed, papers: false } }
+
+test "marking a main job doesn't turn a side job into part-time work" {
+  researcher = ines([
+    without_papers(job("2020-01-01", "2025-12-31", "1")),
+    job("2021-01-01", "2023-12-31", "5%", "Tutor"),
+  ])
+  expect prepare(researcher, polaris(), date("2026-01-01")) fails Refusal.missed_by(365)
+}
+
+test "the jobs that would hide a marked one's work are left out, and no others" {
+  researcher = ines([
+    without_papers(job("2020-01-01", "2020-12-31", "1/4")),
+    job("2020-12-31", "2021-12-31", "1/4"),
+    job("2021-12-31", "2022-06-30", "1/4"),
+    job("2023-01-01", "2024-12-31", "1/4"),
+  ])
+  found = prepare(researcher, polaris(), date("2026-01-01"), 3650)
+  expect found.entries() == ["Postdoc at 1/4 time, from 2023-01-01"]
+  expect found.figures() == "1643 3/4 days, 183 to spare"
+}
+
+test "a job is still claimed if a marked one only overlaps it at full time, or off the clock" {
+  marked = without_papers(
+    each(
+      job("2023-01-01", "2023-12-31", "1/2", "Tutor"),
+      job("2019-01-01", "2019-12-31", "1/2", "Tutor"),
+      job("2026-01-01", "2026-12-31", "1/2", "Tutor"),
+    )
+  )
+  jobs = [
+    job("2019-06-01", "2026-06-30", "1/2"),
+    job("2023-01-01", "2023-12-31", "1/2", "Lecturer"),
+  ]
+  expect prepare(ines([marked, jobs[0], jobs[1]]), polaris(), date("2026-01-01"))
+    == prepare(ines(jobs), polaris(), date("2026-01-01"))
 }
