@@ -90,8 +90,8 @@ fn print_statement(researcher: Researcher, fellowship: Fellowship, round: Date, 
 }
 
 table exit_code_for(refusal: Refusal) -> u8 {
-  :spare_out_of_range or :unlisted_round => 2
-  :before_doctorate or :missed_by(_)     => 4
+  :spare_out_of_range or :unlisted_round                   => 2
+  :before_doctorate or :missed_by(_) or :want_of_papers(_) => 4
 }
 
 fn print_reports(researchers: [Researcher], fellowships: [Fellowship]) {

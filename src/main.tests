@@ -315,3 +315,17 @@ test "a child whose leave is marked still earns the extension" with scenarios {
     ]
   })
 }
+
+test "a round is only missed for want of papers if the report finds it eligible" with scenarios {
+  (entry, command, round, reason) = each(
+    (the_job, for_aurora, "2027-10-15", "missed by 192 days, for want of papers"),
+    (the_job, for_aurora, "2028-10-15", "missed by 558 days"),
+    (adas_leave, for_boreal, "2026-02-01", "missed by 149 days, for want of papers"),
+  )
+
+  with_tool(() => {
+    write_file("r", with_papers(entry, "false"))
+    expect run_command("{command} --statement {round}{each("", " --spare 30")}")
+      == refused(4, "--statement {round}: that round is {reason}")
+  })
+}

@@ -22,8 +22,13 @@ pub data Statement {
   evidence: List<Evidence>,  // The application and each claimed entry, with any documents.
 }
 
-// Why there's no statement.
-pub type Refusal = spare_out_of_range | unlisted_round | before_doctorate | missed_by(days: Size)
+// Why there's no statement. The days are counted without the entries that have no papers.
+pub type Refusal =
+  | spare_out_of_range
+  | unlisted_round
+  | before_doctorate
+  | missed_by(days: Size)
+  | want_of_papers(days: Size)  // It's missed, though the report finds it eligible.
 
 pub Refusal is Shown {
   fn text(self) -> Text {
@@ -32,6 +37,7 @@ pub Refusal is Shown {
       :unlisted_round => "that date isn't one of the fellowship's listed rounds"
       :before_doctorate => "that round is before the doctorate"
       :missed_by(days) => "that round is missed by {days} {if days == 1 { "day" } else { "days" }}"
+      :want_of_papers(days) => "{Refusal.missed_by(days)}, for want of papers"
     }
   }
 }
@@ -112,7 +118,10 @@ pub fn prepare(
   best = age.on_grounds(offered, fellowship)
   margin = best.margin(fellowship)
   proof age.eligible_if_it_wins(best, fellowship)
-  if margin < 0 { fail Refusal.missed_by(-margin) }
+  if margin < 0 {
+    if age.on_grounds(whole, fellowship).is_eligible { fail Refusal.want_of_papers(-margin) }
+    fail Refusal.missed_by(-margin)
+  }
 
   kept = entries_to_claim(offered, fellowship, wanted)
   found = age.as_claimed(in_listed_order(kept, offered), fellowship)

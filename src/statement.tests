@@ -70,6 +70,7 @@ test "a refusal says why" {
   expect prepare(interrupted(), fellowship, date("2019-06-01")) fails Refusal.before_doctorate
   expect prepare(ines(), fellowship, date("2025-01-02")) fails Refusal.missed_by(1)
   expect "{Refusal.missed_by(1)}" == "that round is missed by 1 day"
+  expect "{Refusal.want_of_papers(1)}" == "that round is missed by 1 day, for want of papers"
 }
 
 fn interrupted() -> Researcher {
@@ -223,7 +224,7 @@ test "another leave is claimed in a marked one's place, and an illness last" {
   found = among_four_leaves(marked)
   expect found.entries() == [entry]
   expect found.figures() == figures
-  expect among_four_leaves(4) fails Refusal.missed_by(90)
+  expect among_four_leaves(4) fails Refusal.want_of_papers(90)
 }
 
 test "room isn't bought with a marked leave, or with an illness in its place" {
@@ -236,9 +237,8 @@ test "a leave that's listed twice is claimed unless both are marked" {
   marked = Leave { ..listed, papers: false }
   expect prepare(ines([], [marked, listed]), polaris(), date("2026-01-01")).age.claimed.leaves
     == [listed]
-  expect prepare(ines([], [marked, marked]), polaris(), date("2026-01-01")) fails Refusal.missed_by(
-    365
-  )
+  both = ines([], [marked, marked])
+  expect prepare(both, polaris(), date("2026-01-01")) fails Refusal.want_of_papers(365)
 }
 
 fn without_papers(take listed: Job) -> Job { Job { ..listed, papers: false } }

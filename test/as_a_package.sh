@@ -42,6 +42,11 @@ fn main() {
     Console.print("{found.age.claimed.jobs[0].title}: {found.evidence[1].documents[0]}")
     Console.print("{found.age.days.mixed_text()}, {found.age.rounded}, {found.days_to_spare}")
   }
+
+  marked = json.decode_strict<Researcher>(history.replace("0.5", `0.5, "papers": false`))
+  _ = career_age.statement_for(marked, fellowship, round.date) catch refusal {
+    if refusal is :want_of_papers(days) { Console.print("{days}: {refusal}") }
+  }
 }
 END
 
@@ -49,4 +54,5 @@ test "$(stet run)" = '2025-03-01: 1703 1/2, Contract
 For Aurora, at the round of 2025-03-01.
 Postdoc: Contract
 1703 1/2, 1704 days, 123
-2026-03-01: missed by 242'
+2026-03-01: missed by 242
+59: that round is missed by 59 days, for want of papers'
