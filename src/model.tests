@@ -301,6 +301,13 @@ pub fn Case.is_eligible(self, round: Date, added_days: Int = 0) -> Bool {
       <= span_of(@fellowship.limit.count, @fellowship.limit.unit, start)
 }
 
+// The rest of the history, once the marked entries are gone, and any job that would hide work.
+pub fn Case.on_paper(self, round: Date) -> Case {
+  var rest = @honestly_without(@researcher.jobs.filter(job => not job.papers), round)
+  rest.researcher.leaves.retain(leave => leave.papers)
+  rest
+}
+
 // The case with just the entries that a statement should claim, for a round that's won.
 pub fn Case.as_stated(self, round: Date, spare: Int) -> Case {
   barest = @trimmed(round, 0).researcher.leaves
@@ -329,7 +336,7 @@ fn Case.trimmed(self, round: Date, room: Int) -> Case {
   }
 
   for job in @researcher.jobs.sorted_by(job => time.days_between(job.from, job.to else round)) {
-    trial = kept.honestly_without(job, round)
+    trial = kept.honestly_without([job], round)
     if trial.is_eligible(round, room) { kept = trial }
   }
 
@@ -342,9 +349,9 @@ fn Case.trimmed(self, round: Date, room: Int) -> Case {
 }
 
 // Tries every set of the other jobs, and keeps the largest that hides no work.
-fn Case.honestly_without(self, job: Job, round: Date) -> Case {
+fn Case.honestly_without(self, jobs: [Job], round: Date) -> Case {
   days = @researcher.doctorate.through(round).filter(day => day < round)
-  others = @researcher.jobs.filter(each => each != job)
+  others = @researcher.jobs.filter(each => not jobs.has(each))
   var honest = List<Case>()
   for left_out in 0..1 << others.size {
     var fewer = copy self

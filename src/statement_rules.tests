@@ -1,7 +1,7 @@
 // The rules that a statement must always keep, on drawn cases and against the slow model.
 import random
 import ./career
-import ./history { Researcher }
+import ./history { Job, Leave, Researcher }
 import ./model { Case, case_of_many_jobs, crowded_case, long_case, parts_in }
 import ./statement { Statement }
 
@@ -26,14 +26,31 @@ test "a statement keeps its rules among overlapping jobs" (seed: u64) {
 }
 
 test "a statement keeps its rules with several illnesses, each listed twice" (seed: u64) {
+  check(case_of_repeated_illnesses(seed), drawn_spare(seed, 30))
+}
+
+test "a statement keeps its rules when entries are marked" (seed: u64) {
+  check(crowded_case(seed).with_close_round(seed).with_marks(seed), drawn_spare(seed, 30))
+  check(crowded_case(seed).with_marks(seed), drawn_spare(seed, 60))
+}
+
+test "a statement keeps its rules when some overlapping jobs are marked" (seed: u64) {
+  check(case_of_many_jobs(seed).with_marks(seed), drawn_spare(seed, 10))
+}
+
+test "a statement keeps its rules when some repeated illnesses are marked" (seed: u64) {
+  check(case_of_repeated_illnesses(seed).with_marks(seed), drawn_spare(seed, 30))
+}
+
+fn case_of_repeated_illnesses(seed: u64) -> Case {
   var case = crowded_case(seed)
-  leaves = case.researcher.leaves.map(leave => history.Leave {
+  leaves = case.researcher.leaves.map(leave => Leave {
     ..leave,
     kind: if leave.child is none { :illness } else { :parental },
   })
 
   case.researcher.leaves = leaves + leaves
-  check(case.with_close_round(seed), drawn_spare(seed, 30))
+  case.with_close_round(seed)
 }
 
 fn drawn_spare(seed: u64, most: Int) -> Int {
@@ -43,10 +60,13 @@ fn drawn_spare(seed: u64, most: Int) -> Int {
 
 fn check(case: Case, spare: Int) {
   outlook = career.assess(case.researcher, case.fellowship)
+  is_marked = has_a_mark(case.researcher.jobs, case.researcher.leaves)
   for round in case.fellowship.rounds {
+    rest = case.on_paper(round)
     found = statement.prepare(case.researcher, case.fellowship, round, spare) catch refusal {
-      if refusal is :missed_by(days) {
-        expect days > 0 and case.is_eligible(round, -days) and not case.is_eligible(round, 1 - days)
+      if refusal is :missed_by(days) | :want_of_papers(days) {
+        expect days > 0 and rest.is_eligible(round, -days) and not rest.is_eligible(round, 1 - days)
+        expect (refusal is :want_of_papers(_)) == case.is_eligible(round)
       } else {
         expect refusal is :before_doctorate and round < case.researcher.doctorate
       }
@@ -54,14 +74,31 @@ fn check(case: Case, spare: Int) {
       continue
     }
 
-    check_figures(found, case.as_stated(round, spare))
-    check_illnesses(found, case)
+    check_figures(found, rest.as_stated(round, spare))
+    check_illnesses(found, rest)
+    check_marks(found, case)
     expect parts_in("{found.age.days}") >= case.age(round)
     expect statement.prepare(only_claimed(case.researcher, found), case.fellowship, round, spare)
       == found
-    if spare == 0 and outlook.last_eligible?.date == round {
+    if spare == 0 and outlook.last_eligible?.date == round and not is_marked {
       expect found.evidence == outlook.evidence
     }
+  }
+}
+
+fn has_a_mark(jobs: [Job], leaves: [Leave]) -> Bool {
+  jobs.any(job => not job.papers) or leaves.any(leave => not leave.papers)
+}
+
+// A marked entry isn't claimed, and the text doesn't name it unless another entry reads the same.
+fn check_marks(found: Statement, case: Case) {
+  claimed = found.age.claimed
+  expect not has_a_mark(claimed.jobs, claimed.leaves)
+  for job in case.researcher.jobs { expect job.papers or not found.text.contains(job.title) }
+  for leave in case.researcher.leaves {
+    name = leave.description()
+    expect not found.text.contains(name)
+      or case.researcher.leaves.any(each => each.papers and each.description().contains(name))
   }
 }
 
