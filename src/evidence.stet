@@ -282,9 +282,37 @@ fn is_enough(offered: Grounds, fellowship: Fellowship, spare: Size) -> Bool {
   found.is_eligible and (spare == 0 or spare <= found.margin(fellowship))
 }
 
+// Any set of jobs that a funder might be shown.
+pub spec data Selection { jobs: List<Job> }
+
+pub spec fn selected(offered: Grounds, selection: Selection) -> Grounds {
+  Grounds { ..offered, jobs: offered.jobs.filter(job => selection.jobs.has(job)) }
+}
+
+// Whether these jobs never show less work than was done.
+pub spec fn Selection.is_honest(self, offered: Grounds) -> Bool {
+  opaque
+
+  selected(offered, self).is_within(offered, offered.grain())
+}
+
 // All that can honestly be claimed without the entries that have no papers.
 pub fn on_paper(offered: Grounds) -> Grounds {
-  fewer = leaving_out(offered, offered.jobs.filter(job => not job.papers))
+  claim result.has_all_papers(), result.is_within(offered, offered.grain())
+  claim every job in result.jobs { offered.jobs.has(job) }
+
+  // Nothing else is lost.
+  claim if offered.has_all_papers() { result == offered }
+  claim result.extensions == offered.extensions
+  claim result.leaves == offered.leaves.filter(leave => leave.papers)
+  claim every selection: Selection {
+    if selection.is_honest(offered) and selection.jobs.all(job => job.papers) {
+      every job in offered.jobs { result.jobs.has(job) or not selection.jobs.has(job) }
+    }
+  }
+
+  marked = offered.jobs.filter(job => not job.papers)
+  fewer = if marked.is_empty() { offered } else { leaving_out(offered, marked) }
   Grounds { ..fewer, leaves: offered.leaves.filter(leave => leave.papers) }
 }
 
@@ -296,16 +324,35 @@ fn leaving_out(kept: Grounds, jobs: [Job]) -> Grounds {
     if kept.fits(grain) { result.is_within(kept, grain) }
   }
 
+  claim every selection: Selection {
+    if selection.is_honest(kept) and selection.avoids(jobs) {
+      every job in kept.jobs { result.jobs.has(job) or not selection.jobs.has(job) }
+    }
+  }
+
   spans = clock.run(kept.jobs, [], kept.doctorate.day_number(), kept.round.day_number()).spans
   var left_out = copy jobs
+  prove every span in spans { is_a_span_of_jobs(span, kept) } by {
+    prove clock.is_accurate_on(span.start, span, kept.jobs, [])
+    unfold clock.is_accurate_on(span.start, span, kept.jobs, [])
+    clock.lies_between(span, spans, kept.doctorate.day_number(), kept.round.day_number())
+  }
 
   // A span that's been mended has no jobs left to show, so each pass settles at least one for good.
   while spans.any(span => hides_work(span, left_out)) {
     invariant every job in jobs { left_out.has(job) }
+    invariant are_forced_out(left_out, jobs, kept)
 
     // Going both ways follows a chain of overlapping jobs to its ends in one pass.
     for span in spans + spans.reversed() {
-      if hides_work(span, left_out) { left_out.extend(span.jobs) }
+      invariant every job in jobs { left_out.has(job) }
+      invariant are_forced_out(left_out, jobs, kept)
+
+      prove is_a_span_of_jobs(span, kept)
+      if hides_work(span, left_out) {
+        proof a_span_is_forced_out(span, left_out, jobs, kept)
+        left_out.extend(span.jobs)
+      }
     }
   }
 
@@ -321,7 +368,11 @@ fn leaving_out(kept: Grounds, jobs: [Job]) -> Grounds {
 
 // A day with no job shown counts in full, so only a span that keeps some of its jobs can hide work.
 fn hides_work(span: Span, left_out: [Job]) -> Bool {
-  claim every grain: Grain { result or shows_all_work(span, left_out, grain) }
+  claim every grain: Grain {
+    if span.leaves.is_empty() and span.fits(grain) {
+      result == not shows_all_work(span, left_out, grain)
+    }
+  }
 
   shown = Span { ..span, jobs: span.jobs.filter(job => not left_out.has(job)) }
   shown.share_away().exceeds(span.share_away())

@@ -129,6 +129,10 @@ pub spec fn Grounds.is_within(self, more: Grounds, grain: Grain) -> Bool {
     }
 }
 
+pub spec fn Grounds.has_all_papers(self) -> Bool {
+  (every job in @jobs { job.papers }) and every leave in @leaves { leave.papers }
+}
+
 // The claims about a researcher start from this, and not from `offered`, so that they don't share
 // its reading of the policy.
 pub spec fn recognized(researcher: Researcher, fellowship: Fellowship, round: Date) -> Grounds {

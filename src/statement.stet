@@ -3,6 +3,7 @@
 import time { Date }
 import ./age { CareerAge, qualifies }
 import ./children
+import ./clock
 import ./evidence { Evidence }
 import ./fraction { Grain }
 import ./grounds { Grounds }
@@ -79,6 +80,20 @@ pub spec fn is_well_chosen(
     }
 }
 
+// These are all in the history, and on no day do they show less work than it does.
+pub spec fn is_honest(claimed: Grounds, whole: Grounds) -> Bool {
+  claimed.is_within(whole, whole.grain()) and every job in claimed.jobs { whole.jobs.has(job) }
+}
+
+// Whether `days` is the fewest whole days that would have to come off the best age from these.
+pub spec fn is_missed_by(days: Int, offered: Grounds, fellowship: Fellowship) -> Bool {
+  opaque
+
+  every added: Int {
+    (added <= -days) == qualifies(offered, fellowship, added, offered.grain())
+  }
+}
+
 // Claims only entries that have papers. Leaves `spare` days to spare, or as many as it can without
 // claiming another illness.
 pub fn prepare(
@@ -89,26 +104,35 @@ pub fn prepare(
 ) -> Statement {
   spec is_valid = 0 <= spare <= 3650 and fellowship.rounds.has(round)
 
+  // It claims no marked entry, and never shows less work than the whole history does.
   claim if succeeds {
     is_valid
       and researcher.doctorate <= round
-      and result.is_right(grounds.recognized(researcher, fellowship, round), fellowship, spare)
+      and result.age.claimed.has_all_papers()
+      and is_honest(result.age.claimed, grounds.recognized(researcher, fellowship, round))
   }
 
-  // There's a statement for every round that the report finds eligible, and it's never younger.
+  // There's a statement for every round that can be won on paper, and it's chosen from just that.
+  claim if is_valid
+      and researcher.doctorate <= round
+      and evidence.on_paper(grounds.recognized(researcher, fellowship, round)) returns offered {
+    succeeds == qualifies(offered, fellowship, 0, offered.grain())
+      and (if succeeds { result.is_right(offered, fellowship, spare) })
+      and (if fails Refusal.missed_by(days) { is_missed_by(days, offered, fellowship) })
+      and (if fails Refusal.want_of_papers(days) { is_missed_by(days, offered, fellowship) })
+  }
+
+  // It's never younger than the report, and only a mark can cost a round that the report wins.
   claim if is_valid and age.at_round(researcher, fellowship, round) returns some(reported) {
-    succeeds == reported.is_eligible
+    (fails Refusal.missed_by(_)) == not reported.is_eligible
+      and (succeeds or fails Refusal.want_of_papers(_)) == reported.is_eligible
+      and (if grounds.recognized(researcher, fellowship, round).has_all_papers() {
+        succeeds == reported.is_eligible
+      })
       and if succeeds {
         not reported.days.exceeds(result.age.days)
           and reported.rounded.count <= result.age.rounded.count
       }
-  }
-
-  claim if fails Refusal.missed_by(days)
-      and age.at_round(researcher, fellowship, round) returns some(reported) {
-    every taken_off: Int {
-      (days <= taken_off) == reported.wins_with(fellowship, -taken_off)
-    }
   }
 
   wanted = Spare.of(spare) else fail Refusal.spare_out_of_range
@@ -119,9 +143,26 @@ pub fn prepare(
   margin = best.margin(fellowship)
   proof age.eligible_if_it_wins(best, fellowship)
   if margin < 0 {
-    if age.on_grounds(whole, fellowship).is_eligible { fail Refusal.want_of_papers(-margin) }
-    fail Refusal.missed_by(-margin)
+    prove is_missed_by(-margin, offered, fellowship)
+    reported = age.at_round(researcher, fellowship, round) else panic("that round has an age")
+    fail if reported.is_eligible { Refusal.want_of_papers(-margin) } else { :missed_by(-margin) }
   }
+
+  statement = written(researcher.name, offered, fellowship, wanted)
+  proof {
+    room = min(wanted, statement.days_to_spare)
+    holds_of_the_whole(statement.age.claimed, offered, whole, fellowship, wanted, room)
+    if age.at_round(researcher, fellowship, round) returns some(reported) {
+      age.no_younger_on_less(statement.age, reported, whole, fellowship, whole.grain())
+    }
+  }
+
+  statement
+}
+
+fn written(name: Str, offered: Grounds, fellowship: Fellowship, wanted: Spare) -> Statement {
+  proved require qualifies(offered, fellowship, 0, offered.grain())
+  claim result.is_right(offered, fellowship, wanted)
 
   kept = entries_to_claim(offered, fellowship, wanted)
   found = age.as_claimed(in_listed_order(kept, offered), fellowship)
@@ -130,11 +171,10 @@ pub fn prepare(
   proof {
     age.eligible_if_it_wins(found, fellowship)
     the_choice_is_stated(found, days_to_spare, kept, offered, fellowship, wanted)
-    never_younger(found, best, offered, fellowship, wanted, min(wanted, days_to_spare))
   }
 
   Statement {
-    text: report.statement_text(researcher.name, fellowship, found, documents),
+    text: report.statement_text(name, fellowship, found, documents),
     age: found,
     days_to_spare,
     evidence: documents,

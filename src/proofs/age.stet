@@ -293,7 +293,7 @@ pub proof fn no_younger_on_less(
   require stated.adds_up(fellowship), is_fair(stated.claimed, offered, fellowship, grain)
   require best.is_right(offered, fellowship), offered.fits(grain), stated.claimed.fits(grain)
   claim best.days.top() * stated.days.bottom() <= stated.days.top() * best.days.bottom()
-  claim best.rounded.count <= stated.rounded.count
+  claim best.rounded.count <= stated.rounded.count, best.is_eligible or not stated.is_eligible
 
   can_be_matched(stated.claimed, offered, fellowship, grain)
   earns_the_most(best, offered, matching(stated.claimed, offered), fellowship, grain)

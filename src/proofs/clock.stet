@@ -163,10 +163,72 @@ pub spec fn span_with(day: DayNumber, spans: [Span], start: Int, end: Int) -> Sp
   if day < spans[0].end { spans[0] } else { span_with(day, spans[1..], spans[0].end, end) }
 }
 
+pub proof fn lies_between(span: Span, spans: [Span], start: Int, end: Int) {
+  require tiles(spans, start, end), spans.has(span)
+  decreases spans.size
+  claim start <= span.start, span.end <= end
+
+  if spans.size > 1 {
+    lies_between(if span == spans[0] { spans[1] } else { span }, spans[1..], spans[0].end, end)
+  }
+}
+
 pub proof fn order_of_jobs_is_ignored(day: DayNumber, a: [Job], b: [Job], grain: Grain) {
   require is_permutation(a.filter(job => job.covers(day)), b.filter(job => job.covers(day)))
   claim shortfall_on(day, a, grain) == shortfall_on(day, b, grain)
 
   unfold shortfall_on(day, a, grain)
   unfold shortfall_on(day, b, grain)
+}
+
+pub proof fn fewer_jobs_fall_shorter(
+  held: [Job],
+  fewer: fn(Job) -> Bool,
+  more: fn(Job) -> Bool,
+  grain: Grain,
+) {
+  require every job in held { more(job) or not fewer(job) }
+  decreases held.size
+  claim worked(held.filter(fewer), grain) <= worked(held.filter(more), grain)
+  claim held.filter(fewer).is_empty()
+    or shortfall(held.filter(more), grain) <= shortfall(held.filter(fewer), grain)
+
+  if not held.is_empty() {
+    fewer_jobs_fall_shorter(held[..held.size - 1], fewer, more, grain)
+  }
+}
+
+// Whether some jobs show less work than others doesn't depend on the grain that it's counted in.
+pub proof fn shortfalls_compare_alike(
+  day: DayNumber,
+  a: [Job],
+  b: [Job],
+  one: Grain,
+  other: Grain,
+) {
+  require suits(one, a, []), suits(one, b, []), suits(other, a, []), suits(other, b, [])
+  require shortfall_on(day, a, one) <= shortfall_on(day, b, one)
+  claim shortfall_on(day, a, other) <= shortfall_on(day, b, other)
+
+  shortfall_scales(day, a, one, other)
+  shortfall_scales(day, b, one, other)
+}
+
+proof fn shortfall_scales(day: DayNumber, jobs: [Job], one: Grain, other: Grain) {
+  require suits(one, jobs, []), suits(other, jobs, [])
+  claim shortfall_on(day, jobs, one) * other.per_day == shortfall_on(day, jobs, other) * one.per_day
+
+  unfold shortfall_on(day, jobs, one)
+  unfold shortfall_on(day, jobs, other)
+  work_scales(jobs.filter(job => job.covers(day)), one, other)
+}
+
+proof fn work_scales(held: [Job], one: Grain, other: Grain) {
+  require suits(one, held, []), suits(other, held, [])
+  decreases held.size
+  claim worked(held, one) * other.per_day == worked(held, other) * one.per_day
+
+  last = held.last() else return
+  work_scales(held[..held.size - 1], one, other)
+  fraction.parts_scale(last.fraction, one, other)
 }

@@ -413,3 +413,45 @@ proof fn filters_commute<T: Exact>(items: [T], f: fn(T) -> Bool, g: fn(T) -> Boo
 
   if not items.is_empty() { filters_commute(items[..items.size - 1], f, g) }
 }
+
+spec fn Selection.avoids(self, jobs: [Job]) -> Bool {
+  every job in jobs { not @jobs.has(job) }
+}
+
+// No honest selection without `jobs` has any of those that are `left_out`.
+spec fn are_forced_out(left_out: [Job], jobs: [Job], kept: Grounds) -> Bool {
+  every selection: Selection {
+    if selection.is_honest(kept) and selection.avoids(jobs) { selection.avoids(left_out) }
+  }
+}
+
+spec fn is_a_span_of_jobs(span: Span, kept: Grounds) -> Bool {
+  kept.doctorate.day_number() <= span.start < kept.round.day_number()
+    and span.jobs == kept.jobs.filter(job => job.covers(span.start))
+    and span.leaves.is_empty()
+    and span.fits(kept.grain())
+}
+
+// If the jobs that are left hide some of a span's work, so do any of them but none.
+proof fn a_span_is_forced_out(span: Span, left_out: [Job], jobs: [Job], kept: Grounds) {
+  spec grain = kept.grain()
+  spec day = span.start
+
+  require are_forced_out(left_out, jobs, kept), not shows_all_work(span, left_out, grain)
+  require is_a_span_of_jobs(span, kept)
+
+  claim every selection: Selection {
+    if selection.is_honest(kept) and selection.avoids(jobs) { selection.avoids(span.jobs) }
+  } by {
+    unfold selection.is_honest(kept)
+    unfold clock.shortfall_on(day, selected(kept, selection).jobs, grain)
+    unfold clock.shortfall_on(day, kept.jobs, grain)
+    filters_commute(kept.jobs, job => selection.jobs.has(job), job => job.covers(day))
+    clock.fewer_jobs_fall_shorter(
+      span.jobs,
+      job => selection.jobs.has(job),
+      job => not left_out.has(job),
+      grain,
+    )
+  }
+}

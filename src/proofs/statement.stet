@@ -136,20 +136,27 @@ proof fn room_is_the_margin(
   age.qualifies_on_more(found.claimed, fullest, fellowship, room + 1, grain)
 }
 
-proof fn never_younger(
-  found: CareerAge,
-  best: CareerAge,
+// What's fair to claim from the entries on paper is fair to claim from the whole history.
+proof fn holds_of_the_whole(
+  claimed: Grounds,
   offered: Grounds,
+  whole: Grounds,
   fellowship: Fellowship,
   wanted: Int,
   room: Int,
 ) {
-  require is_well_chosen(found.claimed, offered, fellowship, wanted, room),
-    found.adds_up(fellowship)
-  require best.is_right(offered, fellowship)
-  claim best.days.top() * found.days.bottom() <= found.days.top() * best.days.bottom()
-  claim best.rounded.count <= found.rounded.count
+  spec grain = whole.grain()
 
-  unfold is_well_chosen(found.claimed, offered, fellowship, wanted, room)
-  age.no_younger_on_less(found, best, offered, fellowship, offered.grain())
+  require is_well_chosen(claimed, offered, fellowship, wanted, room)
+  require offered.has_all_papers(), is_honest(offered, whole)
+
+  claim claimed.has_all_papers(), is_honest(claimed, whole), claimed.fits(grain)
+  claim age.is_fair(claimed, whole, fellowship, grain)
+
+  unfold is_well_chosen(claimed, offered, fellowship, wanted, room)
+  prove every day in whole.doctorate.day_number()..whole.round.day_number() {
+    clock.shortfall_on(day, claimed.jobs, grain) <= clock.shortfall_on(day, offered.jobs, grain)
+  } by {
+    clock.shortfalls_compare_alike(day, claimed.jobs, offered.jobs, offered.grain(), grain)
+  }
 }
