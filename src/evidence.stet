@@ -259,6 +259,7 @@ pub fn essential(offered: Grounds, fellowship: Fellowship, spare: Size) -> Groun
     invariant has_extensions_settled(kept, at, after_jobs, fellowship, spare, grain)
 
     spec before = kept
+    prove Grounds { ..kept, extensions: kept.extensions.without(at) }.fits(grain)  // As above.
     drop_if_spare(edit kept, fellowship, spare, trial => _ = trial.extensions.remove(at))
     proof an_extension_is_settled(before, kept, at, after_jobs, fellowship, spare, grain)
   }
@@ -334,20 +335,15 @@ fn leaving_out(kept: Grounds, jobs: [Job]) -> Grounds {
   var left_out = copy jobs
   prove every span in spans { is_a_span_of_jobs(span, kept) } by {
     prove clock.is_accurate_on(span.start, span, kept.jobs, [])
-    unfold clock.is_accurate_on(span.start, span, kept.jobs, [])
     clock.lies_between(span, spans, kept.doctorate.day_number(), kept.round.day_number())
   }
 
   // A span that's been mended has no jobs left to show, so each pass settles at least one for good.
   while spans.any(span => hides_work(span, left_out)) {
-    invariant every job in jobs { left_out.has(job) }
-    invariant are_forced_out(left_out, jobs, kept)
+    invariant are_forced_out(left_out, jobs, kept)  // No job goes that could honestly stay.
 
     // Going both ways follows a chain of overlapping jobs to its ends in one pass.
     for span in spans + spans.reversed() {
-      invariant every job in jobs { left_out.has(job) }
-      invariant are_forced_out(left_out, jobs, kept)
-
       prove is_a_span_of_jobs(span, kept)
       if hides_work(span, left_out) {
         proof a_span_is_forced_out(span, left_out, jobs, kept)

@@ -143,7 +143,6 @@ pub fn prepare(
   margin = best.margin(fellowship)
   proof age.eligible_if_it_wins(best, fellowship)
   if margin < 0 {
-    prove is_missed_by(-margin, offered, fellowship)
     reported = age.at_round(researcher, fellowship, round) else panic("that round has an age")
     fail if reported.is_eligible { Refusal.want_of_papers(-margin) } else { :missed_by(-margin) }
   }

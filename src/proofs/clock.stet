@@ -210,6 +210,7 @@ pub proof fn shortfalls_compare_alike(
   require shortfall_on(day, a, one) <= shortfall_on(day, b, one)
   claim shortfall_on(day, a, other) <= shortfall_on(day, b, other)
 
+  // Both sides scale by the same factor.
   shortfall_scales(day, a, one, other)
   shortfall_scales(day, b, one, other)
 }

@@ -443,7 +443,6 @@ proof fn a_span_is_forced_out(span: Span, left_out: [Job], jobs: [Job], kept: Gr
   claim every selection: Selection {
     if selection.is_honest(kept) and selection.avoids(jobs) { selection.avoids(span.jobs) }
   } by {
-    unfold selection.is_honest(kept)
     unfold clock.shortfall_on(day, selected(kept, selection).jobs, grain)
     unfold clock.shortfall_on(day, kept.jobs, grain)
     filters_commute(kept.jobs, job => selection.jobs.has(job), job => job.covers(day))

@@ -63,9 +63,6 @@ pub proof fn parts_compare(a: Fraction, b: Fraction, grain: Grain) {
 pub proof fn parts_scale(a: Fraction, one: Grain, other: Grain) {
   require a.fits(one), a.fits(other)
   claim a.parts(one) * other.per_day == a.parts(other) * one.per_day
-
-  unfold a.fits(one)
-  unfold a.fits(other)
 }
 
 pub proof fn compares_in_parts(a: Fraction, top: Int, bottom: Int, grain: Grain) {
