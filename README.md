@@ -83,6 +83,24 @@ all that there is, and standard error warns "only 455 of the 500 days asked for 
 A round that isn't won has no statement. Standard error says "before the doctorate", or "missed by 221
 days", the fewest whole days that would have to come off the report's exact age.
 
+### An entry with no papers
+If a contract or a letter can't be had in time, add `"papers": false` to that job or leave:
+
+    {"title": "Research associate", "from": "2023-09-05", "to": "2026-08-31", "fraction": "2/3",
+     "papers": false}
+
+No statement then claims or names it, whatever `--spare` asks for. The report doesn't change: it still
+counts the entry and lists its documents, so it shows which papers are worth chasing.
+
+- A statement is worked out from the rest of the history, so another entry may be claimed instead. **That
+  can be an illness,** if the round can't be won on your other papers.
+- A child whose leave is marked can still earn the extension.
+- A job that was held with a marked one is left out too, if it would otherwise look like less work than
+  was done. Marking a main job doesn't turn a 5% side job into 95% off.
+- If a leave is listed twice, mark both.
+- The days by which a round is missed are counted without all of these. If the report finds that round
+  eligible, the message goes on: "missed by 192 days, for want of papers".
+
 ## The input
 Each file is a JSON list, as in [examples/](examples). Dates are `YYYY-MM-DD`, and a length is a
 whole number of days, months or years, such as `"18 months"`. An unknown field is refused. Fields
@@ -91,8 +109,8 @@ marked ? can be left out.
 | A researcher's | |
 |-|-|
 | `name`, `doctorate` | The clock starts on the date of the doctorate. |
-| `jobs`? | Each has `title`, `from`, `to`? and `fraction`, such as `0.6`, `"60%"`, `"3/5"` or `"22.5/37.5"`. |
-| `leaves`? | Each has `from`, `to` and a `kind`: `parental`, `illness`, `caregiving` or `unemployment`. Parental leave also names its `child`, and has a `fraction`?, written as a job's is: the share of full time that's spent **away**, or 1 if it's left out. |
+| `jobs`? | Each has `title`, `from`, `to`? and `fraction`, such as `0.6`, `"60%"`, `"3/5"` or `"22.5/37.5"`. It may have `papers`?, which is `true` or [`false`](#an-entry-with-no-papers), and `true` if it's left out. |
+| `leaves`? | Each has `from`, `to` and a `kind`: `parental`, `illness`, `caregiving` or `unemployment`. Parental leave also names its `child`, and has a `fraction`?, written as a job's is: the share of full time that's spent **away**, or 1 if it's left out. Any leave may have `papers`?, as a job may. |
 | `children`? | Each has `name`, `born` (or the day of adoption), and the researcher's `role`: `birth_parent` or `other_parent`. |
 
 **Record part-time parental leave as leave,** with its `fraction`, since a part-time job is never taken
@@ -142,7 +160,8 @@ pub fn last_round(history_json: Str, policy_json: Str) -> Text {
 `statement_for(researcher, fellowship, round, spare)` returns the statement's `text`, its entries
 (`age.claimed`), its exact and rounded age (`age.days`, `age.rounded`), its documents (`evidence`) and its
 `days_to_spare`, which may be fewer than `spare`. Otherwise it fails with a `Refusal`: `missed_by(days)`,
-`before_doctorate`, `unlisted_round` or `spare_out_of_range`.
+`want_of_papers(days)` if it's missed although the report finds it eligible, `before_doctorate`,
+`unlisted_round` or `spare_out_of_range`.
 
 Ten thousand ordinary histories take about 2 seconds against the example's two fellowships. The time
 grows with the square of one history's length: 500 leaves take about a second for each fellowship,
@@ -178,24 +197,30 @@ library's `assess` both call it. The numbers are those of the rules in [NOTES.md
    because each is checked as it's read, built or changed.
 
 These are proved of the values that `statement.prepare` returns, which the command and the library's
-`statement_for` both call. Rule 8, and a statement's text, are only tested.
+`statement_for` both call. Rules 8 and 12, and a statement's text, are only tested. "On paper" means the
+history less its marked entries, and less only those other jobs that can't be shown without hiding work.
+With no marks, that's the whole history.
 
 9. A statement's age is that of its entries alone, as far as the cap. It wins the round, and is never
    below the report's. The entries are ones that the policy recognizes, never show less work than was
-   done, and give no child both leave and an extension unless the policy does. The documents are the
+   done (marked jobs included), and give no child both leave and an extension unless the policy does. The documents are the
    policy's own, for the application and for exactly those entries.
-10. Without any one of its illnesses, the round is lost on its other illnesses and everything else in
-    the history that isn't an illness, whatever room was asked for.
+10. Without any one of its illnesses, the round is lost on its other illnesses and everything else on
+    paper that isn't an illness, whatever room was asked for.
+11. None of its entries is marked, whatever room was asked for.
 
 So are these:
-- There's a statement for exactly the listed rounds that the report finds eligible, for any room from 0
-  to 3650 days. The days to spare, and the days by which a round is missed, are exact.
-- A statement has the room that was asked for, or else all that can be had without another illness. It
-  would fall short of that without any one of its leaves or extensions, or with none of its jobs.
+- There's a statement for exactly the listed rounds that can be won on paper, for any room from 0 to 3650
+  days. With no marks, those are the ones that the report finds eligible. The days to spare, and the days
+  by which a round is missed on paper, are exact.
+- A missed round is put down to want of papers if, and only if, the report finds it eligible.
+- A statement has the room that was asked for, or else all that can be had on paper without another
+  illness. It would fall short of that without any one of its leaves or extensions, or with none of its
+  jobs.
 
 To read the claims, start at `assess` in src/career.stet or `prepare` in src/statement.stet, and follow
-each `is_right`. They count in whole parts of a day (`Grain`, in src/fraction.stet). Most lemmas are in
-src/proofs/.
+each `is_right`. `on_paper` is in src/evidence.stet. They count in whole parts of a day (`Grain`, in
+src/fraction.stet). Most lemmas are in src/proofs/.
 
 **Where the proofs stop.** They start from a history and a policy that have been read, and end before
 any text is written. They're about calls that return, so it isn't proved that a call never panics,
@@ -216,7 +241,8 @@ without hiding some work.
 **Only tested,** on drawn cases: a statement is the same, to the letter, once all that it doesn't claim
 is deleted from the history (rule 8). It claims the entries that the model does, which settles the order
 in which they're left out and that room doesn't change its illnesses. Its printed workings add up. At the
-last eligible round, with no room asked for, it has the report's documents.
+last eligible round, with no room asked for and no marks, it has the report's documents. Its text names no
+marked entry, and marking entries changes nothing in a report, to the letter (rule 12).
 
 **Only tested,** with examples or smaller drawn inputs:
 - Reading the files, which includes that a decimal or a percentage is read exactly, and that one

@@ -26,7 +26,8 @@ pub fn at_round(researcher: Researcher, fellowship: Fellowship, round: Date) -> 
 }
 
 // The statement to send for a listed round. It has `spare` days to spare, from 0 to 3650, or as
-// many as it can without claiming another illness. Fails with a `Refusal` if there's no statement.
+// many as it can without claiming another illness. It claims no job or leave whose `papers` is
+// false. Fails with a `Refusal` if there's no statement.
 pub fn statement_for(
   researcher: Researcher,
   fellowship: Fellowship,

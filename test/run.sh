@@ -33,6 +33,13 @@ test "$(grep -cF -e '- Contract' out)" = 30
 test "$(grep -cF illness out)" = 0
 grep -qF 'only 450 of the 3650 days asked for are to spare' err
 
+# With no papers for the jobs, the report is the same, and they leave no room.
+sed 's/"fraction"/"papers":false,&/g' long.json > marked.json
+test "$("$PROGRAM" fellowships.json marked.json)" = "$("$PROGRAM" fellowships.json long.json)"
+"$PROGRAM" fellowships.json marked.json --statement 2050-01-01 --spare 3650 > out 2> err
+test "$(grep -cF -e Job -e illness out)" = 0
+grep -qF 'only 0 of the 3650 days asked for are to spare' err
+
 seq 2000 | sed 's/.*/{"name":"&","doctorate":"2010-01-01"}/' | paste -sd, - | sed 's/.*/[&]/' > many.json
 "$PROGRAM" fellowships.json many.json > out
 test "$(grep -cF 'Last eligible round: 2060-01-01' out)" = 2000
