@@ -81,7 +81,7 @@ That may claim more entries, but never another illness. If there isn't that much
 all that there is, and standard error warns "only 455 of the 500 days asked for are to spare".
 
 A round that isn't won has no statement. Standard error says "before the doctorate", or "missed by 221
-days", the fewest whole days that would have to come off the report's exact age.
+days", the fewest whole days that would have to come off the report's exact age, if nothing is marked.
 
 ### An entry with no papers
 If a contract or a letter can't be had in time, add `"papers": false` to that job or leave:
@@ -203,8 +203,8 @@ With no marks, that's the whole history.
 
 9. A statement's age is that of its entries alone, as far as the cap. It wins the round, and is never
    below the report's. The entries are ones that the policy recognizes, never show less work than was
-   done (marked jobs included), and give no child both leave and an extension unless the policy does. The documents are the
-   policy's own, for the application and for exactly those entries.
+   done (marked jobs included), and give no child both leave and an extension unless the policy does.
+   The documents are the policy's own, for the application and for exactly those entries.
 10. Without any one of its illnesses, the round is lost on its other illnesses and everything else on
     paper that isn't an illness, whatever room was asked for.
 11. None of its entries is marked, whatever room was asked for.
