@@ -188,26 +188,30 @@ library's `assess` both call it. The numbers are those of the rules in [NOTES.md
    age, and never costs a round, so long as the history is still accepted. This one is stated of
    `age.at_round`, which `assess` calls for each round.
 6. The documents are the policy's own, and the entries that they cover win the round by themselves.
-   They never show less work than was done. The round is lost without any one of their leaves or
-   extensions, or with none of their jobs, if they have any. That each single job is needed is only
-   tested. An illness is only among the documents if the round is lost on the whole history less its
-   illnesses, but the report's workings name it either way.
-7. The history has no job entered twice, no unemployment during a job, and no parental leave more than
-   365 days before the birth. This one is stated of every `Researcher`, in src/history.stet, and holds
-   because each is checked as it's read, built or changed.
+   They never show less work than was done, and the round needs each of their leaves and extensions.
+   An illness is only among the documents if the round can't be won without any, but the report's
+   workings name it either way.
+7. No two jobs have the same title and start, no unemployment falls during a job, and no parental leave
+   starts more than 365 days before the birth. This one holds because every history is checked as it's
+   read, built or changed. A job that's entered again with another title or start isn't caught.
 
 These are proved of the values that `statement.prepare` returns, which the command and the library's
-`statement_for` both call. Rules 8 and 12, and a statement's text, are only tested. "On paper" means the
-history less its marked entries, and less only those other jobs that can't be shown without hiding work.
-With no marks, that's the whole history.
+`statement_for` both call. Rules 8 and 12, and a statement's text, are only tested.
+
+"On paper" means the history without its marked entries, and without any job that would then look like
+less work than was done. With no marks, that's the whole history. **A job that shares even one day with
+a marked job can be left out, though you have its papers.** So the proofs allow a statement to name an
+illness, or be refused, where that job would have won the round.
 
 9. A statement's age is that of its entries alone, as far as the cap. It wins the round, and is never
    below the report's. The entries are ones that the policy recognizes, never show less work than was
    done (marked jobs included), and give no child both leave and an extension unless the policy does.
    The documents are the policy's own, for the application and for exactly those entries.
-10. Without any one of its illnesses, the round is lost on its other illnesses and everything else on
-    paper that isn't an illness, whatever room was asked for.
-11. None of its entries is marked, whatever room was asked for.
+10. Each illness that it names is needed, whatever room was asked for. Without that one, the round can't
+    be won on paper, unless another illness is named in its place. It may still name two where a
+    different one would do.
+11. None of its entries is marked, whatever room was asked for. An unmarked copy of a marked leave can
+    still be claimed.
 
 So are these:
 - There's a statement for exactly the listed rounds that can be won on paper, for any room from 0 to 3650
@@ -215,16 +219,19 @@ So are these:
   by which a round is missed on paper, are exact.
 - A missed round is put down to want of papers if, and only if, the report finds it eligible.
 - A statement has the room that was asked for, or else all that can be had on paper without another
-  illness. It would fall short of that without any one of its leaves or extensions, or with none of its
-  jobs.
+  illness. It needs each of its leaves and extensions to win with that room.
+
+Less is proved of jobs, both in a report's documents and in a statement: if there are any, they can't all
+be left out. That each single job is needed is only tested.
 
 To read the claims, start at `assess` in src/career.stet or `prepare` in src/statement.stet, and follow
-each `is_right`. `on_paper` is in src/evidence.stet. They count in whole parts of a day (`Grain`, in
-src/fraction.stet). Most lemmas are in src/proofs/.
+each `is_right`. `on_paper` is in src/evidence.stet, and rule 7 is in src/history.stet. The claims count in
+whole parts of a day (`Grain`, in src/fraction.stet). Most lemmas are in src/proofs/.
 
 **Where the proofs stop.** They start from a history and a policy that have been read, and end before
 any text is written. They're about calls that return, so it isn't proved that a call never panics,
 or how long it takes. They rely on the claims of Stet's own libraries for dates and big numbers.
+Whether two names or titles count as the same is only tested.
 
 **Checked on every call:** that the divisor which reduces a fraction divides it exactly. A history
 is checked as it's read or built.
