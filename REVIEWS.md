@@ -63,3 +63,49 @@ These were settled earlier, and still pass with no warning from the program:
 - A caller in another project: each refusal, a mark set in code, and saving a history and reading it back.
 - Long histories. 1,250 sick days with three children and a part-time job take 9 s, or 12 s with `--spare`.
   100 jobs held at once take 6 s, or 13 s. 400 side jobs, or 3,650 rounds, take about 2 s at most.
+
+## 2027-01-08, of b5ff740
+No new bug. The code hasn't changed since the review above, so its two bugs and its questions still stand.
+
+### For the owner to decide
+None of these breaks a written rule, but each could hurt a user, and none gets a warning. All were run. Each
+is the example files with only the changes given, for Aurora's 2027-10-15 unless it says otherwise.
+1. **Should a job that starts in the midst of a whole leave be questioned?** Make Ines Ada's `other_parent`,
+   end the leave on 2023-08-31, and add a full-time Lecturer from 2022-06-01 to 2023-08-31. The statement takes
+   off every day of the leave and wins by 90. Neither it nor the report names that job. If the leave really
+   ended when the job began, the round is missed by 220. Likewise, half-time leave from a full-time job takes
+   off half of each day though a second, half-time job fills it.
+2. **Should part-time sick leave be kept as private as an illness?** NOTES.md says to record it as a job. Title
+   the Research associate "Graduated return from sick leave". For 2026-10-15, `--spare 92` prints that title
+   for the funder, though the round is won without it. Under a policy that discounts `illness` but not
+   `part_time`, that time earns nothing.
+3. **Should "for want of papers" say which papers?** Mark the Research associate, add Ben, born on 2028-01-01
+   (`birth_parent`), and move the last round to 2028-04-15. The round is "missed by 192 days, for want of
+   papers", but the report doesn't list that contract, since its last round doesn't need it. So the report
+   doesn't always show "which papers are worth chasing", as README.md puts it.
+4. **Should an unlikely length or share get a warning?** Ada's leave typed to end on 2032-02-28, for 2023,
+   wins 2028-10-15 by 1,231 days. The Research associate at `"0.8%"` wins it by 444, where `"80%"` misses by
+   356. Leave for a child born twenty years before is accepted too.
+5. **Should a limit have to be a whole number of the rounding's units?** With ages rounded up to years,
+   `"5 years"` wins the round, and `"1825 days"` is "missed by 250 days", at an exact age of 1710 1/3. Five
+   calendar years are never as few as 1825 days, so that limit acts as four years.
+6. **Should invisible marks in a pasted name be dropped?** With U+200E after the researcher's name, the
+   statement's heading has U+FFFD there. A second "Ada" with U+200E or U+200B after it earns a second
+   extension, as in question 4 above, though here the two names look the same in the file.
+
+### What was tried, and found right
+- 12,000 drawn histories with three to six children whose leaves overlap, against a model that tries every
+  choice for the children. In 4,676 of them, several choices tied for best. It checked the report's table, each
+  dated line of its workings, and that a tie goes to the extension.
+- One change at a time to those. Cutting every job and leave in two and shuffling them keeps the table. Asking
+  a statement for the room that it has changes nothing. Asking for more keeps its illnesses and rule 8, and
+  warns just when it falls short. Rule 8 also held in 60 histories with dozens of equally long leaves.
+- A file of 200,000 researchers gives each the report that they'd get alone, in 47 s. One slip among 300
+  histories is placed by its index. A byte-order mark and CRLF are read, and UTF-16 is refused.
+- `null`, `true` and `false` for a discount, a cap or a limit of zero, and the largest limit. Names that are
+  empty, in Arabic script, or hold a line separator. `6e-1`, `"60 %"` and `"0,6"` are refused, not misread.
+- In another project: README.md's example, `at_round` on 4,000 days in a row, and a history edited in code,
+  which panics once it has a slip. The example statement's values hold no entry that it doesn't claim.
+- Other long histories. 1,250 separate days of parental leave take 10 s. Eight children with long part-time
+  leaves and 300 sick days take 25 s. Beside a half-time job, 520 weekly contracts take 3 s. The slowest was
+  1,000 one-day jobs beside one, with three children: 15 s for the report, and 43 s with `--spare`.
