@@ -329,3 +329,80 @@ test "a round is only missed for want of papers if the report finds it eligible"
       == refused(4, "--statement {round}: that round is {reason}")
   })
 }
+
+const the_postdoc = `"Postdoc"`
+const for_2027 = "{for_aurora} --statement 2027-10-15"
+
+// The Postdoc is marked, and ends on this day. The next job starts on 2023-09-05.
+fn with_marked_postdoc(last_day: Str) -> Text {
+  with_papers(the_postdoc, "false").replace("2023-08-31", last_day)
+}
+
+fn with_long_illness(history: Str) -> Text { history.replace("2024-03-29", "2024-12-31") }
+
+const job_left_out = "career-age: Research associate at 2/3 time, from 2023-09-05, is left out, "
+  + "as it was held with a job that can't be claimed\n"
+
+fn refused_with_job_left_out(reason: Str) -> CommandResult {
+  CommandResult {
+    exit_code: 4,
+    stderr: "{job_left_out}career-age: --statement 2027-10-15: {reason}\n",
+  }
+}
+
+// A statement's workings and its days to spare, without their indents.
+fn figures(statement_text: Str) -> List<Text> {
+  paragraphs = statement_text.split_text("\n\n").map(paragraph => "{paragraph}")
+  paragraphs[1].lines().map(line => "{line.trim()}") + ["{paragraphs[2].lines()[1]}"]
+}
+
+test "an illness isn't named while a mark keeps out another job" with scenarios {
+  with_tool(() => {
+    overlapping = with_long_illness(with_marked_postdoc("2023-09-05"))
+    write_file("r", overlapping)
+    expect run_command("{for_2027}{each("", " --spare 30")}")
+      == refused_with_job_left_out("an illness would be named while a job is left out")
+
+    write_file("r", with_papers(the_job, "false", overlapping))
+    both_marked = run_command(for_2027)
+    expect both_marked == CommandResult { stdout: both_marked.stdout }
+    expect figures(both_marked.stdout) == [
+      "2678  days since the doctorate",
+      "-359  2024-01-08 to 2024-12-31, illness",
+      "-549  extension of 18 months for Ada",
+      "= 1770  days of career age",
+      "Days to spare: 85",
+    ]
+
+    write_file("r", with_long_illness(with_marked_postdoc("2023-09-04")))
+    expect run_command(for_2027) == CommandResult { stdout: expected_statement }
+  })
+}
+
+test "a job that's left out is told of, with or without a statement" with scenarios {
+  with_tool(() => {
+    write_file("r", with_marked_postdoc("2023-09-05"))
+    expect run_command(for_2027)
+      == refused_with_job_left_out("that round is missed by 192 days, for want of papers")
+
+    earlier = run_command("{for_aurora} --statement 2026-10-15")
+    expect earlier == CommandResult { stdout: earlier.stdout, stderr: job_left_out }
+    expect figures(earlier.stdout) == [
+      "2313  days since the doctorate",
+      "-549  extension of 18 months for Ada",
+      "= 1764  days of career age",
+      "Days to spare: 91",
+    ]
+  })
+}
+
+test "no job is left out of a report, an unlisted round or a policy that ignores jobs"
+    with scenarios {
+  with_tool(() => {
+    write_file("r", with_marked_postdoc("2023-09-05"))
+    expect run_command("f r").stderr == ""
+    expect run_command("{for_boreal} --statement 2025-02-01").stderr == ""
+    expect run_command("{for_aurora} --statement 2027-10-16")
+      == refused(2, "--statement 2027-10-16: that date isn't one of the fellowship's listed rounds")
+  })
+}
