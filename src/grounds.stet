@@ -133,6 +133,15 @@ pub spec fn Grounds.has_all_papers(self) -> Bool {
   (every job in @jobs { job.papers }) and every leave in @leaves { leave.papers }
 }
 
+// Every entry that the researcher has the papers for.
+pub spec fn Grounds.unmarked(self) -> Grounds {
+  Grounds {
+    ..self,
+    jobs: @jobs.filter(job => job.papers),
+    leaves: @leaves.filter(leave => leave.papers),
+  }
+}
+
 // The claims about a researcher start from this, and not from `offered`, so that they don't share
 // its reading of the policy.
 pub spec fn recognized(researcher: Researcher, fellowship: Fellowship, round: Date) -> Grounds {

@@ -308,6 +308,13 @@ pub fn Case.on_paper(self, round: Date) -> Case {
   rest
 }
 
+// The unmarked jobs that the policy would count, but that aren't on paper.
+pub fn Case.jobs_left_out(self, round: Date) -> List<Job> {
+  if @fellowship.discounts.part_time is none { return [] }
+  rest = @on_paper(round)
+  @researcher.jobs.filter(job => job.papers and not rest.researcher.jobs.has(job))
+}
+
 // The case with just the entries that a statement should claim, for a round that's won.
 pub fn Case.as_stated(self, round: Date, spare: Int) -> Case {
   barest = @trimmed(round, 0).researcher.leaves

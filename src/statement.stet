@@ -85,6 +85,10 @@ pub spec fn is_honest(claimed: Grounds, whole: Grounds) -> Bool {
   claimed.is_within(whole, whole.grain()) and every job in claimed.jobs { whole.jobs.has(job) }
 }
 
+pub spec fn needs_an_illness(offered: Grounds, fellowship: Fellowship) -> Bool {
+  not qualifies(evidence.without_illness(offered), fellowship, 0, offered.grain())
+}
+
 // Whether `days` is the fewest whole days that would have to come off the best age from these.
 pub spec fn is_missed_by(days: Int, offered: Grounds, fellowship: Fellowship) -> Bool {
   opaque
@@ -110,6 +114,11 @@ pub fn prepare(
       and researcher.doctorate <= round
       and result.age.claimed.has_all_papers()
       and is_honest(result.age.claimed, grounds.recognized(researcher, fellowship, round))
+  }
+
+  // An illness is only named if the round is lost on all of the researcher's other papers.
+  claim if succeeds and evidence.has_illness(result.age.claimed.leaves) {
+    needs_an_illness(grounds.recognized(researcher, fellowship, round).unmarked(), fellowship)
   }
 
   // There's a statement for every round that can be won on paper, and it's chosen from just that.

@@ -2,7 +2,7 @@
 import random
 import ./career
 import ./history { Job, Leave, Researcher }
-import ./model { Case, case_of_many_jobs, crowded_case, long_case, parts_in }
+import ./model { Case, after, case_of_many_jobs, crowded_case, long_case, parts_in }
 import ./statement { Statement }
 
 test "a statement keeps its rules" (seed: u64) {
@@ -42,6 +42,13 @@ test "a statement keeps its rules when some repeated illnesses are marked" (seed
   check(case_of_repeated_illnesses(seed).with_marks(seed), drawn_spare(seed, 30))
 }
 
+test "a statement keeps its rules when an illness could stand in for a job" (seed: u64) {
+  var case = case_of_many_jobs(seed).with_marks(seed)
+  from = case.researcher.doctorate
+  case.researcher.leaves.push(Leave { kind: :illness, from, to: after(from, 30), child: none })
+  check(case, drawn_spare(seed, 10))
+}
+
 fn case_of_repeated_illnesses(seed: u64) -> Case {
   var case = crowded_case(seed)
   leaves = case.researcher.leaves.map(leave => Leave {
@@ -63,6 +70,7 @@ fn check(case: Case, spare: Int) {
   is_marked = has_a_mark(case.researcher.jobs, case.researcher.leaves)
   for round in case.fellowship.rounds {
     rest = case.on_paper(round)
+    left_out = case.jobs_left_out(round)
     found = statement.prepare(case.researcher, case.fellowship, round, spare) catch refusal {
       if refusal is :missed_by(days) | :want_of_papers(days) {
         expect days > 0 and rest.is_eligible(round, -days) and not rest.is_eligible(round, 1 - days)
@@ -77,6 +85,7 @@ fn check(case: Case, spare: Int) {
     check_figures(found, rest.as_stated(round, spare))
     check_illnesses(found, rest)
     check_marks(found, case)
+    expect left_out.is_empty() or not found.text.contains("illness")
     expect parts_in("{found.age.days}") >= case.age(round)
     expect statement.prepare(only_claimed(case.researcher, found), case.fellowship, round, spare)
       == found
