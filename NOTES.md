@@ -1,11 +1,5 @@
 # Notes
 
-## Open questions about the spec
-- Leaving out a job with no papers can make another that was held with it look like less work than
-  was done: a 5% side job would take off 95% of each day once the main job is marked. A statement
-  from just "the rest of the history" would then break rule 9, so it leaves out that other job too,
-  whole, even if they share only a day. That can lose a round for want of papers. Is that acceptable?
-
 ## Rules that must always hold
 1. However my interruptions overlap, a calendar day takes at most one day off my career age, which
    is never below zero or above the time since my doctorate.
@@ -30,6 +24,7 @@
 11. No statement claims or names an entry that I've marked `"papers": false`, however much room I
     ask for.
 12. Marking entries changes nothing in my report, to the letter.
+13. No statement names an illness while a mark keeps out an unmarked job.
 
 ## Other rules
 - An entry's `from` and `to` are both among its days. An age counts the day of the doctorate, and
@@ -70,6 +65,8 @@
 - A statement starts from the entries that aren't marked, less any job that would then look like
   less work than was done between the doctorate and the round. Its room, and the days by which a
   round is missed, are counted from the same entries.
+- The jobs that are left out are told of in the history's order, before any refusal or warning, and
+  even if the round doesn't need them. None is left out under a policy that doesn't count jobs.
 - A mark is on one entry, so a leave that's listed twice can be claimed unless both are marked.
 - A marked entry still counts toward the slips of rule 7.
 - A statement claims a child if it claims their extension or any leave for them. Under a policy that

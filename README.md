@@ -41,7 +41,8 @@ doctorate, and an extension from the child's birth. A funder who counts months a
 by a few days, so ask them about any round that's won or lost by so little.
 
 The command exits with 1 for a mistake in a file, 2 for a wrong command line or a file that can't be
-read, 3 if output was lost, and 4 if a statement's round is missed or before the doctorate.
+read, 3 if output was lost, and 4 if a statement's round is missed or before the doctorate, or it would
+name an illness while [a job is left out](#an-entry-with-no-papers).
 
 ## The statement
 **This is what to send to the funder.** It's for any one listed round, and claims only the leaves, jobs
@@ -96,7 +97,11 @@ counts the entry and lists its documents, so it shows which papers are worth cha
   can be an illness,** if the round can't be won on your other papers.
 - A child whose leave is marked can still earn the extension.
 - A job that was held with a marked one is left out too, if it would otherwise look like less work than
-  was done. Marking a main job doesn't turn a 5% side job into 95% off.
+  was done. Marking a main job doesn't turn a 5% side job into 95% off. The job goes whole, even if they
+  share only a day. With or without a statement, standard error has a line for each such job: "Research
+  associate at 2/3 time, from 2023-09-05, is left out, as it was held with a job that can't be claimed".
+- While any job is left out in that way, a statement that would name an illness is refused: "an illness
+  would be named while a job is left out". Correct the dates, or mark that job too.
 - If a leave is listed twice, mark both.
 - The days by which a round is missed are counted without all of these. If the report finds that round
   eligible, the message goes on: "missed by 192 days, for want of papers".
@@ -141,7 +146,7 @@ A history is refused under any policy, with a message that says which slip it ha
 
 ## The library
 In your own project, run `stet add DIR institute/career_age`, where DIR is this folder. Call `assess`,
-`at_round` for a single date, or `statement_for`. They and their types are in
+`at_round` for a single date, or `statement_for` and `jobs_left_out`. They and their types are in
 [career_age.stet](career_age.stet). The library reads no files and no clock. Decoding a history that's
 refused fails, and building one in code panics.
 
@@ -161,7 +166,11 @@ pub fn last_round(history_json: Str, policy_json: Str) -> Text {
 (`age.claimed`), its exact and rounded age (`age.days`, `age.rounded`), its documents (`evidence`) and its
 `days_to_spare`, which may be fewer than `spare`. Otherwise it fails with a `Refusal`: `missed_by(days)`,
 `want_of_papers(days)` if it's missed although the report finds it eligible, `before_doctorate`,
-`unlisted_round` or `spare_out_of_range`.
+`illness_with_job_left_out`, `unlisted_round` or `spare_out_of_range`.
+
+Either way, call `jobs_left_out(researcher, fellowship, round)` too, and show the researcher what it returns.
+Each item has a `job` that a mark keeps out, and prints as the command's line for it. They're kept apart
+from the statement, which holds nothing that it doesn't claim.
 
 Ten thousand ordinary histories take about 2 seconds against the example's two fellowships. The time
 grows with the square of one history's length: 500 leaves take about a second for each fellowship,
@@ -200,8 +209,8 @@ These are proved of the values that `statement.prepare` returns, which the comma
 
 "On paper" means the history without its marked entries, and without any job that would then look like
 less work than was done. With no marks, that's the whole history. **A job that shares even one day with
-a marked job can be left out, though you have its papers.** So the proofs allow a statement to name an
-illness, or be refused, where that job would have won the round.
+a marked job can be left out, though you have its papers.** So the proofs allow a statement to be refused
+where that job would have won the round.
 
 9. A statement's age is that of its entries alone, as far as the cap. It wins the round, and is never
    below the report's. The entries are ones that the policy recognizes, never show less work than was
@@ -215,8 +224,11 @@ illness, or be refused, where that job would have won the round.
 
 So are these:
 - There's a statement for exactly the listed rounds that can be won on paper, for any room from 0 to 3650
-  days. With no marks, those are the ones that the report finds eligible. The days to spare, and the days
-  by which a round is missed on paper, are exact.
+  days, apart from those that take an illness while a job is left out. With no marks, those are the ones
+  that the report finds eligible. The days to spare, and the days by which a round is missed on paper, are
+  exact.
+- An illness is only named if no job is left out, and all your other unmarked entries would lose the round
+  (rule 13). `jobs_left_out` lists exactly the unmarked jobs that the policy counts and that aren't on paper.
 - A missed round is put down to want of papers if, and only if, the report finds it eligible.
 - A statement has the room that was asked for, or else all that can be had on paper without another
   illness. It needs each of its leaves and extensions to win with that room.

@@ -27,7 +27,8 @@ pub fn at_round(researcher: Researcher, fellowship: Fellowship, round: Date) -> 
 
 // The statement to send for a listed round. It has `spare` days to spare, from 0 to 3650, or as
 // many as it can without claiming another illness. It claims no job or leave whose `papers` is
-// false. Fails with a `Refusal` if there's no statement.
+// false. Fails with a `Refusal` if there's no statement. Either way, tell the researcher of any
+// `jobs_left_out`.
 pub fn statement_for(
   researcher: Researcher,
   fellowship: Fellowship,
@@ -35,6 +36,12 @@ pub fn statement_for(
   spare: Int = 0,
 ) -> Statement fails Refusal {
   statement.prepare(researcher, fellowship, round, spare)
+}
+
+// The unmarked jobs that a statement for this round can't claim, because of a marked one. These are
+// for the researcher, and not for the funder. Each prints as a line that says why.
+pub fn jobs_left_out(researcher: Researcher, fellowship: Fellowship, round: Date) -> List<LeftOut> {
+  statement.jobs_left_out(researcher, fellowship, round)
 }
 
 // A history.
@@ -66,6 +73,7 @@ pub type Evidence = evidence.Evidence
 pub type Subject = evidence.Subject
 pub type Statement = statement.Statement
 pub type Refusal = statement.Refusal
+pub type LeftOut = statement.LeftOut
 
 // Amounts.
 pub type Fraction = fraction.Fraction

@@ -283,6 +283,31 @@ fn is_enough(offered: Grounds, fellowship: Fellowship, spare: Size) -> Bool {
   found.is_eligible and (spare == 0 or spare <= found.margin(fellowship))
 }
 
+// Leaves out every illness but those in `named`.
+pub fn disclosing(named: [Leave], offered: Grounds) -> Grounds {
+  claim result == with_illnesses(named, offered)
+
+  Grounds {
+    ..offered,
+    leaves: offered.leaves.filter(leave => leave.kind is not :illness or named.has(leave)),
+  }
+}
+
+// Whether the round can be won with no other illnesses than these.
+pub fn can_win_with(illnesses: [Leave], offered: Grounds, fellowship: Fellowship) -> Bool {
+  spec grain = offered.grain()
+  claim result == qualifies(with_illnesses(illnesses, offered), fellowship, 0, grain)
+  claim if illnesses.is_empty() {
+    result == qualifies(without_illness(offered), fellowship, 0, grain)
+  }
+
+  prove if illnesses.is_empty() {
+    with_illnesses(illnesses, offered).leaves == without_illness(offered).leaves
+  }
+
+  is_enough(disclosing(illnesses, offered), fellowship, 0)
+}
+
 // Any set of jobs that a funder might be shown.
 pub spec data Selection { jobs: List<Job> }
 
@@ -304,6 +329,10 @@ pub fn on_paper(offered: Grounds) -> Grounds {
 
   // Nothing else is lost.
   claim if offered.has_all_papers() { result == offered }
+  claim if every job in offered.jobs { not job.papers or result.jobs.has(job) } {
+    result == offered.unmarked()
+  }
+
   claim result.extensions == offered.extensions
   claim result.leaves == offered.leaves.filter(leave => leave.papers)
   claim every selection: Selection {
@@ -319,7 +348,7 @@ pub fn on_paper(offered: Grounds) -> Grounds {
 
 // Leaves out `jobs`, and any other that would then make the workload look smaller than it was.
 fn leaving_out(kept: Grounds, jobs: [Job]) -> Grounds {
-  claim result == Grounds { ..kept, jobs: result.jobs }
+  claim result == Grounds { ..kept, jobs: kept.jobs.filter(job => result.jobs.has(job)) }
   claim every each in result.jobs { kept.jobs.has(each) and not jobs.has(each) }
   claim every grain: Grain {
     if kept.fits(grain) { result.is_within(kept, grain) }

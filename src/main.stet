@@ -79,6 +79,10 @@ fn position_of(kind: Str, wanted: Text?, names: [Text]) -> Size {
 }
 
 fn print_statement(researcher: Researcher, fellowship: Fellowship, round: Date, spare: Spare) {
+  for job in statement.jobs_left_out(researcher, fellowship, round) {
+    Log.line("career-age: {system.unquoted_line("{job}")}")
+  }
+
   found = statement.prepare(researcher, fellowship, round, spare) catch refusal {
     fail Failure { exit_code: exit_code_for(refusal), message: "--statement {round}: {refusal}" }
   }
@@ -92,6 +96,7 @@ fn print_statement(researcher: Researcher, fellowship: Fellowship, round: Date, 
 table exit_code_for(refusal: Refusal) -> u8 {
   :spare_out_of_range or :unlisted_round                   => 2
   :before_doctorate or :missed_by(_) or :want_of_papers(_) => 4
+  :illness_with_job_left_out                               => 4
 }
 
 fn print_reports(researchers: [Researcher], fellowships: [Fellowship]) {

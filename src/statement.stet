@@ -7,7 +7,7 @@ import ./clock
 import ./evidence { Evidence }
 import ./fraction { Grain }
 import ./grounds { Grounds }
-import ./history { Leave, Researcher }
+import ./history { Job, Leave, Researcher }
 import ./policy { Fellowship }
 import ./report
 
@@ -30,6 +30,7 @@ pub type Refusal =
   | before_doctorate
   | missed_by(days: Size)
   | want_of_papers(days: Size)  // It's missed, though the report finds it eligible.
+  | illness_with_job_left_out   // It takes an illness, and one of `jobs_left_out` might do instead.
 
 pub Refusal is Shown {
   fn text(self) -> Text {
@@ -39,7 +40,19 @@ pub Refusal is Shown {
       :before_doctorate => "that round is before the doctorate"
       :missed_by(days) => "that round is missed by {days} {if days == 1 { "day" } else { "days" }}"
       :want_of_papers(days) => "{Refusal.missed_by(days)}, for want of papers"
+      :illness_with_job_left_out => "an illness would be named while a job is left out"
     }
+  }
+}
+
+// An unmarked job that would look like less work than was done, once the marked ones are gone. This
+// is for the researcher alone, so it's no part of a Statement.
+pub data LeftOut { job: Job }
+
+pub LeftOut is Shown {
+  fn text(self) -> Text {
+    "{@job.description()}, from {@job.from}, is left out, "
+      + "as it was held with a job that can't be claimed"
   }
 }
 
@@ -89,6 +102,10 @@ pub spec fn needs_an_illness(offered: Grounds, fellowship: Fellowship) -> Bool {
   not qualifies(evidence.without_illness(offered), fellowship, 0, offered.grain())
 }
 
+pub spec fn leaves_out_a_job(offered: Grounds, whole: Grounds) -> Bool {
+  any job in whole.jobs { job.papers and not offered.jobs.has(job) }
+}
+
 // Whether `days` is the fewest whole days that would have to come off the best age from these.
 pub spec fn is_missed_by(days: Int, offered: Grounds, fellowship: Fellowship) -> Bool {
   opaque
@@ -121,11 +138,16 @@ pub fn prepare(
     needs_an_illness(grounds.recognized(researcher, fellowship, round).unmarked(), fellowship)
   }
 
-  // There's a statement for every round that can be won on paper, and it's chosen from just that.
+  // There's a statement for every round that can be won on paper, unless that takes an illness
+  // while a job is left out. It's chosen from just what's on paper.
   claim if is_valid
       and researcher.doctorate <= round
       and evidence.on_paper(grounds.recognized(researcher, fellowship, round)) returns offered {
-    succeeds == qualifies(offered, fellowship, 0, offered.grain())
+    can_be_won = qualifies(offered, fellowship, 0, offered.grain())
+    is_withheld = leaves_out_a_job(offered, grounds.recognized(researcher, fellowship, round))
+      and needs_an_illness(offered, fellowship)
+    succeeds == (can_be_won and not is_withheld)
+      and (fails Refusal.illness_with_job_left_out) == (can_be_won and is_withheld)
       and (if succeeds { result.is_right(offered, fellowship, spare) })
       and (if fails Refusal.missed_by(days) { is_missed_by(days, offered, fellowship) })
       and (if fails Refusal.want_of_papers(days) { is_missed_by(days, offered, fellowship) })
@@ -134,7 +156,8 @@ pub fn prepare(
   // It's never younger than the report, and only a mark can cost a round that the report wins.
   claim if is_valid and age.at_round(researcher, fellowship, round) returns some(reported) {
     (fails Refusal.missed_by(_)) == not reported.is_eligible
-      and (succeeds or fails Refusal.want_of_papers(_)) == reported.is_eligible
+      and (succeeds or fails Refusal.want_of_papers(_) or fails Refusal.illness_with_job_left_out)
+        == reported.is_eligible
       and (if grounds.recognized(researcher, fellowship, round).has_all_papers() {
         succeeds == reported.is_eligible
       })
@@ -156,16 +179,46 @@ pub fn prepare(
     fail if reported.is_eligible { Refusal.want_of_papers(-margin) } else { :missed_by(-margin) }
   }
 
+  if not left_out_of(offered, whole).is_empty()
+      and not evidence.can_win_with([], offered, fellowship) {
+    proof if age.at_round(researcher, fellowship, round) returns some(reported) {
+      the_report_wins_too(best, reported, offered, whole, fellowship)
+    }
+
+    fail Refusal.illness_with_job_left_out
+  }
+
   statement = written(researcher.name, offered, fellowship, wanted)
   proof {
     room = min(wanted, statement.days_to_spare)
     holds_of_the_whole(statement.age.claimed, offered, whole, fellowship, wanted, room)
+    illness_is_a_last_resort(statement.age.claimed, offered, fellowship, wanted, room)
     if age.at_round(researcher, fellowship, round) returns some(reported) {
       age.no_younger_on_less(statement.age, reported, whole, fellowship, whole.grain())
     }
   }
 
   statement
+}
+
+// The unmarked jobs that `prepare` can't claim because of a marked one, in the history's order.
+pub fn jobs_left_out(researcher: Researcher, fellowship: Fellowship, round: Date) -> List<LeftOut> {
+  claim if fellowship.rounds.has(round)
+      and researcher.doctorate <= round
+      and evidence.on_paper(grounds.recognized(researcher, fellowship, round)) returns offered {
+    result.map(each => each.job) == grounds.recognized(researcher, fellowship, round).jobs
+      .filter(job => job.papers and not offered.jobs.has(job))
+  }
+
+  if not fellowship.rounds.has(round) { return [] }
+  whole = grounds.offered(researcher, fellowship, round) else return []
+  left_out_of(evidence.on_paper(whole), whole).map(job => LeftOut { job })
+}
+
+fn left_out_of(offered: Grounds, whole: Grounds) -> List<Job> {
+  claim result.is_empty() == not leaves_out_a_job(offered, whole)
+
+  whole.jobs.filter(job => job.papers and not offered.jobs.has(job))
 }
 
 fn written(name: Str, offered: Grounds, fellowship: Fellowship, wanted: Spare) -> Statement {
@@ -201,11 +254,7 @@ fn entries_to_claim(offered: Grounds, fellowship: Fellowship, wanted: Spare) -> 
   }
 
   // Room is never bought with an illness. The round needs each of these, so none is left out later.
-  start = Grounds {
-    ..offered,
-    leaves: offered.leaves.filter(leave => leave.kind is not :illness or barest.leaves.has(leave)),
-  }
-
+  start = evidence.disclosing(barest.leaves, offered)
   proof the_start_will_do(barest, offered, fellowship)
   room = min(wanted, age.on_grounds(start, fellowship).margin(fellowship))
   kept = evidence.essential(start, fellowship, room)

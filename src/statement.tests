@@ -261,6 +261,8 @@ test "the jobs that would hide a marked one's work are left out, and no others" 
   found = prepare(researcher, polaris(), date("2026-01-01"), 3650)
   expect found.entries() == ["Postdoc at 1/4 time, from 2023-01-01"]
   expect found.figures() == "1643 3/4 days, 183 to spare"
+  expect jobs_left_out(researcher, polaris(), date("2026-01-01")).map(each => each.job)
+    == researcher.jobs[1..3]
 }
 
 test "a job is still claimed if a marked one only overlaps it at full time, or off the clock" {

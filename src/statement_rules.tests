@@ -71,10 +71,16 @@ fn check(case: Case, spare: Int) {
   for round in case.fellowship.rounds {
     rest = case.on_paper(round)
     left_out = case.jobs_left_out(round)
+    expect statement.jobs_left_out(case.researcher, case.fellowship, round).map(each => each.job)
+      == left_out
+
     found = statement.prepare(case.researcher, case.fellowship, round, spare) catch refusal {
       if refusal is :missed_by(days) | :want_of_papers(days) {
         expect days > 0 and rest.is_eligible(round, -days) and not rest.is_eligible(round, 1 - days)
         expect (refusal is :want_of_papers(_)) == case.is_eligible(round)
+      } else if refusal is :illness_with_job_left_out {
+        expect not left_out.is_empty() and rest.is_eligible(round)
+        expect rest.as_stated(round, spare).researcher.leaves.any(leave => leave.kind is :illness)
       } else {
         expect refusal is :before_doctorate and round < case.researcher.doctorate
       }

@@ -17,10 +17,22 @@ const history = `
   }
   `
 
+const with_a_marked_job = `
+  {
+    "name": "Ines", "doctorate": "2020-01-01",
+    "jobs": [
+      {"title": "Postdoc", "from": "2020-01-01", "to": "2020-12-30", "fraction": 0.5},
+      {"title": "Lecturer", "from": "2020-12-30", "fraction": 1, "papers": false}
+    ],
+    "leaves": [{"kind": "illness", "from": "2022-01-01", "to": "2022-06-30"}]
+  }
+  `
+
 const policy = `
   {
     "name": "Aurora", "limit": "5 years", "rounding": {"direction": "up", "unit": "days"},
-    "rounds": ["2025-03-01", "2026-03-01"], "discounts": {"part_time": {"documents": ["Contract"]}}
+    "rounds": ["2025-03-01", "2026-03-01"],
+    "discounts": {"part_time": {"documents": ["Contract"]}, "illness": {}}
   }
   `
 
@@ -47,12 +59,25 @@ fn main() {
   _ = career_age.statement_for(marked, fellowship, round.date) catch refusal {
     if refusal is :want_of_papers(days) { Console.print("{days}: {refusal}") }
   }
+
+  overlapping = json.decode_strict<Researcher>(with_a_marked_job)
+  for left_out in career_age.jobs_left_out(overlapping, fellowship, round.date) {
+    Console.print(left_out.job.title)
+    Console.print("{left_out}")
+  }
+
+  _ = career_age.statement_for(overlapping, fellowship, round.date) catch refusal {
+    if refusal is :illness_with_job_left_out { Console.print("{refusal}") }
+  }
 }
 END
 
-test "$(stet run)" = '2025-03-01: 1703 1/2, Contract
+test "$(stet run)" = "2025-03-01: 1703 1/2, Contract
 For Aurora, at the round of 2025-03-01.
 Postdoc: Contract
 1703 1/2, 1704 days, 123
 2026-03-01: missed by 242
-59: that round is missed by 59 days, for want of papers'
+59: that round is missed by 59 days, for want of papers
+Postdoc
+Postdoc at 1/2 time, from 2020-01-01, is left out, as it was held with a job that can't be claimed
+an illness would be named while a job is left out"

@@ -160,3 +160,33 @@ proof fn holds_of_the_whole(
     clock.shortfalls_compare_alike(day, claimed.jobs, offered.jobs, offered.grain(), grain)
   }
 }
+
+proof fn illness_is_a_last_resort(
+  claimed: Grounds,
+  offered: Grounds,
+  fellowship: Fellowship,
+  wanted: Int,
+  room: Int,
+) {
+  require is_well_chosen(claimed, offered, fellowship, wanted, room)
+  claim every leave in claimed.leaves {
+    if leave.kind is :illness { needs_an_illness(offered, fellowship) }
+  } by {
+    rest = evidence.without_leave(evidence.with_illnesses(claimed.leaves, offered), leave)
+    age.qualifies_on_more(evidence.without_illness(offered), rest, fellowship, 0, offered.grain())
+  }
+}
+
+proof fn the_report_wins_too(
+  best: CareerAge,
+  reported: CareerAge,
+  offered: Grounds,
+  whole: Grounds,
+  fellowship: Fellowship,
+) {
+  require best.is_right(offered, fellowship), reported.is_right(whole, fellowship)
+  require is_honest(offered, whole), best.is_eligible
+  claim reported.is_eligible
+
+  age.no_younger_on_less(best, reported, whole, fellowship, whole.grain())
+}
