@@ -1,5 +1,7 @@
 // These tests run the real main on a simulated machine.
 import server/scenarios { CommandResult, run_command, start_command, write_file }
+import ./history { Job }
+import ./samples
 
 const fellowships: Str = embed "../examples/fellowships.json"
 const researchers: Str = embed "../examples/researchers.json"
@@ -404,5 +406,65 @@ test "no job is left out of a report, an unlisted round or a policy that ignores
     expect run_command("{for_boreal} --statement 2025-02-01").stderr == ""
     expect run_command("{for_aurora} --statement 2027-10-16")
       == refused(2, "--statement 2027-10-16: that date isn't one of the fellowship's listed rounds")
+  })
+}
+
+// The example's history, with only these jobs and illnesses.
+fn with_only(jobs: [Job], illnesses: [(Str, Str)]) -> Researcher {
+  var researcher = json.decode_strict<List<Researcher>>(researchers)[0]
+  researcher.jobs = jobs
+  researcher.leaves.retain(each => each.kind is not :illness)
+  researcher.leaves.append(illnesses.map(((from, to)) => samples.leave(:illness, from, to)))
+  researcher
+}
+
+test "one illness is named where one would do, by its days since the doctorate" with scenarios {
+  in_2024 = ("2024-01-01", "2024-10-31")
+  researcher = each(
+    with_only([], [("2019-01-01", "2020-12-31"), in_2024, ("2027-07-01", "2028-06-30")]),
+    with_only([], [("2019-01-01", "2021-03-31"), in_2024]),
+  )
+
+  with_tool(() => {
+    write_file("r", "[{json.encode(researcher)}]")
+    ran = run_command(for_2027)
+    expect ran == CommandResult { stdout: ran.stdout }
+    expect figures(ran.stdout) == [
+      "2678  days since the doctorate",
+      "-305  2024-01-01 to 2024-10-31, illness",
+      "-549  extension of 18 months for Ada",
+      "= 1824  days of career age",
+      "Days to spare: 31",
+    ]
+    expect run_command("{for_2027} --spare 100") == CommandResult {
+      stdout: ran.stdout,
+      stderr: "career-age: only 31 of the 100 days asked for are to spare\n",
+    }
+  })
+}
+
+test "a short illness that wins alone is named in place of two longer ones" with scenarios {
+  var researcher = with_only(
+    [samples.job("2021-01-01", "2022-12-31", "1/2")],
+    [("2021-01-01", "2021-06-30"), ("2022-01-01", "2022-06-30"), ("2024-01-01", "2024-04-09")],
+  )
+  researcher.leaves.retain(each => each.kind is :illness)
+  researcher.children = []
+
+  with_tool(() => {
+    write_file("r", "[{json.encode(researcher)}]")
+    expect figures(run_command("{for_aurora} --statement 2026-10-15").stdout) == [
+      "2313  days since the doctorate",
+      "-365  2021-01-01 to 2022-12-31, Postdoc at 1/2 time",
+      "-100  2024-01-01 to 2024-04-09, illness",
+      "= 1848  days of career age",
+      "Days to spare: 7",
+    ]
+
+    printed = run_command("f r").stdout
+    expect printed.contains("Last eligible round: 2026-10-15\n")
+    expect printed.contains("= 1667  days of career age\n")
+    expect printed.count("Medical certificate") == 1
+    expect printed.contains("Medical certificate (illness, 2024-01-01 to 2024-04-09)")
   })
 }
