@@ -33,6 +33,7 @@ pub spec fn is_right(evidence: [Evidence], offered: Grounds, fellowship: Fellows
   evidence.first()?.subject == :application
     and (every item in evidence { item.has_its_documents(fellowship) })
     and is_just_enough(shown, offered, fellowship, 0, offered.grain())
+    and names_one_if_one_will_do(shown.leaves, offered, fellowship)
     and (fellowship.child_extension.adds_to_leave or children.never_both(shown))
 }
 
@@ -143,6 +144,29 @@ pub spec fn is_needless_illness(
 
   leave.kind is :illness
     and qualifies(without_leave(with_illnesses(named, offered), leave), fellowship, spare, grain)
+}
+
+// If some illness wins with no other, then at most one is named, and it's no shorter than that.
+pub spec fn names_one_if_one_will_do(
+  named: [Leave],
+  offered: Grounds,
+  fellowship: Fellowship,
+) -> Bool {
+  opaque
+
+  every sole in offered.leaves {
+    every leave in named {
+      if leave.kind is :illness and wins_alone(sole, offered, fellowship) {
+        offered.days_covered_by(sole) <= offered.days_covered_by(leave)
+          and every other in named { other.kind is not :illness or other == leave }
+      }
+    }
+  }
+}
+
+spec fn wins_alone(leave: Leave, offered: Grounds, fellowship: Fellowship) -> Bool {
+  leave.kind is :illness
+    and qualifies(with_illnesses([leave], offered), fellowship, 0, offered.grain())
 }
 
 pub spec fn has_illness(leaves: [Leave]) -> Bool {

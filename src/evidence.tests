@@ -1,6 +1,6 @@
 import ./career
 import ./history { Child, Researcher }
-import ./model { Case, case_of_many_jobs, crowded_case, long_case }
+import ./model { Case, case_of_many_illnesses, case_of_many_jobs, crowded_case, long_case }
 import ./samples { aurora, child, date, ines, job, leave, parental }
 
 // Without any discount, Ines is eligible until 2025-01-01.
@@ -164,4 +164,32 @@ test "an illness is only disclosed if the round is lost without any" (seed: u64)
 
 test "an illness is only disclosed if it's needed, over many years" (seed: u64) {
   check_disclosure(long_case(seed))
+}
+
+test "the documents have the model's illnesses, whatever is marked" (seed: u64) {
+  case = case_of_many_illnesses(seed).with_marks(seed)
+  outlook = career.assess(case.researcher, case.fellowship)
+  round = outlook.last_eligible?.date else return
+  expect as_documented(case, outlook.evidence).researcher.leaves
+      .filter(each => each.kind is :illness)
+    == case.illnesses_to_name(round).sorted_by(each => each.from)
+}
+
+test "of two illnesses with as many days since the doctorate, the first listed is documented" {
+  var leaves: List<Leave> = [
+    leave(:illness, "2019-01-01", "2020-01-10"),
+    leave(:illness, "2022-01-01", "2022-01-10"),
+  ]
+  if each(false, true) { leaves.reverse() }
+  expect subjects("2025-01-02", ines([], leaves)) == [Subject.leave(leaves[0]).description()]
+}
+
+test "where no illness wins alone, the one with the fewest days before the round is left out" {
+  leaves = [
+    leave(:illness, "2025-01-07", "2025-12-31"),
+    leave(:illness, "2021-01-01", "2021-01-10"),
+    leave(:illness, "2022-01-01", "2022-01-10"),
+  ]
+  expect subjects("2025-01-16", ines([], leaves))
+    == ["illness, 2021-01-01 to 2021-01-10", "illness, 2022-01-01 to 2022-01-10"]
 }

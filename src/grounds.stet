@@ -109,6 +109,13 @@ pub spec fn Grounds.parts_away(self, grain: Grain) -> Int {
   clock.away_between(@doctorate.day_number(), @round.day_number(), @jobs, @leaves, grain)
 }
 
+pub spec fn Grounds.days_covered_by(self, leave: Leave) -> Int {
+  opaque
+
+  range_list(@doctorate.day_number(), @round.day_number())
+    .count(day => leave.from.day_number() <= day <= leave.to.day_number())
+}
+
 pub spec fn Grounds.extension_parts(self, grain: Grain) -> Int {
   @extensions.sum(extension => extension.days) * grain.per_day
 }

@@ -73,6 +73,31 @@ pub fn case_of_many_jobs(seed: u64) -> Case {
   case
 }
 
+// This has several illnesses, which a part-time job or either end of the clock makes worth less
+// than their dates, and one round that often needs some of them.
+pub fn case_of_many_illnesses(seed: u64) -> Case {
+  var case = crowded_case(seed), rng = random.new(seed +% 5)
+  doctorate = case.researcher.doctorate
+  case.researcher.leaves.retain(leave => leave.kind is :parental)
+  for _ in 0..3 + rng.below(4) {
+    from = after(doctorate, rng.below(70) - 12)
+    to = after(from, 6 + 2 * rng.below(5))
+    case.researcher.leaves.push(Leave { kind: :illness, from, to, child: none })
+  }
+
+  case.researcher.jobs = [
+    Job { title: "job 0", from: doctorate, to: after(doctorate, 30), fraction: exactly("1/2") },
+  ]
+  case.fellowship.discounts.illness = Discount { documents: ["illness"] }
+  case.fellowship.rounding = Rounding { direction: :up, unit: :days }
+
+  round = after(doctorate, 60)
+  case.fellowship.rounds = [round]
+  limit = max(Int(case.with_illnesses([]).rounded_age(round)) - rng.below(20), 0)
+  case.fellowship.limit = Length { count: u32(limit), unit: :days }
+  case
+}
+
 // Keeps just the last round, and moves the limit so that it needs a drawn share of all that can be
 // taken off. Few rounds need anything otherwise.
 pub fn Case.with_close_round(take self, seed: u64) -> Case {
@@ -317,10 +342,7 @@ pub fn Case.jobs_left_out(self, round: Date) -> List<Job> {
 
 // The case with just the entries that a statement should claim, for a round that's won.
 pub fn Case.as_stated(self, round: Date, spare: Int) -> Case {
-  barest = @trimmed(round, 0).researcher.leaves
-  var start = copy self
-  start.researcher.leaves.retain(leave => leave.kind is not :illness or barest.has(leave))
-
+  start = @with_illnesses(@illnesses_to_name(round))
   var room = 0
   for power in reverse 0..12 {
     more = room + (1 << power)
@@ -330,11 +352,37 @@ pub fn Case.as_stated(self, round: Date, spare: Int) -> Case {
   start.trimmed(round, room)
 }
 
+// The case with no other illnesses than these.
+fn Case.with_illnesses(take self, named: [Leave]) -> Case {
+  @researcher.leaves.retain(leave => leave.kind is not :illness or named.has(leave))
+  self
+}
+
+// None if none is needed, or else the longest that wins alone, and the first listed in a tie.
+pub fn Case.illnesses_to_name(self, round: Date) -> List<Leave> {
+  if @with_illnesses([]).is_eligible(round) { return [] }
+
+  winners = @researcher.leaves.filter(leave => @with_illnesses([leave]).is_eligible(round))
+  for winner in winners {
+    if winners.all(other => @length_of(other, round) <= @length_of(winner, round)) {
+      return [winner]
+    }
+  }
+
+  @trimmed(round, 0).researcher.leaves.filter(leave => leave.kind is :illness)
+}
+
+// An illness only has its days from the doctorate to the round's eve.
+fn Case.length_of(self, leave: Leave, round: Date) -> Int {
+  leave.from.through(leave.to)
+    .count(day => leave.kind is not :illness or @researcher.doctorate <= day < round)
+}
+
 // Leaves entries out in the order of NOTES.md, each if `room` days are to spare without it.
 fn Case.trimmed(self, round: Date, room: Int) -> Case {
   var kept = copy self
   leaves = @researcher.leaves.reversed()
-    .sorted_by(leave => (leave.kind is not :illness, time.days_between(leave.from, leave.to)))
+    .sorted_by(leave => (leave.kind is not :illness, @length_of(leave, round)))
   for leave in leaves {
     var trial = copy kept
     at = trial.researcher.leaves.find_last_where(each => each == leave) else panic("it's untried")

@@ -69,6 +69,7 @@ pub spec fn Statement.adds_up(self, fellowship: Fellowship) -> Bool {
 pub spec fn Statement.is_right(self, offered: Grounds, fellowship: Fellowship, spare: Int) -> Bool {
   @adds_up(fellowship)
     and is_well_chosen(@age.claimed, offered, fellowship, spare, min(spare, @days_to_spare))
+    and evidence.names_one_if_one_will_do(@age.claimed.leaves, offered, fellowship)
 }
 
 // These entries are just enough for `room` days to spare. That's all that was `wanted`, unless more
@@ -133,9 +134,12 @@ pub fn prepare(
       and is_honest(result.age.claimed, grounds.recognized(researcher, fellowship, round))
   }
 
-  // An illness is only named if the round is lost on all of the researcher's other papers.
+  // An illness is only named if the round is lost on all of the researcher's other papers, and a
+  // second only if none wins with them alone.
   claim if succeeds and evidence.has_illness(result.age.claimed.leaves) {
-    needs_an_illness(grounds.recognized(researcher, fellowship, round).unmarked(), fellowship)
+    papers = grounds.recognized(researcher, fellowship, round).unmarked()
+    needs_an_illness(papers, fellowship)
+      and evidence.names_one_if_one_will_do(result.age.claimed.leaves, papers, fellowship)
   }
 
   // There's a statement for every round that can be won on paper, unless that takes an illness

@@ -2,7 +2,9 @@
 import random
 import ./career
 import ./history { Job, Leave, Researcher }
-import ./model { Case, after, case_of_many_jobs, crowded_case, long_case, parts_in }
+import ./model {
+  Case, after, case_of_many_illnesses, case_of_many_jobs, crowded_case, long_case, parts_in,
+}
 import ./statement { Statement }
 
 test "a statement keeps its rules" (seed: u64) {
@@ -23,6 +25,13 @@ test "a statement's days to spare can run past the end of the calendar" {
 
 test "a statement keeps its rules among overlapping jobs" (seed: u64) {
   check(case_of_many_jobs(seed), drawn_spare(seed, 10))
+}
+
+test "a statement keeps its rules among illnesses that are worth less than their dates" (
+  seed: u64,
+) {
+  check(case_of_many_illnesses(seed), drawn_spare(seed, 10))
+  check(case_of_many_illnesses(seed).with_marks(seed), drawn_spare(seed, 10))
 }
 
 test "a statement keeps its rules with several illnesses, each listed twice" (seed: u64) {
