@@ -24,7 +24,8 @@
 11. No statement claims or names an entry that I've marked `"papers": false`, however much room I
     ask for.
 12. Marking entries changes nothing in my report, to the letter.
-13. No statement names an illness while a mark keeps out an unmarked job.
+13. No statement names two illnesses where one would do, or any while a mark keeps out an unmarked
+    job.
 
 ## Other rules
 - An entry's `from` and `to` are both among its days. An age counts the day of the doctorate, and
@@ -57,11 +58,13 @@
 - A document is "needed" only if the round would be lost without it, or a statement's room would.
 - When several sets of documents would do, illness is left out first, then other leave from the
   shortest up, then jobs from the shortest up, and then extensions from the youngest child up.
-  "Shortest" goes by the dates, whatever the fraction.
+  "Shortest" goes by the dates, whatever the fraction. An illness only counts its days from the
+  doctorate to the round's eve. Of two leaves that are as long, the later listed is left out first.
+- Ahead of that order, if an illness is needed and some would each win alone, a statement and a
+  report's documents have just the longest of those, or the first listed in a tie.
 - A job is only documented if the round needs it, or if leaving it out would make another that's
   documented look like less work than was done.
 - A report is for the researcher alone, so its workings name every discounted illness.
-- When either of two illnesses would win a round, a statement names the longer.
 - A statement starts from the entries that aren't marked, less any job that would then look like
   less work than was done between the doctorate and the round. Its room, and the days by which a
   round is missed, are counted from the same entries.

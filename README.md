@@ -81,6 +81,11 @@ The barest claim can win by a day, so use `--spare` to leave room for a funder w
 That may claim more entries, but never another illness. If there isn't that much room, the statement has
 all that there is, and standard error warns "only 455 of the 500 days asked for are to spare".
 
+An illness is only named if the round needs one. If a single illness wins with your other papers, just the
+longest that does is named, counting its days from the doctorate to the round's eve. **Where no single
+illness wins, those named may not be the fewest.** The report's documents follow the same rules, but ignore
+marks for no papers.
+
 A round that isn't won has no statement. Standard error says "before the doctorate", or "missed by 221
 days", the fewest whole days that would have to come off the report's exact age, if nothing is marked.
 
@@ -199,7 +204,8 @@ library's `assess` both call it. The numbers are those of the rules in [NOTES.md
 6. The documents are the policy's own, and the entries that they cover win the round by themselves.
    They never show less work than was done, and the round needs each of their leaves and extensions.
    An illness is only among the documents if the round can't be won without any, but the report's
-   workings name it either way.
+   workings name it either way. If some illness wins with no other, the documents have at most one, and
+   none that wins alone is longer.
 7. No two jobs have the same title and start, no unemployment falls during a job, and no parental leave
    starts more than 365 days before the birth. This one holds because every history is checked as it's
    read, built or changed. A job that's entered again with another title or start isn't caught.
@@ -217,8 +223,8 @@ where that job would have won the round.
    done (marked jobs included), and give no child both leave and an extension unless the policy does.
    The documents are the policy's own, for the application and for exactly those entries.
 10. Each illness that it names is needed, whatever room was asked for. Without that one, the round can't
-    be won on paper, unless another illness is named in its place. It may still name two where a
-    different one would do.
+    be won on paper, unless another illness is named in its place. If some illness wins on paper with no
+    other, it names at most one, and none that wins alone is longer (rule 13).
 11. None of its entries is marked, whatever room was asked for. An unmarked copy of a marked leave can
     still be claimed.
 
@@ -268,7 +274,8 @@ marked entry, and marking entries changes nothing in a report, to the letter (ru
   child's name or job's title typed in two ways is refused.
 - A history without one of those slips isn't refused for it, and a refusal names the right one.
 - A tie between an extension and a leave goes to the extension.
-- Which documents are left out first, apart from illness.
+- Which documents are left out first, apart from illness. Which illnesses are kept in a tie, or where
+  none wins alone.
 - Fractions are printed in lowest terms.
 - The wording of reports, statements and refusals, and that each researcher gets their own report.
 - The command's options, its choice of a researcher and a fellowship, its warning and its exit codes.

@@ -178,7 +178,7 @@ pub fn needed(offered: Grounds, fellowship: Fellowship) -> List<Evidence> {
   require is_enough(offered, fellowship, 0)
   claim is_right(result, offered, fellowship)
 
-  kept = essential(offered, fellowship, 0)
+  kept = barest(offered, fellowship)
   evidence = for_grounds(kept, fellowship)
   proof {
     grain = offered.grain()
@@ -223,6 +223,51 @@ pub fn for_grounds(kept: Grounds, fellowship: Fellowship) -> List<Evidence> {
   evidence
 }
 
+// Just enough to win the round, with only one illness if one will do.
+pub fn barest(offered: Grounds, fellowship: Fellowship) -> Grounds {
+  spec grain = offered.grain()
+  proved require qualifies(offered, fellowship, 0, grain)
+  claim is_just_enough(result, offered, fellowship, 0, grain)
+  claim every leave in result.leaves {
+    not is_needless_illness(leave, result.leaves, offered, fellowship, 0, grain)
+  }
+
+  claim names_one_if_one_will_do(result.leaves, offered, fellowship)
+
+  sole = sole_illness(offered, fellowship) else return essential(offered, fellowship, 0)
+
+  // `essential` drops that illness too, if none is needed.
+  named = [sole]
+  kept = essential(disclosing(named, offered), fellowship, 0)
+  proof other_illnesses_are_ignored(kept, named, offered, fellowship, 0)
+  kept
+}
+
+// The longest illness that wins the round with no other, and the first listed in a tie. Each has to
+// be tried, as a long one may be worth less than a short one, where other entries share its days.
+fn sole_illness(offered: Grounds, fellowship: Fellowship) -> Leave? {
+  claim every leave in offered.leaves {
+    if wins_alone(leave, offered, fellowship) {
+      result is some(sole) and offered.days_covered_by(leave) <= offered.days_covered_by(sole)
+    }
+  }
+
+  var longest: Leave? = none
+  for at, leave in offered.leaves {
+    invariant every done in offered.leaves[..at] {
+      if wins_alone(done, offered, fellowship) {
+        longest is some(sole) and offered.days_covered_by(done) <= offered.days_covered_by(sole)
+      }
+    }
+
+    if leave.kind is not :illness { continue }
+    if longest is some(sole) and offered.length_of(leave) <= offered.length_of(sole) { continue }
+    if can_win_with([leave], offered, fellowship) { longest = leave }
+  }
+
+  longest
+}
+
 // Drops each ground if the round is won with `spare` days to spare without it, starting with the
 // most private. One pass is enough, since dropping a ground never makes another one less needed.
 pub fn essential(offered: Grounds, fellowship: Fellowship, spare: Size) -> Grounds {
@@ -236,7 +281,7 @@ pub fn essential(offered: Grounds, fellowship: Fellowship, spare: Size) -> Groun
   var kept = copy offered
 
   // This loop runs backward, so illness goes first, and then short leave before long.
-  kept.leaves.sort_by(leave => (leave.kind is :illness, time.days_between(leave.to, leave.from)))
+  kept.leaves.sort_by(leave => (leave.kind is :illness, -compared_length(leave, offered)))
   spec sorted = kept.leaves
   prove has_illness_last(sorted)
   proof age.qualifies_on_more(offered, kept, fellowship, spare, grain)
@@ -292,6 +337,11 @@ pub fn essential(offered: Grounds, fellowship: Fellowship, spare: Size) -> Groun
   kept
 }
 
+fn compared_length(leave: Leave, offered: Grounds) -> Int {
+  if leave.kind is :illness { return offered.length_of(leave) }
+  time.days_between(leave.from, leave.to) + 1
+}
+
 fn drop_if_spare(edit kept: Grounds, fellowship: Fellowship, spare: Size, drop: fn(edit Grounds)) {
   var trial = copy kept
   drop(edit trial)
@@ -310,6 +360,7 @@ fn is_enough(offered: Grounds, fellowship: Fellowship, spare: Size) -> Bool {
 // Leaves out every illness but those in `named`.
 pub fn disclosing(named: [Leave], offered: Grounds) -> Grounds {
   claim result == with_illnesses(named, offered)
+  claim result.grain() == offered.grain() by { illness_has_no_fraction(offered.leaves, named) }
 
   Grounds {
     ..offered,

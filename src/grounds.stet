@@ -60,6 +60,17 @@ pub fn Grounds.calendar_days(self) -> Size {
   @round.day_number() - @doctorate.day_number()
 }
 
+// The leave's days from the doctorate to the round's eve.
+pub fn Grounds.length_of(self, leave: Leave) -> Size {
+  claim result == @days_covered_by(leave) by {
+    covers_a_run_of_days(leave, @doctorate.day_number(), @round.day_number())
+  }
+
+  start = max(leave.from.day_number(), @doctorate.day_number())
+  end = min(leave.to.day_number() + 1, @round.day_number())
+  max(end - start, 0)
+}
+
 pub fn Grounds.timeline(self) -> Timeline {
   claim @has_timeline(result)
 
@@ -219,4 +230,12 @@ proof fn counts_alike(
       .filter_map(child => extension_due(child, rule, doctorate, round))
       .count_of(extension)
     == children.sum(child => Int(extension_due(child, rule, doctorate, round) == extension))
+}
+
+proof fn covers_a_run_of_days(leave: Leave, start: Int, end: Int) {
+  decreases end - start
+  claim range_list(start, end).count(day => leave.from.day_number() <= day <= leave.to.day_number())
+    == max(min(leave.to.day_number() + 1, end) - max(leave.from.day_number(), start), 0)
+
+  if start < end { covers_a_run_of_days(leave, start, end - 1) }
 }

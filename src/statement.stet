@@ -250,8 +250,9 @@ fn entries_to_claim(offered: Grounds, fellowship: Fellowship, wanted: Spare) -> 
   spec grain = offered.grain()
   proved require qualifies(offered, fellowship, 0, grain)
   claim any room: Int { is_well_chosen(result, offered, fellowship, wanted, room) }
+  claim evidence.names_one_if_one_will_do(result.leaves, offered, fellowship)
 
-  barest = evidence.essential(offered, fellowship, 0)
+  barest = evidence.barest(offered, fellowship)
   if wanted == 0 {
     proof evidence.no_child_is_shown_twice(barest, offered, fellowship, 0, grain)
     return barest
@@ -260,6 +261,7 @@ fn entries_to_claim(offered: Grounds, fellowship: Fellowship, wanted: Spare) -> 
   // Room is never bought with an illness. The round needs each of these, so none is left out later.
   start = evidence.disclosing(barest.leaves, offered)
   proof the_start_will_do(barest, offered, fellowship)
+  prove start.fits(grain)  // Shortens the search.
   room = min(wanted, age.on_grounds(start, fellowship).margin(fellowship))
   kept = evidence.essential(start, fellowship, room)
   proof room_is_well_chosen(kept, barest, offered, fellowship, wanted, room)

@@ -287,6 +287,46 @@ proof fn all_is_settled(
   still_needed(kept, after_leaves, fellowship, spare, grain)
 }
 
+proof fn illness_has_no_fraction(leaves: [Leave], named: [Leave]) {
+  decreases leaves.size
+  claim leaves
+      .filter(leave => leave.kind is not :illness or named.has(leave))
+      .filter_map(leave => leave.fraction)
+    == leaves.filter_map(leave => leave.fraction)
+
+  if not leaves.is_empty() { illness_has_no_fraction(leaves[..leaves.size - 1], named) }
+}
+
+// What's just enough of some illnesses and everything else is just enough of all that's offered.
+pub proof fn other_illnesses_are_ignored(
+  kept: Grounds,
+  named: [Leave],
+  offered: Grounds,
+  fellowship: Fellowship,
+  spare: Int,
+) {
+  spec grain = offered.grain()
+  spec start = with_illnesses(named, offered)
+
+  require is_just_enough(kept, start, fellowship, spare, grain)
+
+  claim is_just_enough(kept, offered, fellowship, spare, grain)
+  claim every leave: Leave {
+    if is_needless_illness(leave, kept.leaves, offered, fellowship, spare, grain) {
+      is_needless_illness(leave, kept.leaves, start, fellowship, spare, grain)
+    }
+  } by {
+    on_offered = without_leave(with_illnesses(kept.leaves, offered), leave)
+    on_start = without_leave(with_illnesses(kept.leaves, start), leave)
+    prove every each in on_offered.leaves { start.leaves.has(each) }
+    prove every each in on_offered.leaves { with_illnesses(kept.leaves, start).leaves.has(each) }
+    prove every each in on_offered.leaves { on_start.leaves.has(each) }
+    age.qualifies_on_more(on_offered, on_start, fellowship, spare, grain)
+  }
+
+  age.qualifies_on_more(without_illness(offered), without_illness(start), fellowship, spare, grain)
+}
+
 spec fn lists(
   evidence: [Evidence],
   leaves: [Leave],

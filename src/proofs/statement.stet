@@ -7,20 +7,9 @@ proof fn the_start_will_do(barest: Grounds, offered: Grounds, fellowship: Fellow
 
   require evidence.is_just_enough(barest, offered, fellowship, 0, grain)
 
-  claim start.grain() == grain, qualifies(start, fellowship, 0, grain)
+  claim qualifies(start, fellowship, 0, grain)
 
-  illness_has_no_fraction(offered.leaves, barest.leaves)
   age.qualifies_on_more(barest, start, fellowship, 0, grain)
-}
-
-proof fn illness_has_no_fraction(leaves: [Leave], named: [Leave]) {
-  decreases leaves.size
-  claim leaves
-      .filter(leave => leave.kind is not :illness or named.has(leave))
-      .filter_map(leave => leave.fraction)
-    == leaves.filter_map(leave => leave.fraction)
-
-  if not leaves.is_empty() { illness_has_no_fraction(leaves[..leaves.size - 1], named) }
 }
 
 proof fn room_is_well_chosen(
@@ -52,14 +41,7 @@ proof fn room_is_well_chosen(
     room + 1,
     grain,
   )
-  age.qualifies_on_more(
-    evidence.without_illness(offered),
-    evidence.without_illness(start),
-    fellowship,
-    room,
-    grain,
-  )
-  prove evidence.is_just_enough(kept, offered, fellowship, room, grain)
+  evidence.other_illnesses_are_ignored(kept, barest.leaves, offered, fellowship, room)
 }
 
 spec fn is_reordered(shown: Grounds, kept: Grounds) -> Bool {
