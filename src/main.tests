@@ -468,3 +468,20 @@ test "a short illness that wins alone is named in place of two longer ones" with
     expect printed.contains("Medical certificate (illness, 2024-01-01 to 2024-04-09)")
   })
 }
+
+test "a mark on either copy of an illness keeps it out of a statement" with scenarios {
+  var researcher = copy json.decode_strict<List<Researcher>>(with_long_illness(researchers))[0]
+  researcher.leaves.push(researcher.leaves[1])
+  unmarked = "[{json.encode(researcher)}]"
+  researcher.jobs[1].papers = false
+  researcher.leaves[each(1, 2)].papers = false
+
+  with_tool(() => {
+    write_file("r", "[{json.encode(researcher)}]")
+    expect run_command(for_2027)
+      == refused(4, "--statement 2027-10-15: that round is missed by 274 days, for want of papers")
+
+    write_file("unmarked", unmarked)
+    expect run_command("f r") == CommandResult { stdout: run_command("f unmarked").stdout }
+  })
+}
