@@ -128,6 +128,15 @@ fn is_long_before_its_child(leave: Leave, children: [Child]) -> Bool {
 
 pub fn Leave.is_for(self, child_name: Str) -> Bool { @child is some(name) and name == child_name }
 
+// Whether these are one leave, listed twice. A fraction of 1 is the same as none.
+pub fn Leave.is_same_as(self, other: Leave) -> Bool {
+  @from == other.from
+    and @to == other.to
+    and @kind == other.kind
+    and @child == other.child
+    and @share() == other.share()
+}
+
 pub fn Leave.description(self) -> Text {
   label = if @is_part_time() { "{@share()}-time {@kind.label}" } else { "{@kind.label}" }
   if @child is some(name) { "{label} for {name}" } else { label }

@@ -112,6 +112,26 @@ pub fn Case.with_close_round(take self, seed: u64) -> Case {
   self
 }
 
+// Lists each leave again: as it is, with its share spelled out, or with one thing changed.
+pub fn Case.with_near_copies(take self, seed: u64) -> Case {
+  var rng = random.new(seed +% 6), copies = copy @researcher.leaves
+  for edit leave in copies {
+    is_parental = leave.kind is :parental
+    match rng.below(7) {
+      0 => leave.from = leave.to
+      1 => leave.to = leave.from
+      2 if not is_parental => leave.kind = :illness
+      3 if is_parental => leave.child = @researcher.children[0].name
+      4 if is_parental => leave.fraction = random_fraction(edit rng)
+      5 if is_parental => leave.fraction = leave.fraction else exactly("1")
+      else => {}
+    }
+  }
+
+  @researcher.leaves.append(copies)
+  self
+}
+
 // Marks about a third of the jobs and leaves as having no papers.
 pub fn Case.with_marks(take self, seed: u64) -> Case {
   var rng = random.new(seed +% 4)
@@ -329,8 +349,15 @@ pub fn Case.is_eligible(self, round: Date, added_days: Int = 0) -> Bool {
 // The rest of the history, once the marked entries are gone, and any job that would hide work.
 pub fn Case.on_paper(self, round: Date) -> Case {
   var rest = @honestly_without(@researcher.jobs.filter(job => not job.papers), round)
-  rest.researcher.leaves.retain(leave => leave.papers)
+  marked = @researcher.leaves.filter(leave => not leave.papers).map(leave => identity(leave))
+  rest.researcher.leaves.retain(leave => not marked.has(identity(leave)))
   rest
+}
+
+// Leaves that agree in all of this are one leave.
+fn identity(leave: Leave) -> Text {
+  parts = if leave.fraction is some(share) { parts_in("{share}") } else { parts_per_day }
+  "{leave.kind.name} {leave.child else ""} {leave.from} {leave.to} {parts}"
 }
 
 // The unmarked jobs that the policy would count, but that aren't on paper.

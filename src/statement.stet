@@ -134,6 +134,13 @@ pub fn prepare(
       and is_honest(result.age.claimed, grounds.recognized(researcher, fellowship, round))
   }
 
+  // Nor does it claim any copy of a marked leave.
+  claim if succeeds {
+    every leave in result.age.claimed.leaves {
+      every listed in researcher.leaves { listed.papers or not listed.is_same_as(leave) }
+    }
+  }
+
   // An illness is only named if the round is lost on all of the researcher's other papers, and a
   // second only if none wins with them alone.
   claim if succeeds and evidence.has_illness(result.age.claimed.leaves) {

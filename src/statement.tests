@@ -232,13 +232,26 @@ test "room isn't bought with a marked leave, or with an illness in its place" {
   expect among_four_leaves(marked, 3650) == among_four_leaves(marked)
 }
 
-test "a leave that's listed twice is claimed unless both are marked" {
+test "a mark on any copy of a leave covers them all" {
   listed = leave(:unemployment, "2021-01-01", "2021-12-31")
   marked = Leave { ..listed, papers: false }
-  expect prepare(ines([], [marked, listed]), polaris(), date("2026-01-01")).age.claimed.leaves
-    == [listed]
-  both = ines([], [marked, marked])
-  expect prepare(both, polaris(), date("2026-01-01")) fails Refusal.want_of_papers(365)
+  researcher = ines([], each([marked, listed], [listed, marked], [marked, marked]))
+  expect prepare(researcher, polaris(), date("2026-01-01")) fails Refusal.want_of_papers(365)
+}
+
+test "a mark covers the same share however it's written, but not a twin's leave" {
+  twins = [child("Ada", "2022-01-01"), child("Ben", "2022-01-01")]
+  marked = Leave { ..parental("Ada", "2022-01-01", "2022-12-31"), papers: false }
+  again = Leave { ..marked, fraction: exactly(each("1", "100%", "37.5/37.5")), papers: true }
+  expect prepare(
+    ines([], [marked, again], twins),
+    polaris(),
+    date("2026-01-01"),
+  ) fails Refusal.want_of_papers(3)
+
+  for_ben = Leave { ..marked, child: "Ben", papers: true }
+  found = prepare(ines([], [marked, for_ben], twins), polaris(), date("2026-01-01"))
+  expect found.age.claimed.leaves == [for_ben]
 }
 
 fn without_papers(take listed: Job) -> Job { Job { ..listed, papers: false } }

@@ -51,6 +51,11 @@ test "a statement keeps its rules when some repeated illnesses are marked" (seed
   check(case_of_repeated_illnesses(seed).with_marks(seed), drawn_spare(seed, 30))
 }
 
+test "a statement keeps its rules when marked leaves have copies, or near ones" (seed: u64) {
+  case = crowded_case(seed).with_near_copies(seed).with_close_round(seed)
+  check(case.with_marks(seed), drawn_spare(seed, 30))
+}
+
 test "a statement keeps its rules when an illness could stand in for a job" (seed: u64) {
   var case = case_of_many_jobs(seed).with_marks(seed)
   from = case.researcher.doctorate
