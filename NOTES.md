@@ -21,8 +21,8 @@
    round, and is never below my report's.
 10. However much room I ask for, no statement names an illness that I could win the round without,
     on the other papers that I have and without naming another in its place.
-11. No statement claims or names an entry that I've marked `"papers": false`, however much room I
-    ask for.
+11. No statement claims or names an entry that I've marked `"papers": false`, or any copy of a marked
+    leave, however much room I ask for.
 12. Marking entries changes nothing in my report, to the letter.
 13. No statement names two illnesses where one would do, or any while a mark keeps out an unmarked
     job.
@@ -70,7 +70,6 @@
   round is missed, are counted from the same entries.
 - The jobs that are left out are told of in the history's order, before any refusal or warning, and
   even if the round doesn't need them. None is left out under a policy that doesn't count jobs.
-- A mark is on one entry, so a leave that's listed twice can be claimed unless both are marked.
 - A marked entry still counts toward the slips of rule 7.
 - A statement claims a child if it claims their extension or any leave for them. Under a policy that
   grants both, it may claim the leave alone, and its age then leaves out the extension.

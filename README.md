@@ -107,7 +107,8 @@ counts the entry and lists its documents, so it shows which papers are worth cha
   associate at 2/3 time, from 2023-09-05, is left out, as it was held with a job that can't be claimed".
 - While any job is left out in that way, a statement that would name an illness is refused: "an illness
   would be named while a job is left out". Correct the dates, or mark that job too.
-- If a leave is listed twice, mark both.
+- Leaves with the same kind, child, dates and share of full time are one leave, and a mark on any copy covers
+  them all. It doesn't cover another leave that only overlaps that one.
 - The days by which a round is missed are counted without all of these. If the report finds that round
   eligible, the message goes on: "missed by 192 days, for want of papers".
 
@@ -213,10 +214,10 @@ library's `assess` both call it. The numbers are those of the rules in [NOTES.md
 These are proved of the values that `statement.prepare` returns, which the command and the library's
 `statement_for` both call. Rules 8 and 12, and a statement's text, are only tested.
 
-"On paper" means the history without its marked entries, and without any job that would then look like
-less work than was done. With no marks, that's the whole history. **A job that shares even one day with
-a marked job can be left out, though you have its papers.** So the proofs allow a statement to be refused
-where that job would have won the round.
+"On paper" means the history without its marked entries and their copies, and without any job that would
+then look like less work than was done. With no marks, that's the whole history. **A job that shares even
+one day with a marked job can be left out, though you have its papers.** So the proofs allow a statement
+to be refused where that job would have won the round.
 
 9. A statement's age is that of its entries alone, as far as the cap. It wins the round, and is never
    below the report's. The entries are ones that the policy recognizes, never show less work than was
@@ -225,8 +226,8 @@ where that job would have won the round.
 10. Each illness that it names is needed, whatever room was asked for. Without that one, the round can't
     be won on paper, unless another illness is named in its place. If some illness wins on paper with no
     other, it names at most one, and none that wins alone is longer (rule 13).
-11. None of its entries is marked, whatever room was asked for. An unmarked copy of a marked leave can
-    still be claimed.
+11. None of its entries is marked, or is a copy of a marked leave, whatever room was asked for. Which
+    leaves count as copies is only tested.
 
 So are these:
 - There's a statement for exactly the listed rounds that can be won on paper, for any room from 0 to 3650

@@ -409,7 +409,7 @@ pub fn on_paper(offered: Grounds) -> Grounds {
   }
 
   claim result.extensions == offered.extensions
-  claim result.leaves == offered.leaves.filter(leave => leave.papers)
+  claim result.leaves == offered.leaves.filter(leave => offered.has_papers_for(leave))
   claim every selection: Selection {
     if selection.is_honest(offered) and selection.jobs.all(job => job.papers) {
       every job in offered.jobs { result.jobs.has(job) or not selection.jobs.has(job) }
@@ -418,7 +418,7 @@ pub fn on_paper(offered: Grounds) -> Grounds {
 
   marked = offered.jobs.filter(job => not job.papers)
   fewer = if marked.is_empty() { offered } else { leaving_out(offered, marked) }
-  Grounds { ..fewer, leaves: offered.leaves.filter(leave => leave.papers) }
+  Grounds { ..fewer, leaves: offered.leaves.filter(leave => offered.has_papers_for(leave)) }
 }
 
 // Leaves out `jobs`, and any other that would then make the workload look smaller than it was.

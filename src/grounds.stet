@@ -71,6 +71,11 @@ pub fn Grounds.length_of(self, leave: Leave) -> Size {
   max(end - start, 0)
 }
 
+// A mark on any copy of a leave covers them all.
+pub fn Grounds.has_papers_for(self, leave: Leave) -> Bool {
+  leave.papers and @leaves.all(listed => listed.papers or not listed.is_same_as(leave))
+}
+
 pub fn Grounds.timeline(self) -> Timeline {
   claim @has_timeline(result)
 
@@ -156,7 +161,7 @@ pub spec fn Grounds.unmarked(self) -> Grounds {
   Grounds {
     ..self,
     jobs: @jobs.filter(job => job.papers),
-    leaves: @leaves.filter(leave => leave.papers),
+    leaves: @leaves.filter(leave => @has_papers_for(leave)),
   }
 }
 
@@ -196,6 +201,18 @@ pub spec fn extension_due(
   is_in_time = child.born <= round and (rule.before_doctorate or doctorate <= child.born)
   if not is_in_time { return none }
   Extension { child: child.name, length, days: length.days(child.born) }
+}
+
+// Copies are of one kind, so a policy that recognizes a leave recognizes its marked copy too.
+pub proof fn no_mark_is_missed(researcher: Researcher, fellowship: Fellowship, round: Date) {
+  require researcher.doctorate <= round
+  claim every leave in recognized(researcher, fellowship, round).leaves {
+    if recognized(researcher, fellowship, round).has_papers_for(leave) {
+      every listed in researcher.leaves { listed.papers or not listed.is_same_as(leave) }
+    }
+  }
+
+  unfold recognized(researcher, fellowship, round)
 }
 
 // Putting the children in order neither loses an extension nor repeats one.

@@ -203,6 +203,8 @@ pub fn prepare(
   proof {
     room = min(wanted, statement.days_to_spare)
     holds_of_the_whole(statement.age.claimed, offered, whole, fellowship, wanted, room)
+    grounds.no_mark_is_missed(researcher, fellowship, round)
+    prove every leave in statement.age.claimed.leaves { offered.leaves.has(leave) }
     illness_is_a_last_resort(statement.age.claimed, offered, fellowship, wanted, room)
     if age.at_round(researcher, fellowship, round) returns some(reported) {
       age.no_younger_on_less(statement.age, reported, whole, fellowship, whole.grain())
