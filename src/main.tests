@@ -485,3 +485,43 @@ test "a mark on either copy of an illness keeps it out of a statement" with scen
     expect run_command("f r") == CommandResult { stdout: run_command("f unmarked").stdout }
   })
 }
+
+// The example's history, with Ada renamed, and listed again under a second name.
+fn with_ada_twice(name: Str, again: Str) -> Text {
+  second = `{"born": "2022-03-10", "role": "birth_parent", "name": "` + again + `"}`
+  researchers.replace("Ada", name).replace(`"birth_parent"}`, `"birth_parent"}, ` + second)
+}
+
+test "a child can't earn twice under two spellings" with scenarios {
+  (name, again) = each(
+    ("Işık", "IŞIK"),
+    ("İpek", "ipek"),
+    ("N'Dia", "N’Dia"),
+    ("Ada Mae", "Ada  Mae"),
+    ("Ada", "Ada\u{200b}"),
+    ("Ada", "Ada\u{200e}"),
+  )
+
+  with_tool(() => {
+    write_file("r", with_ada_twice(name, again))
+    expect run_command("{for_aurora} --statement 2028-10-15")
+      == refused(1, `r: "[0]": has two children with the same name`)
+  })
+}
+
+test "two children whose names differ by an accent both earn" with scenarios {
+  with_tool(() => {
+    write_file("r", with_ada_twice("Zoé", "Zoe"))
+    expect figures(run_command("{for_aurora} --statement 2028-10-15").stdout)
+        .count(line => line.contains("extension of 18 months"))
+      == 2
+  })
+}
+
+test "a Turkish name is found in capitals, and printed without its direction mark" with scenarios {
+  with_tool(() => {
+    write_file("r", researchers.replace("Ines Tremblay", "Ayşe Yılmaz\u{200e}"))
+    expect run_command(for_2027 + ` --researcher "AYŞE YILMAZ"`)
+      == CommandResult { stdout: expected_statement.replace("Ines Tremblay", "Ayşe Yılmaz") }
+  })
+}
