@@ -2,6 +2,7 @@
 import server/scenarios { CommandResult, run_command, start_command, write_file }
 import ./history { Job }
 import ./samples
+import ./spellings
 
 const fellowships: Str = embed "../examples/fellowships.json"
 const researchers: Str = embed "../examples/researchers.json"
@@ -523,5 +524,26 @@ test "a Turkish name is found in capitals, and printed without its direction mar
     write_file("r", researchers.replace("Ines Tremblay", "Ayşe Yılmaz\u{200e}"))
     expect run_command(for_2027 + ` --researcher "AYŞE YILMAZ"`)
       == CommandResult { stdout: expected_statement.replace("Ines Tremblay", "Ayşe Yılmaz") }
+  })
+}
+
+test "an option finds a name just if it's a spelling of it" (seed: u64) {
+  pair = spellings.drawn_pair(seed)
+  names: List<Text> = ["Omar", pair.second]
+  if pair.is_same {
+    expect position_of("researcher", pair.first, names) == 1
+  } else {
+    expect position_of("researcher", pair.first, names) fails Failure { exit_code: 2, .. }
+  }
+}
+
+test "direction marks are left out of every name, title and document" with scenarios {
+  mark = each("\u{200e}", "\u{200f}")
+  word = each("Ines", "Ada", "associate", "Aurora", "diploma", "contract", "certificate")
+  with_tool(() => {
+    write_file("f", fellowships.replace(word, "{mark}{word}{mark}"))
+    write_file("r", researchers.replace(word, "{mark}{word}{mark}"))
+    expect run_command("f r") == CommandResult { stdout: expected_report }
+    expect run_command(for_2027) == CommandResult { stdout: expected_statement }
   })
 }
