@@ -26,6 +26,7 @@
 12. Marking entries changes nothing in my report, to the letter.
 13. No statement names two illnesses where one would do, or any while a mark keeps out an unmarked
     job.
+14. No child earns twice under two spellings that README.md counts as the same name.
 
 ## Other rules
 - An entry's `from` and `to` are both among its days. An age counts the day of the doctorate, and
@@ -43,8 +44,8 @@
 - A line of the workings names every claimed leave on its days, even one that a larger one covers.
   It then names the jobs, if they fall short of full time and none of those leaves is whole.
 - A leave with a fraction below 1 is worded as "1/2-time parental leave for Ada", in lowest terms.
-- Two children's names have to differ by more than case, outer spaces or an accent's encoding. A
-  leave has to name its child exactly as they're listed.
+- A leave has to name its child exactly as they're listed.
+- In a name, a dot above an i doesn't count, even if it's typed apart or beside another accent.
 - An extension is a lump sum that belongs to no calendar day, so it overlaps nothing, and twins earn
   two. It still can't take a career age below zero.
 - The extension or the leave is chosen for each child and at each round, by whichever leaves the

@@ -73,7 +73,7 @@ That prints:
 | Option | |
 |-|-|
 | `--statement DATE` | One of the fellowship's listed rounds. The other options need this one. |
-| `--researcher NAME`, `--fellowship NAME` | Each has to match just one name, apart from case, outer spaces or an accent's encoding. It can be left out if its file lists only one. |
+| `--researcher NAME`, `--fellowship NAME` | Each has to match just one name, [however it's typed](#the-input). It can be left out if its file lists only one. |
 | `--spare DAYS` | Asks for at least this many days to spare, from 0 to 3650. It's 0 if left out. |
 
 The days to spare are the most whole days that could be added to the exact age with the round still won.
@@ -133,10 +133,19 @@ of each day. Where leaves overlap, only the largest share among those that are c
 takes off 95% of each day if the main job isn't on record.
 
 A history is refused under any policy, with a message that says which slip it has, if it lists:
-- one child twice. Names that only differ in case, outer spaces or an accent's encoding are the same.
-- two jobs with the same `from` and the same title, compared in that way.
+- two children with the same name.
+- two jobs with the same `from` and the same title.
 - unemployment that shares a day with any job. A job with no `to` never ends.
 - parental leave that starts more than 365 days before its child's `born`.
+
+There, and in `--researcher` and `--fellowship`, two names or titles are the same if they only differ in:
+- case, with i, I, ı and İ as one letter.
+- an accent's encoding, or the kind of apostrophe: ', ‘, ’ or ʼ.
+- invisible characters (Unicode's default-ignorable ones).
+- white space at either end, or the kind or length of a run of it.
+
+**Other accents still count,** so "Zoé" and "Zoe" are two children. Reports and statements leave out the
+direction marks U+200E and U+200F.
 
 | A fellowship's | |
 |-|-|
@@ -272,7 +281,7 @@ marked entry, and marking entries changes nothing in a report, to the letter (ru
 
 **Only tested,** with examples or smaller drawn inputs:
 - Reading the files, which includes that a decimal or a percentage is read exactly, and that one
-  child's name or job's title typed in two ways is refused.
+  child's name or job's title typed in two ways is refused (rule 14).
 - A history without one of those slips isn't refused for it, and a refusal names the right one.
 - A tie between an extension and a leave goes to the extension.
 - Which documents are left out first, apart from illness. Which illnesses are kept in a tie, or where

@@ -2,8 +2,8 @@
 // order. Both `from` and `to` are included in an entry's days.
 import json { Json }
 import time { Date }
-import unicode
 import ./fraction { Fraction, Grain }
+import ./names
 
 // The share of full time that a job or a parental leave takes.
 pub type Workload = Fraction
@@ -83,19 +83,17 @@ spec fn are_entered_once(jobs: [Job]) -> Bool {
   every later in 0..jobs.size {
     every earlier in 0..later {
       jobs[earlier].from != jobs[later].from
-        or unicode.name_key(jobs[earlier].title) != unicode.name_key(jobs[later].title)
+        or names.key(jobs[earlier].title) != names.key(jobs[later].title)
     }
   }
 }
 
-// A child who's listed twice would earn twice, so case, outer spaces and encoding don't count.
+// A child who's listed twice would earn twice, so the way that a name was typed doesn't count.
 fn has_distinct_names(children: [Child]) -> Bool {
   children.all(child => children.count(other => other.has_name_like(child)) == 1)
 }
 
-pub fn Child.has_name_like(self, other: Child) -> Bool {
-  unicode.name_key(@name) == unicode.name_key(other.name)
-}
+pub fn Child.has_name_like(self, other: Child) -> Bool { names.key(@name) == names.key(other.name) }
 
 fn is_child_listed(leave: Leave, children: [Child]) -> Bool {
   leave.child is none or children.any(child => leave.is_for(child.name))
@@ -107,9 +105,9 @@ fn has_distinct_jobs(jobs: [Job]) -> Bool {
   var seen = Set<(Date, Text)>()
   for at, job in jobs {
     invariant are_entered_once(jobs[..at])
-    invariant every done in jobs[..at] { seen.has((done.from, unicode.name_key(done.title))) }
+    invariant every done in jobs[..at] { seen.has((done.from, names.key(done.title))) }
 
-    if not seen.add((job.from, unicode.name_key(job.title))) { return false }
+    if not seen.add((job.from, names.key(job.title))) { return false }
   }
 
   true

@@ -8,9 +8,9 @@ import io
 import json { Json }
 import system
 import time { Date }
-import unicode
 import ./career
 import ./history { Researcher }
+import ./names
 import ./policy { Fellowship }
 import ./report
 import ./statement { Refusal, Spare }
@@ -58,18 +58,21 @@ fn run(options: Options) {
 }
 
 // Finds the one name that the option `--kind` means.
-fn position_of(kind: Str, wanted: Text?, names: [Text]) -> Size {
-  if names.is_empty() {
+fn position_of(kind: Str, wanted: Text?, listed: [Text]) -> Size {
+  if listed.is_empty() {
     fail Failure { exit_code: 2, message: "no {kind} is listed" }
   }
 
   name = wanted else {
-    if names.size == 1 { return 0 }
-    fail Failure { exit_code: 2, message: "--{kind} is needed, as {names.size} {kind}s are listed" }
+    if listed.size == 1 { return 0 }
+    fail Failure {
+      exit_code: 2,
+      message: "--{kind} is needed, as {listed.size} {kind}s are listed",
+    }
   }
 
-  key = unicode.name_key(name)
-  keys = names.map(each => unicode.name_key(each))
+  key = names.key(name)
+  keys = listed.map(each => names.key(each))
   if keys.count(each => each == key) > 1 {
     fail Failure { exit_code: 2, message: "--{kind} \"{name}\" matches several {kind}s" }
   }

@@ -529,11 +529,11 @@ test "a Turkish name is found in capitals, and printed without its direction mar
 
 test "an option finds a name just if it's a spelling of it" (seed: u64) {
   pair = spellings.drawn_pair(seed)
-  names: List<Text> = ["Omar", pair.second]
+  listed: List<Text> = ["Omar", pair.second]
   if pair.is_same {
-    expect position_of("researcher", pair.first, names) == 1
+    expect position_of("researcher", pair.first, listed) == 1
   } else {
-    expect position_of("researcher", pair.first, names) fails Failure { exit_code: 2, .. }
+    expect position_of("researcher", pair.first, listed) fails Failure { exit_code: 2, .. }
   }
 }
 

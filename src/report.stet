@@ -53,7 +53,12 @@ pub fn statement_text(
 
 // Names come from the input files, and mustn't be able to forge a line or drive the terminal.
 fn joined(lines: [Text]) -> Text {
-  lines.map(line => printf.replace_control_chars(line) + "\n").join("")
+  lines.map(line => printf.replace_control_chars(without_direction_marks(line)) + "\n").join("")
+}
+
+// These often come along, unseen, with a name that's pasted.
+fn without_direction_marks(line: Str) -> Text {
+  line.replace("\u{200e}", "").replace("\u{200f}", "")
 }
 
 fn heading(researcher: Researcher, fellowship: Fellowship) -> List<Text> {
