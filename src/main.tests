@@ -547,3 +547,27 @@ test "direction marks are left out of every name, title and document" with scena
     expect run_command(for_2027) == CommandResult { stdout: expected_statement }
   })
 }
+
+test "a claimed job that takes nothing off has a line of its own" with scenarios {
+  var researcher = copy json.decode_strict<List<Researcher>>(researchers)[0]
+  researcher.jobs.push(samples.job("2025-01-01", "2025-04-30", "1/3", "Lecturer"))
+
+  with_tool(() => {
+    write_file("f", fellowships.replace(`"documents": ["Employment contract"]`, ""))
+    write_file("r", "[{json.encode(researcher)}]")
+    ran = run_command(for_2027)
+    expect ran == CommandResult { stdout: ran.stdout }
+    expect ran.stdout.lines()[4..13] == [
+      "      2678  days since the doctorate",
+      "  -161 1/3  2023-09-05 to 2024-12-31, Research associate at 2/3 time",
+      "  -162 2/3  2025-05-01 to 2026-08-31, Research associate at 2/3 time",
+      "         0  2025-01-01 to 2025-04-30, Lecturer at 1/3 time, which takes nothing off",
+      "      -549  extension of 18 months for Ada",
+      "    = 1805  days of career age",
+      "",
+      "Career age claimed: 59 months",
+      "Days to spare: 50",
+    ]
+    expect not run_command("f r").stdout.contains("Lecturer")
+  })
+}
