@@ -1,6 +1,7 @@
 // These tests read the printed report back, as a person with a calculator would.
 import time
 import ./career
+import ./history { Job }
 import ./model { Case, case_of_many_jobs, crowded_case, long_case, parts_in, parts_per_day }
 import ./samples { aurora, date, ines }
 import ./statement
@@ -93,15 +94,65 @@ test "the printed workings add up to the printed age" (seed: u64) {
 
 test "the printed workings add up over many years" (seed: u64) { check_workings(long_case(seed)) }
 
-test "a statement's workings add up to the age of its entries alone" (seed: u64, spare: u8) {
-  case = crowded_case(seed).with_close_round(seed)
+fn check_statement(case: Case, spare: Int) {
   round = case.fellowship.rounds[0]
   if not case.is_eligible(round) { return }
 
   found = statement.prepare(case.researcher, case.fellowship, round, spare)
   first_line = "{time.days_between(case.researcher.doctorate, round)}  days since"
   rows = paragraph(found.text, first_line) else panic("every statement has workings")
-  check_sum(rows, case.as_stated(round, spare), round)
+  sum = rows.filter(row => not row.join("").ends_with("takes nothing off"))
+  check_sum(sum, case.as_stated(round, spare), round)
+
+  claimed = found.age.claimed
+  for leave in claimed.leaves { expect is_named(leave.description(), sum) }
+  for extension in claimed.extensions { expect is_named(extension.description(), sum) }
+
+  // Each job that the sum doesn't name has a line, after the sum's dated ones.
+  days = claimed.doctorate.through(round).filter(day => day < round)
+  unnamed = claimed.jobs.filter(job => not is_named(job.description(), sum))
+  own_lines = unnamed.sorted_by(job => job.from).map(job => own_line(job, days))
+  after_dated = 1 + sum.count(row => row.join("").contains(" to "))
+  expect rows == sum[..after_dated] + own_lines + sum[after_dated..]
+}
+
+fn is_named(entry: Str, rows: [List<Text>]) -> Bool {
+  rows.any(row => row.join("").contains(entry))
+}
+
+fn own_line(job: Job, days: [Date]) -> List<Text> {
+  held = days.filter(day => job.from <= day <= (job.to else day))
+  ["0", "{held[0]} to {held[held.size - 1]}, {job.description()}, which takes nothing off"]
+}
+
+test "a statement's workings add up to the age of its entries alone" (seed: u64, spare: u8) {
+  check_statement(crowded_case(seed).with_close_round(seed), spare)
+}
+
+test "a statement's workings name each of the overlapping jobs that it claims" (
+  seed: u64,
+  spare: u8,
+) {
+  check_statement(case_of_many_jobs(seed), spare)
+}
+
+test "a job's own line has just its days on the clock, even if another job reads the same" {
+  researcher = ines(
+    [
+      Job { ..samples.job("2025-01-01", "2025-01-01", "1", "Lecturer"), to: none },
+      samples.job("2022-02-01", "2022-02-10", "1/4", "Tutor"),
+      samples.job("2019-06-01", "2025-12-31", "1/2"),
+      samples.job("2019-01-01", "2020-01-31", "1/2"),
+    ],
+    [samples.leave(:caregiving, "2022-01-01", "2022-12-31")],
+  )
+  fellowship = Fellowship { ..aurora(), rounds: [date("2025-06-01")] }
+  found = statement.prepare(researcher, fellowship, date("2025-06-01"), 3650)
+  expect found.text.lines()[8..11].map(line => "{line.trim()}") == [
+    "0  2020-01-01 to 2020-01-31, Postdoc at 1/2 time, which takes nothing off",
+    "0  2022-02-01 to 2022-02-10, Tutor at 1/4 time, which takes nothing off",
+    "0  2025-01-01 to 2025-05-31, Lecturer at full time, which takes nothing off",
+  ]
 }
 
 fn check_table(case: Case) {
