@@ -27,6 +27,7 @@
 13. No statement names two illnesses where one would do, or any while a mark keeps out an unmarked
     job.
 14. No child earns twice under two spellings that README.md counts as the same name.
+15. A statement's workings name every entry that it claims.
 
 ## Other rules
 - An entry's `from` and `to` are both among its days. An age counts the day of the doctorate, and
@@ -76,7 +77,9 @@
   grants both, it may claim the leave alone, and its age then leaves out the extension.
 - A line of a statement's workings names its entries in the history's order, as the report's does. A
   leave that's listed twice is claimed once, at its first place.
-- A statement with room claims exactly the illnesses that it would without. It starts from those and
+- A job gets its own line even if another with the same title and fraction is named. Those lines go
+  by `from`, even if it's before the doctorate, and then by the history's order.
+ exactly the illnesses that it would without. It starts from those and
   everything else that it can claim, and leaves entries out in the usual order, each only if the
   room remains. If that start has less room than was asked for, the room that it has is used.
 - The warning on room has the same words for any numbers, even 1.

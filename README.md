@@ -81,6 +81,12 @@ The barest claim can win by a day, so use `--spare` to leave room for a funder w
 That may claim more entries, but never another illness. If there isn't that much room, the statement has
 all that there is, and standard error warns "only 455 of the 500 days asked for are to spare".
 
+The workings name every entry that's claimed. A job that's only claimed so as not to hide work may be on no
+line of the sum. It then gets its own, after the other dated lines and in order of start, with its first and
+last days that count toward the round:
+
+    0  2025-01-01 to 2025-04-30, Lecturer at 1/3 time, which takes nothing off
+
 An illness is only named if the round needs one. If a single illness wins with your other papers, just the
 longest that does is named, counting its days from the doctorate to the round's eve. **Where no single
 illness wins, those named may not be the fewest.** The report's documents follow the same rules, but ignore
@@ -221,7 +227,7 @@ library's `assess` both call it. The numbers are those of the rules in [NOTES.md
    read, built or changed. A job that's entered again with another title or start isn't caught.
 
 These are proved of the values that `statement.prepare` returns, which the command and the library's
-`statement_for` both call. Rules 8 and 12, and a statement's text, are only tested.
+`statement_for` both call. Rules 8, 12 and 15, and a statement's text, are only tested.
 
 "On paper" means the history without its marked entries and their copies, and without any job that would
 then look like less work than was done. With no marks, that's the whole history. **A job that shares even
@@ -275,9 +281,10 @@ without hiding some work.
 
 **Only tested,** on drawn cases: a statement is the same, to the letter, once all that it doesn't claim
 is deleted from the history (rule 8). It claims the entries that the model does, which settles the order
-in which they're left out and that room doesn't change its illnesses. Its printed workings add up. At the
-last eligible round, with no room asked for and no marks, it has the report's documents. Its text names no
-marked entry, and marking entries changes nothing in a report, to the letter (rule 12).
+in which they're left out and that room doesn't change its illnesses. Its printed workings add up, and
+name every entry that it claims (rule 15). At the last eligible round, with no room asked for and no marks,
+it has the report's documents. Its text names no marked entry, and marking entries changes nothing in a
+report, to the letter (rule 12).
 
 **Only tested,** with examples or smaller drawn inputs:
 - Reading the files, which includes that a decimal or a percentage is read exactly, and that one

@@ -6,7 +6,7 @@ import ./age { CareerAge }
 import ./career { Outlook, Round }
 import ./clock { Span }
 import ./evidence { Evidence }
-import ./history { Researcher }
+import ./history { Job, Researcher }
 import ./policy { Fellowship }
 
 pub fn text(researcher: Researcher, fellowship: Fellowship, outlook: Outlook) -> Text {
@@ -16,7 +16,7 @@ pub fn text(researcher: Researcher, fellowship: Fellowship, outlook: Outlook) ->
     lines.push(
       "Last eligible round: {date}{if is_final { " (no later round is listed)" } else { "" }}"
     )
-    lines.append(workings(found, fellowship))
+    lines.append(workings(found, fellowship, []))
     lines.append(["", "Documents needed, for just the time that this round depends on:"])
     lines.append(document_list(outlook.evidence))
   } else {
@@ -39,7 +39,7 @@ pub fn statement_text(
     terms(found.claimed.doctorate, fellowship),
     "",
   ]
-  lines.append(workings(found, fellowship))
+  lines.append(workings(found, fellowship, unnamed_jobs(found)))
   lines.append([
     "",
     "Career age claimed: {found.rounded}",
@@ -95,8 +95,8 @@ fn round_table(rounds: [Round]) -> List<Text> {
   indented(rows, [:left, :right])
 }
 
-// The sum that leads from the calendar to the exact career age.
-fn workings(found: CareerAge, fellowship: Fellowship) -> List<Text> {
+// The sum that leads from the calendar to the exact career age, with a line for each `unnamed` job.
+fn workings(found: CareerAge, fellowship: Fellowship, unnamed: [Job]) -> List<Text> {
   var rows: List<List<Text>> = [["{found.claimed.calendar_days()}", "days since the doctorate"]]
   for span in found.timeline.spans {
     if span.days_away().is_zero() { continue }
@@ -104,6 +104,12 @@ fn workings(found: CareerAge, fellowship: Fellowship) -> List<Text> {
       "-{span.days_away().mixed_text()}",
       "{span.first_day()} to {span.last_day()}, {cause(span)}",
     ])
+  }
+
+  for job in unnamed {
+    eve = Date.from_day_number(found.claimed.round.day_number() - 1)
+    days = "{max(job.from, found.claimed.doctorate)} to {min(job.to else eve, eve)}"
+    rows.push(["0", "{days}, {job.description()}, which takes nothing off"])
   }
 
   for extension in found.claimed.extensions {
@@ -127,11 +133,20 @@ fn workings(found: CareerAge, fellowship: Fellowship) -> List<Text> {
 
 fn cause(span: Span) -> Text {
   var causes = span.leaves.map(leave => leave.description())
-  if not span.has_whole_leave() and not span.shortfall().is_zero() {
-    causes.append(span.jobs.map(job => job.description()))
-  }
-
+  if names_its_jobs(span) { causes.append(span.jobs.map(job => job.description())) }
   causes.join(" and ")
+}
+
+fn names_its_jobs(span: Span) -> Bool {
+  not span.has_whole_leave() and not span.shortfall().is_zero()
+}
+
+// The claimed jobs that no span's line names, in order of start.
+fn unnamed_jobs(found: CareerAge) -> List<Job> {
+  naming = found.timeline.spans.filter(span => names_its_jobs(span))
+  found.claimed.jobs
+    .filter(job => not naming.any(span => span.jobs.has(job)))
+    .sorted_by(job => job.from)
 }
 
 fn document_list(evidence: [Evidence]) -> List<Text> {

@@ -148,7 +148,7 @@ test "a job's own line has just its days on the clock, even if another job reads
   )
   fellowship = Fellowship { ..aurora(), rounds: [date("2025-06-01")] }
   found = statement.prepare(researcher, fellowship, date("2025-06-01"), 3650)
-  expect found.text.lines()[8..11].map(line => "{line.trim()}") == [
+  expect found.text.lines()[10..13].map(line => "{line.trim()}") == [
     "0  2020-01-01 to 2020-01-31, Postdoc at 1/2 time, which takes nothing off",
     "0  2022-02-01 to 2022-02-10, Tutor at 1/4 time, which takes nothing off",
     "0  2025-01-01 to 2025-05-31, Lecturer at full time, which takes nothing off",
