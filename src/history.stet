@@ -90,10 +90,16 @@ spec fn are_entered_once(jobs: [Job]) -> Bool {
 
 // A child who's listed twice would earn twice, so the way that a name was typed doesn't count.
 fn has_distinct_names(children: [Child]) -> Bool {
-  children.all(child => children.count(other => other.has_name_like(child)) == 1)
+  claim result
+    == every child in children { children.count(other => other.has_name_like(child)) == 1 }
+
+  keys = children.map(child => names.key(child.name))
+  keys.all(key => keys.count(other => other == key) == 1)
 }
 
-pub fn Child.has_name_like(self, other: Child) -> Bool { names.key(@name) == names.key(other.name) }
+pub spec fn Child.has_name_like(self, other: Child) -> Bool {
+  names.key(@name) == names.key(other.name)
+}
 
 fn is_child_listed(leave: Leave, children: [Child]) -> Bool {
   leave.child is none or children.any(child => leave.is_for(child.name))
