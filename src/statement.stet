@@ -219,8 +219,10 @@ pub fn jobs_left_out(researcher: Researcher, fellowship: Fellowship, round: Date
   claim if fellowship.rounds.has(round)
       and researcher.doctorate <= round
       and evidence.on_paper(grounds.recognized(researcher, fellowship, round)) returns offered {
-    result.map(each => each.job) == grounds.recognized(researcher, fellowship, round).jobs
-      .filter(job => job.papers and not offered.jobs.has(job))
+    result
+      == grounds.recognized(researcher, fellowship, round).jobs
+        .filter(job => job.papers and not offered.jobs.has(job))
+        .map(job => LeftOut { job })
   }
 
   if not fellowship.rounds.has(round) { return [] }
@@ -271,7 +273,9 @@ fn entries_to_claim(offered: Grounds, fellowship: Fellowship, wanted: Spare) -> 
   start = evidence.disclosing(barest.leaves, offered)
   proof the_start_will_do(barest, offered, fellowship)
   prove start.fits(grain)  // Shortens the search.
-  room = min(wanted, age.on_grounds(start, fellowship).margin(fellowship))
+  fullest = age.on_grounds(start, fellowship)
+  room = min(wanted, fullest.margin(fellowship))
+  proof age.wins_if_qualified(fullest, start, fellowship, room + 1, grain)
   kept = evidence.essential(start, fellowship, room)
   proof room_is_well_chosen(kept, barest, offered, fellowship, wanted, room)
   kept
