@@ -253,13 +253,7 @@ fn sole_illness(offered: Grounds, fellowship: Fellowship) -> Leave? {
   }
 
   var longest: Leave? = none
-  for at, leave in offered.leaves {
-    invariant every done in offered.leaves[..at] {
-      if wins_alone(done, offered, fellowship) {
-        longest is some(sole) and offered.days_covered_by(done) <= offered.days_covered_by(sole)
-      }
-    }
-
+  for leave in offered.leaves {
     if leave.kind is not :illness { continue }
     if longest is some(sole) and offered.length_of(leave) <= offered.length_of(sole) { continue }
     if can_win_with([leave], offered, fellowship) { longest = leave }
