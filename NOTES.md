@@ -1,5 +1,12 @@
 # Notes
 
+## Open questions about the spec
+- As i and ı are one letter, two different people named "Sıla" and "Sila" have the same name. As
+  children they're refused, and `--researcher` can't choose between them, until one is given a
+  fuller name. Should an exact match choose the researcher?
+- Copies of a leave are one leave, but the report's workings still name each, as in "illness and
+  illness", since those weren't to change. Should they name it once?
+
 ## Rules that must always hold
 1. However my interruptions overlap, a calendar day takes at most one day off my career age, which
    is never below zero or above the time since my doctorate.
@@ -79,7 +86,7 @@
   leave that's listed twice is claimed once, at its first place.
 - A job gets its own line even if another with the same title and fraction is named. Those lines go
   by `from`, even if it's before the doctorate, and then by the history's order.
- exactly the illnesses that it would without. It starts from those and
+- A statement with room claims exactly the illnesses that it would without. It starts from those and
   everything else that it can claim, and leaves entries out in the usual order, each only if the
   room remains. If that start has less room than was asked for, the room that it has is used.
 - The warning on room has the same words for any numbers, even 1.

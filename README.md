@@ -250,7 +250,9 @@ So are these:
   that the report finds eligible. The days to spare, and the days by which a round is missed on paper, are
   exact.
 - An illness is only named if no job is left out, and all your other unmarked entries would lose the round
-  (rule 13). `jobs_left_out` lists exactly the unmarked jobs that the policy counts and that aren't on paper.
+  (rule 13). A second is only named if no unmarked illness wins alone with those entries.
+- For a listed round, `jobs_left_out` has exactly the unmarked jobs that the policy counts and that aren't
+  on paper. That the command prints them is only tested.
 - A missed round is put down to want of papers if, and only if, the report finds it eligible.
 - A statement has the room that was asked for, or else all that can be had on paper without another
   illness. It needs each of its leaves and extensions to win with that room.
