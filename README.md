@@ -119,23 +119,25 @@ counts the entry and lists its documents, so it shows which papers are worth cha
   eligible, the message goes on: "missed by 192 days, for want of papers".
 
 ## The input
-Each file is a JSON list, as in [examples/](examples). Dates are `YYYY-MM-DD`, and a length is a
-whole number of days, months or years, such as `"18 months"`. An unknown field is refused. Fields
-marked ? can be left out.
+Each file is a JSON list, as in [examples/](examples). Dates are `YYYY-MM-DD`, and an entry's `from`
+and `to` are both among its days. A length is a whole number of days, months or years, such as `"18 months"`.
+An unknown field is refused. Fields marked ? can be left out.
 
 | A researcher's | |
 |-|-|
 | `name`, `doctorate` | The clock starts on the date of the doctorate. |
-| `jobs`? | Each has `title`, `from`, `to`? and `fraction`, such as `0.6`, `"60%"`, `"3/5"` or `"22.5/37.5"`. It may have `papers`?, which is `true` or [`false`](#an-entry-with-no-papers), and `true` if it's left out. |
+| `jobs`? | Each has `title`, `from`, `to`? and a `fraction` above 0 and at most 1, such as `0.6`, `"60%"`, `"3/5"` or `"22.5/37.5"`. It may have `papers`?, which is `true` or [`false`](#an-entry-with-no-papers), and `true` if it's left out. |
 | `leaves`? | Each has `from`, `to` and a `kind`: `parental`, `illness`, `caregiving` or `unemployment`. Parental leave also names its `child`, and has a `fraction`?, written as a job's is: the share of full time that's spent **away**, or 1 if it's left out. Any leave may have `papers`?, as a job may. |
 | `children`? | Each has `name`, `born` (or the day of adoption), and the researcher's `role`: `birth_parent` or `other_parent`. |
 
 **Record part-time parental leave as leave,** with its `fraction`, since a part-time job is never taken
-as a child's. Record the job at its contracted fraction, as if there were no leave. The leave's share
+as a child's. Any other partial leave is recorded as a part-time job.
+Record the job at its contracted fraction, as if there were no leave. The leave's share
 and the jobs' shortfall add up, as far as a whole day, so half-time leave from an 80% job takes off 7/10
 of each day. Where leaves overlap, only the largest share among those that are claimed counts.
 
-**List every job held at the time.** A lone side job can't be told from part-time work, so a 5% job
+**List every job held at the time.** Jobs held together add up, as far as full time.
+A lone side job can't be told from part-time work, so a 5% job
 takes off 95% of each day if the main job isn't on record.
 
 A history is refused under any policy, with a message that says which slip it has, if it lists:
@@ -150,8 +152,9 @@ There, and in `--researcher` and `--fellowship`, two names or titles are the sam
 - invisible characters (Unicode's default-ignorable ones).
 - white space at either end, or the kind or length of a run of it.
 
-**Other accents still count,** so "Zoé" and "Zoe" are two children. Reports and statements leave out the
-direction marks U+200E and U+200F.
+**Other accents still count,** so "Zoé" and "Zoe" are two children. An exact match doesn't choose between
+"Sıla" and "Sila", so give one of them a fuller name. Reports and statements leave out the direction marks
+U+200E and U+200F.
 
 | A fellowship's | |
 |-|-|
@@ -227,7 +230,7 @@ library's `assess` both call it. The numbers are those of the rules in [NOTES.md
    read, built or changed. A job that's entered again with another title or start isn't caught.
 
 These are proved of the values that `statement.prepare` returns, which the command and the library's
-`statement_for` both call. Rules 8, 12 and 15, and a statement's text, are only tested.
+`statement_for` both call. Rule 8, that marks don't change a report, and a statement's text are only tested.
 
 "On paper" means the history without its marked entries and their copies, and without any job that would
 then look like less work than was done. With no marks, that's the whole history. **A job that shares even
@@ -240,7 +243,7 @@ to be refused where that job would have won the round.
    The documents are the policy's own, for the application and for exactly those entries.
 10. Each illness that it names is needed, whatever room was asked for. Without that one, the round can't
     be won on paper, unless another illness is named in its place. If some illness wins on paper with no
-    other, it names at most one, and none that wins alone is longer (rule 13).
+    other, it names at most one, and none that wins alone is longer.
 11. None of its entries is marked, or is a copy of a marked leave, whatever room was asked for. Which
     leaves count as copies is only tested.
 
@@ -250,7 +253,7 @@ So are these:
   that the report finds eligible. The days to spare, and the days by which a round is missed on paper, are
   exact.
 - An illness is only named if no job is left out, and all your other unmarked entries would lose the round
-  (rule 13). A second is only named if no unmarked illness wins alone with those entries.
+  (rule 10). A second is only named if no unmarked illness wins alone with those entries.
 - For a listed round, `jobs_left_out` has exactly the unmarked jobs that the policy counts and that aren't
   on paper. That the command prints them is only tested.
 - A missed round is put down to want of papers if, and only if, the report finds it eligible.
@@ -284,13 +287,13 @@ without hiding some work.
 **Only tested,** on drawn cases: a statement is the same, to the letter, once all that it doesn't claim
 is deleted from the history (rule 8). It claims the entries that the model does, which settles the order
 in which they're left out and that room doesn't change its illnesses. Its printed workings add up, and
-name every entry that it claims (rule 15). At the last eligible round, with no room asked for and no marks,
+name every entry that it claims (rule 8). At the last eligible round, with no room asked for and no marks,
 it has the report's documents. Its text names no marked entry, and marking entries changes nothing in a
-report, to the letter (rule 12).
+report, to the letter (rule 11).
 
 **Only tested,** with examples or smaller drawn inputs:
 - Reading the files, which includes that a decimal or a percentage is read exactly, and that one
-  child's name or job's title typed in two ways is refused (rule 14).
+  child's name or job's title typed in two ways is refused (rule 2).
 - A history without one of those slips isn't refused for it, and a refusal names the right one.
 - A tie between an extension and a leave goes to the extension.
 - Which documents are left out first, apart from illness. Which illnesses are kept in a tie, or where
