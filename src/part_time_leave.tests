@@ -1,27 +1,14 @@
 // Part-time parental leave, from the history as it's written to the report.
-import json
 import ./career
-import ./history { Leave, Researcher }
+import ./history { Researcher }
 import ./policy { Fellowship }
-import ./report
-import ./samples { child, ines, job, leave, parental, polaris }
+import ./report { printed }
+import ./samples { child, ines, job, leave, parental, part_time_parental, polaris }
 
-// Leave through 2022 and 2023, which is 730 days.
-fn two_years(name: Str, fraction: Str) -> Leave {
-  json.decode_strict<Leave>(
-    json.object()
-      .put("kind", "parental")
-      .put("child", name)
-      .put("from", "2022-01-01")
-      .put("to", "2023-12-31")
-      .put("fraction", fraction)
-      .finish()
-  )
-}
-
-// Ada's extension is 181 days.
+// Ada's leave is 730 days long, and her extension is 181.
 fn with_ada(fraction: Str) -> Researcher {
-  ines([], [two_years("Ada", fraction)], [child("Ada", "2022-01-01")])
+  taken = part_time_parental("Ada", "2022-01-01", "2023-12-31", fraction)
+  ines([], [taken], [child("Ada", "2022-01-01")])
 }
 
 fn with_job_and_illness(workload: Str, fraction: Str = "1/2") -> Researcher {
@@ -41,17 +28,13 @@ fn ages(researcher: Researcher, fellowship: Fellowship = polaris()) -> List<Text
   career.assess(researcher, fellowship).rounds.filter_map(round => round.age?.days.mixed_text())
 }
 
-fn printed(researcher: Researcher, fellowship: Fellowship = polaris()) -> Text {
-  report.text(researcher, fellowship, career.assess(researcher, fellowship))
-}
-
 test "half-time leave is earned in place of the extension, unless the policy grants both" {
   expect ages(with_ada("1/2")) == ["1827", "1978"]
   expect ages(with_ada("1/2"), granting_both()) == ["1646", "1797"]
 }
 
 test "part-time leave is named in lowest terms, and has the parental documents" {
-  expect printed(with_ada(each("1/2", "50%", "18.75/37.5"))).lines().last_items(7) == [
+  expect printed(with_ada(each("1/2", "50%", "18.75/37.5")), polaris()).lines().last_items(7) == [
     "Last eligible round: 2026-01-01",
     "    2192  days since the doctorate",
     "    -365  2022-01-01 to 2023-12-31, 1/2-time parental leave for Ada",
@@ -64,7 +47,7 @@ test "part-time leave is named in lowest terms, and has the parental documents" 
 
 test "the extension is earned in place of a part-time leave that's worth less" {
   expect ages(with_ada("20%")) == ["2011", "2162"]
-  expect printed(with_ada("20%")).ends_with("\nNo listed round is eligible.\n")
+  expect printed(with_ada("20%"), polaris()).ends_with("\nNo listed round is eligible.\n")
 }
 
 test "a leave's share and a job's shortfall add up, as far as a whole day" {
@@ -73,17 +56,17 @@ test "a leave's share and a job's shortfall add up, as far as a whole day" {
 }
 
 test "the workings name a job beside a leave only if its shortfall is taken off" {
-  expect printed(with_job_and_illness("80%")).contains(
+  expect printed(with_job_and_illness("80%"), polaris()).contains(
     "-255 1/2  2022-01-01 to 2022-12-31, 1/2-time parental leave for Ada and Postdoc at 4/5 time\n"
   )
-  expect printed(with_job_and_illness("1"))
+  expect printed(with_job_and_illness("1"), polaris())
     .contains("-182 1/2  2022-01-01 to 2022-12-31, 1/2-time parental leave for Ada\n")
-  expect printed(with_job_and_illness("80%", fraction: "100%"))
+  expect printed(with_job_and_illness("80%", fraction: "100%"), polaris())
     .contains("-365  2022-01-01 to 2022-12-31, parental leave for Ada\n")
 }
 
 test "the workings name each claimed leave, even under a larger one" {
-  expect printed(with_job_and_illness("80%"))
+  expect printed(with_job_and_illness("80%"), polaris())
     .contains("-31  2023-03-01 to 2023-03-31, 1/2-time parental leave for Ada and illness\n")
 }
 
@@ -98,7 +81,7 @@ test "part-time leave is discounted as parental leave, and not as part-time work
 test "twins' part-time leaves on the same days don't add up" {
   var researcher = with_ada("1/2")
   researcher.children.push(child("Ben", "2022-01-01"))
-  researcher.leaves.push(two_years("Ben", "1/2"))
+  researcher.leaves.push(part_time_parental("Ben", "2022-01-01", "2023-12-31", "1/2"))
   expect ages(researcher) == ["1646", "1797"]
   expect ages(researcher, granting_both()) == ["1465", "1616"]
 }

@@ -6,8 +6,8 @@ import ./model { Case, case_of_many_jobs, crowded_case, long_case, parts_in, par
 import ./samples { aurora, date, ines }
 import ./statement
 
-fn printed(case: Case) -> Text {
-  text(case.researcher, case.fellowship, career.assess(case.researcher, case.fellowship))
+pub fn printed(researcher: Researcher, fellowship: Fellowship) -> Text {
+  text(researcher, fellowship, career.assess(researcher, fellowship))
 }
 
 // The columns of each line in the paragraph that begins with `title`, or none if there isn't one.
@@ -46,7 +46,7 @@ fn daily_amount(cause: Str) -> Int {
 }
 
 fn check_workings(case: Case) {
-  report = printed(case)
+  report = printed(case.researcher, case.fellowship)
   round = case.fellowship.rounds.filter(each => case.is_eligible(each)).max() else {
     expect report.ends_with("\nNo listed round is eligible.\n")
     return
@@ -156,7 +156,8 @@ test "a job's own line has just its days on the clock, even if another job reads
 }
 
 fn check_table(case: Case) {
-  rows = paragraph(printed(case), "Round") else panic("every report has a table")
+  rows = paragraph(printed(case.researcher, case.fellowship), "Round")
+    else panic("every report has a table")
   expect rows[1..].map(row => date(row[0])) == case.fellowship.rounds.sorted()
 
   for row in rows[1..] {
@@ -180,7 +181,7 @@ test "the printed table has the model's ages over many years" (seed: u64) {
 
 test "every document is printed, in order" (seed: u64) {
   case = crowded_case(seed)
-  rows = paragraph(printed(case), "Documents needed") else return
+  rows = paragraph(printed(case.researcher, case.fellowship), "Documents needed") else return
   names = career.assess(case.researcher, case.fellowship).evidence.flat_map(item => item.documents)
   if names.is_empty() {
     expect rows[1..].map(row => row[0]) == ["none that the policy lists"]
@@ -193,7 +194,9 @@ test "marking entries changes nothing in a report" (seed: u64) {
   var repeated = crowded_case(seed).with_close_round(seed)
   repeated.researcher.leaves += copy repeated.researcher.leaves
   for case in [crowded_case(seed), long_case(seed), case_of_many_jobs(seed), repeated] {
-    expect printed(case.with_marks(seed)) == printed(case)
+    marked = case.with_marks(seed)
+    expect printed(marked.researcher, marked.fellowship)
+      == printed(case.researcher, case.fellowship)
   }
 }
 

@@ -1,4 +1,5 @@
 // Short ways to write values in tests.
+import json { Json }
 import time { Date }
 import ./fraction { Fraction }
 import ./history { Child, Job, Leave, LeaveKind, Researcher }
@@ -21,6 +22,19 @@ pub fn parental(name: Str, from: Str, to: Str) -> Leave {
   Leave { kind: :parental, from: date(from), to: date(to), child: name }
 }
 
+// Part-time parental leave. It's read from JSON, so its fraction is taken as a file's would be.
+pub fn part_time_parental(name: Str, from: Str, to: Str, fraction: Str) -> Leave {
+  json.decode_strict<Leave>(
+    json.object()
+      .put("kind", "parental")
+      .put("child", name)
+      .put("from", from)
+      .put("to", to)
+      .put("fraction", fraction)
+      .finish()
+  )
+}
+
 pub fn child(name: Str, born: Str) -> Child {
   Child { name, born: date(born), role: :birth_parent }
 }
@@ -28,6 +42,22 @@ pub fn child(name: Str, born: Str) -> Child {
 // Her doctorate is on 2020-01-01.
 pub fn ines(jobs: [Job] = [], leaves: [Leave] = [], children: [Child] = []) -> Researcher {
   Researcher { name: "Ines", doctorate: date("2020-01-01"), jobs, leaves, children }
+}
+
+// A history as it's written, before anything has checked it as a whole.
+pub data Draft is Json {
+  name: Text = "Ines",
+  doctorate: Date = date("2020-01-01"),
+  jobs: List<Job> = [],
+  leaves: List<Leave> = [],
+  children: List<Child> = [],
+}
+
+pub fn Draft.checked(self) -> Researcher { json.decode_strict<Researcher>(json.encode(self)) }
+
+pub fn Draft.refusal(self) -> Text? {
+  _ = @checked() catch e { return "{e}" }
+  none
 }
 
 // A five-year limit, with every discount but unemployment, and 100 days for giving birth.

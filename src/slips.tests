@@ -1,31 +1,21 @@
 // Histories that can't be right: a job entered twice, unemployment during a job, and parental leave
 // long before the child.
-import json { Json }
 import random
 import sim
 import tasks
 import time { Date }
 import ./career
-import ./history { Child, Job, Leave, LeaveKind, Researcher }
+import ./history { Job, Leave, LeaveKind, Researcher }
 import ./model { after }
-import ./samples { child, date, exactly, ines, job, leave, parental, polaris }
+import ./samples { Draft, child, date, exactly, ines, job, leave, parental, polaris }
 
 const repeated_job = "has a job entered twice, with the same title and start"
 const unemployed_in_job = "has unemployment during a job"
 const early_leave = "has parental leave that starts more than 365 days before its child is born"
 
-// A history as it's written, before anything has checked it as a whole.
-data Draft is Json {
-  name: Text = "Ines",
-  doctorate: Date = date("2020-01-01"),
-  jobs: List<Job> = [],
-  leaves: List<Leave> = [],
-  children: List<Child> = [],
-}
-
 // The exact ages at the two rounds, or why there are none.
 fn Draft.outcome(self) -> Text {
-  researcher = json.decode_strict<Researcher>(json.encode(self)) catch e { return "{e}" }
+  researcher = @checked() catch e { return "{e}" }
   rounds = career.assess(researcher, polaris()).rounds
   rounds.filter_map(round => round.age?.days.mixed_text()).join(" and ")
 }
@@ -137,10 +127,8 @@ fn Draft.slips(self) -> List<Text> {
 
 test "a history is refused just if it has a slip, and for one that it has" (seed: u64) {
   draft = random_draft(seed)
-  _ = json.decode_strict<Researcher>(json.encode(draft)) catch e {
-    expect draft.slips().has("{e}")
-    return
+  match draft.refusal() {
+    some(reason) => expect draft.slips().has(reason)
+    none => expect draft.slips() == []
   }
-
-  expect draft.slips() == []
 }

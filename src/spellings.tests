@@ -1,9 +1,6 @@
 // Drawn names, each typed in two ways.
-import json { Json }
 import random { Rng }
-import time { Date }
-import ./history { Child, Job, Researcher }
-import ./samples { child, date, job }
+import ./samples { Draft, child, job }
 
 // Each row has the ways to type one letter. No two rows are the same letter.
 const letters: List<List<Text>> = [
@@ -66,18 +63,6 @@ fn typed(edit rng: Rng, words: [List<Int>]) -> Text {
   }
 
   name
-}
-
-data Draft is Json {
-  name: Text = "Ines",
-  doctorate: Date = date("2020-01-01"),
-  jobs: List<Job> = [],
-  children: List<Child> = [],
-}
-
-fn Draft.refusal(self) -> Text? {
-  _ = json.decode_strict<Researcher>(json.encode(self)) catch e { return "{e}" }
-  none
 }
 
 test "two children are refused just if their names are spellings of one" (seed: u64) {

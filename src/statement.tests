@@ -1,7 +1,8 @@
 import json
-import ./career
 import ./history { Job, Leave }
-import ./samples { aurora, child, date, exactly, ines, job, leave, length_of, parental, polaris }
+import ./samples {
+  aurora, child, date, exactly, ines, job, leave, length_of, parental, part_time_parental, polaris,
+}
 
 const example_policies: Str = embed "../examples/fellowships.json"
 const example_histories: Str = embed "../examples/researchers.json"
@@ -130,13 +131,9 @@ test "nothing is claimed for room that a cap would take away" {
   expect found.text.contains("but no more than 400 days (400 days) is taken off")
 }
 
-fn half_time(name: Str, from: Str, to: Str) -> Leave {
-  Leave { ..parental(name, from, to), fraction: exactly("1/2") }
-}
-
 test "the workings and the documents agree on which twin has the leave" {
   names = ["Ada", "Ben"]
-  leaves = names.map(name => half_time(name, "2022-01-01", "2023-12-31"))
+  leaves = names.map(name => part_time_parental(name, "2022-01-01", "2023-12-31", "1/2"))
   researcher = ines([], leaves, names.map(name => child(name, "2022-01-01")))
 
   later = prepare(researcher, polaris(), date("2026-06-01"))
@@ -205,13 +202,9 @@ fn among_four_leaves(marked: Int, spare: Int = 0) -> Statement {
 
   var fellowship = Fellowship { ..aurora(), rounds: [date("2025-04-01")] }
   fellowship.discounts.unemployment = polaris().discounts.unemployment
-  expect printed_report(ines([], leaves), fellowship)
-    == printed_report(ines([], leaves.map(each => Leave { ..each, papers: true })), fellowship)
+  expect report.printed(ines([], leaves), fellowship)
+    == report.printed(ines([], leaves.map(each => Leave { ..each, papers: true })), fellowship)
   prepare(ines([], leaves), fellowship, date("2025-04-01"), spare)
-}
-
-fn printed_report(researcher: Researcher, fellowship: Fellowship) -> Text {
-  report.text(researcher, fellowship, career.assess(researcher, fellowship))
 }
 
 test "another leave is claimed in a marked one's place, and an illness last" {
