@@ -1,18 +1,11 @@
-import json
+import ./example
 import ./history { Job, Leave }
 import ./samples {
   aurora, child, date, exactly, ines, job, leave, length_of, parental, part_time_parental, polaris,
 }
 
-const example_policies: Str = embed "../examples/fellowships.json"
-const example_histories: Str = embed "../examples/researchers.json"
-const example_statement: Str = embed "../examples/statement.txt"
-
-// Fellowship 0 is Aurora, and 1 is Boreal.
-fn example(fellowship: Size, round: Str, spare: Int = 0) -> Statement {
-  researchers = json.decode_strict<List<Researcher>>(example_histories)
-  fellowships = json.decode_strict<List<Fellowship>>(example_policies)
-  prepare(researchers[0], fellowships[fellowship], date(round), spare)
+fn stated(fellowship: Fellowship, round: Str, spare: Int = 0) -> Statement {
+  prepare(example.ines().checked(), fellowship, date(round), spare)
 }
 
 fn Statement.entries(self) -> List<Text> { @evidence[1..].map(item => item.subject.description()) }
@@ -22,34 +15,34 @@ fn Statement.figures(self) -> Text { "{@age.days.mixed_text()} days, {@days_to_s
 const adas_extension = "extension of 18 months for Ada"
 
 test "a statement shows no trace of an illness in the midst of a job" {
-  expect example(0, "2027-10-15").text == example_statement
+  expect stated(example.aurora(), "2027-10-15").text == example.statement
 }
 
 test "an earlier round claims less" {
-  found = example(0, "2026-10-15")
+  found = stated(example.aurora(), "2026-10-15")
   expect found.entries() == [adas_extension]
   expect found.figures() == "1764 days, 91 to spare"
   expect found.age.rounded == length_of("57 months")
 }
 
 test "more is claimed for more room, but never an illness" {
-  expect example(0, "2026-10-15", 91) == example(0, "2026-10-15")
+  expect stated(example.aurora(), "2026-10-15", 91) == stated(example.aurora(), "2026-10-15")
 
-  roomy = example(0, "2026-10-15", 92)
+  roomy = stated(example.aurora(), "2026-10-15", 92)
   expect roomy.entries() == ["Research associate at 2/3 time, from 2023-09-05", adas_extension]
   expect roomy.figures() == "1400 days, 455 to spare"
   expect roomy.age.rounded == length_of("46 months")
-  expect example(0, "2026-10-15", each(500, 3650)) == roomy
+  expect stated(example.aurora(), "2026-10-15", each(500, 3650)) == roomy
 }
 
 test "room can take an entry where the round needs none" {
-  found = example(1, "2024-02-01", 500)
+  found = stated(example.boreal(), "2024-02-01", 500)
   expect found.entries() == ["extension of 1 year for Ada"]
   expect found.figures() == "961 days, 500 to spare"
 }
 
 test "a statement may claim nothing" {
-  expect example(1, "2024-02-01").text.lines()[3..] == [
+  expect stated(example.boreal(), "2024-02-01").text.lines()[3..] == [
     "",
     "    1326  days since the doctorate",
     "  = 1326  days of career age",
@@ -63,9 +56,9 @@ test "a statement may claim nothing" {
 }
 
 test "a refusal says why" {
-  expect example(0, "2028-10-15") fails Refusal.missed_by(221)
-  expect example(0, "2027-10-16") fails Refusal.unlisted_round
-  expect example(0, "2027-10-15", each(-1, 3651)) fails Refusal.spare_out_of_range
+  expect stated(example.aurora(), "2028-10-15") fails Refusal.missed_by(221)
+  expect stated(example.aurora(), "2027-10-16") fails Refusal.unlisted_round
+  expect stated(example.aurora(), "2027-10-15", each(-1, 3651)) fails Refusal.spare_out_of_range
 
   fellowship = Fellowship { ..polaris(), rounds: [date("2019-06-01"), date("2025-01-02")] }
   expect prepare(interrupted(), fellowship, date("2019-06-01")) fails Refusal.before_doctorate
