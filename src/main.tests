@@ -108,6 +108,14 @@ test "a researcher's name has to match just one, and can't forge a line" with sc
   })
 }
 
+test "an exact match doesn't choose between two spellings of one name" with scenarios {
+  with_tool(() => {
+    write_researchers(["Sıla", "Sila"].map(name => Draft { ..example.ines(), name }))
+    expect run_command("{for_2027} --researcher Sila")
+      == refused(2, `--researcher "Sila" matches several researchers`)
+  })
+}
+
 test "a Turkish name is found in capitals, and printed without its direction mark" with scenarios {
   with_tool(() => {
     write_researchers([Draft { ..example.ines(), name: "Ayşe Yılmaz\u{200e}" }])

@@ -1,8 +1,11 @@
 // What the command does with an entry that's marked as having no papers.
 import server/scenarios { CommandResult, run_command }
-import ../example { adas_leave, associate, illness, postdoc }
-import ../main { figures, for_2027, for_aurora, for_boreal, refused, with_tool, write_researchers }
-import ../samples { Draft, date }
+import ../example { adas_leave, associate, illness, postdoc, scientist }
+import ../main {
+  figures, for_2027, for_aurora, for_boreal, refused, with_tool, write_fellowships,
+  write_researchers,
+}
+import ../samples { Draft, child, date, exactly }
 
 fn with_marked_job(at: Size, take history: Draft = example.ines()) -> Draft {
   history.jobs[at].papers = false
@@ -153,6 +156,30 @@ test "a round is only missed for want of papers if the report finds it eligible"
   })
 }
 
+test "the report needn't list the papers that an earlier round is missed for" with scenarios {
+  var history = with_marked_job(associate), aurora = example.aurora()
+  history.children.push(child("Ben", "2028-01-01"))
+  aurora.rounds[3] = date("2028-04-15")
+
+  with_tool(() => {
+    write_fellowships([aurora])
+    write_researchers([history])
+    expect run_command(for_2027)
+      == refused(4, "--statement 2027-10-15: that round is missed by 192 days, for want of papers")
+
+    reported = run_command("f r").stdout
+    expect reported.contains("\nLast eligible round: 2028-04-15 ")
+    expect reported.lines().last_items(6) == [
+      "  = 1346 1/3  days of career age",
+      "",
+      "Documents needed, for just the time that this round depends on:",
+      "  - Doctoral diploma (every application)",
+      "  - Birth or adoption certificate (extension of 18 months for Ada)",
+      "  - Birth or adoption certificate (extension of 18 months for Ben)",
+    ]
+  })
+}
+
 test "an illness isn't named while a mark keeps out another job" with scenarios {
   with_tool(() => {
     overlapping = with_long_illness(with_marked_postdoc("2023-09-05"))
@@ -190,6 +217,31 @@ test "a job that's left out is told of, with or without a statement" with scenar
       "= 1764  days of career age",
       "Days to spare: 91",
     ]
+  })
+}
+
+test "the jobs that are left out are told of in the history's order, before a warning"
+    with scenarios {
+  var history = with_marked_postdoc("2023-09-05")
+  history.jobs[scientist].from = date("2026-08-31")
+  history.jobs[scientist].fraction = exactly("1/4")
+  history.jobs.reverse()
+
+  with_tool(() => {
+    write_researchers([history])
+    ran = run_command("{for_aurora} --statement 2026-10-15 --spare 92")
+    expect ran.exit_code == 0
+    expect figures(ran.stdout) == [
+      "2313  days since the doctorate",
+      "-549  extension of 18 months for Ada",
+      "= 1764  days of career age",
+      "Days to spare: 91",
+    ]
+    expect ran.stderr
+      == "career-age: Staff scientist at 1/4 time, from 2026-08-31, is left out, "
+        + "as it was held with a job that can't be claimed\n"
+        + job_left_out
+        + "career-age: only 91 of the 92 days asked for are to spare\n"
   })
 }
 

@@ -1,8 +1,9 @@
 // The command's reports.
 import server/scenarios { CommandResult, run_command }
-import ../example
-import ../main { with_tool, write_researchers }
-import ../samples { Draft, child, date }
+import ../example { illness }
+import ../history { Child }
+import ../main { figures, for_aurora, with_tool, write_fellowships, write_researchers }
+import ../samples { Draft, child, date, parental }
 
 test "the example gives its report" with scenarios {
   with_tool(() => {
@@ -39,5 +40,51 @@ test "the workings say why a large extension stops at zero" with scenarios {
     write_researchers([Draft { doctorate: date("2028-01-01"), children }])
     expect run_command("f r").stdout
       .contains("an age is never below zero\n   = 0  days of career age")
+  })
+}
+
+test "the workings name each copy of a leave" with scenarios {
+  var history = example.ines()
+  history.leaves.push(history.leaves[illness])
+
+  with_tool(() => {
+    write_researchers([history])
+    expect run_command("f r")
+      == CommandResult { stdout: example.report.replace(", illness", ", illness and illness") }
+  })
+}
+
+test "the workings may give a shared leave to one twin, and the documents to the other"
+    with scenarios {
+  twins = ["Ada", "Ben"]
+  history = Draft {
+    ..example.ines(),
+    jobs: [],
+    leaves: twins.map(name => parental(name, "2022-01-01", "2022-12-31")),
+    children: twins.map(name => Child { name, born: date("2022-01-01"), role: :other_parent }),
+  }
+
+  with_tool(() => {
+    write_fellowships([example.aurora()])
+    write_researchers([history])
+    expect run_command("f r").stdout.lines()[9..] == [
+      "Last eligible round: 2026-10-15",
+      "    2313  days since the doctorate",
+      "    -365  2022-01-01 to 2022-12-31, parental leave for Ben",
+      "    -181  extension of 6 months for Ada",
+      "  = 1767  days of career age",
+      "",
+      "Documents needed, for just the time that this round depends on:",
+      "  - Doctoral diploma (every application)",
+      "  - Employer's confirmation of leave (parental leave for Ada, 2022-01-01 to 2022-12-31)",
+      "  - Birth or adoption certificate (extension of 6 months for Ben)",
+    ]
+    expect figures(run_command("{for_aurora} --statement 2026-10-15").stdout) == [
+      "2313  days since the doctorate",
+      "-365  2022-01-01 to 2022-12-31, parental leave for Ada",
+      "-181  extension of 6 months for Ben",
+      "= 1767  days of career age",
+      "Days to spare: 88",
+    ]
   })
 }

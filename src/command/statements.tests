@@ -1,11 +1,12 @@
 // The command's statements, from histories with nothing marked.
 import server/scenarios { CommandResult, run_command }
 import ../example { adas_leave, illness }
+import ../length { Rounding }
 import ../main {
   figures, for_2027, for_aurora, refused, with_tool, write_fellowships, write_researchers,
 }
 import ../policy { Discount }
-import ../samples { Draft, date, job, leave }
+import ../samples { Draft, date, job, leave, length_of }
 
 // The example's history, with no jobs, and with these illnesses in place of its own.
 fn with_illnesses(illnesses: [(Str, Str)]) -> Draft {
@@ -42,6 +43,44 @@ test "a round that's missed or before the doctorate exits with 4" with scenarios
     write_researchers([Draft { name: "Omar", doctorate: date("2028-10-16") }])
     expect run_command("{for_aurora} --statement 2028-10-15")
       == refused(4, "--statement 2028-10-15: that round is before the doctorate")
+  })
+}
+
+test "a limit acts as the whole number of the rounding's units below it" with scenarios {
+  var aurora = example.aurora()
+  aurora.rounding = Rounding { direction: :up, unit: :years }
+
+  with_tool(() => {
+    write_fellowships([aurora])
+    expect run_command(for_2027).stdout
+      .contains("= 1765  days of career age\n\nCareer age claimed: 5 years\nDays to spare: 61\n")
+
+    aurora.limit = length_of("1825 days")
+    write_fellowships([aurora])
+    expect run_command(for_2027)
+      == refused(4, "--statement 2027-10-15: that round is missed by 250 days")
+  })
+}
+
+test "a job that starts in the midst of a whole leave doesn't end the leave" with scenarios {
+  var history = example.ines()
+  history.children[0].role = :other_parent
+  history.leaves[adas_leave].to = date("2023-08-31")
+
+  with_tool(() => {
+    write_researchers([history])
+    stated = run_command(for_2027).stdout
+    expect figures(stated) == [
+      "2678  days since the doctorate",
+      "-549  2022-03-01 to 2023-08-31, parental leave for Ada",
+      "-364  2023-09-05 to 2026-08-31, Research associate at 2/3 time",
+      "= 1765  days of career age",
+      "Days to spare: 90",
+    ]
+
+    history.jobs.push(job("2022-06-01", "2023-08-31", "1", "Lecturer"))
+    write_researchers([history])
+    expect run_command(for_2027) == CommandResult { stdout: stated }
   })
 }
 
