@@ -1,10 +1,12 @@
 // What a researcher can put forward at one round, under one funder's policy.
 import time { Date }
-import ./clock { Timeline }
+import ./clock { Span, Timeline }
 import ./fraction { Fraction, Grain }
 import ./history { Child, Job, Leave, LeaveKind, Researcher }
 import ./length { Length }
 import ./policy { ChildExtension, Discounts, Fellowship }
+
+part papers, hidden_work, proofs/hidden_work
 
 pub data Extension { child: Text, length: Length, days: Size }
 
@@ -69,11 +71,6 @@ pub fn Grounds.length_of(self, leave: Leave) -> Size {
   start = max(leave.from.day_number(), @doctorate.day_number())
   end = min(leave.to.day_number() + 1, @round.day_number())
   max(end - start, 0)
-}
-
-// A mark on any copy of a leave covers them all.
-pub fn Grounds.has_papers_for(self, leave: Leave) -> Bool {
-  leave.papers and @leaves.all(listed => listed.papers or not listed.is_same_as(leave))
 }
 
 pub fn Grounds.timeline(self) -> Timeline {
@@ -152,19 +149,6 @@ pub spec fn Grounds.is_within(self, more: Grounds, grain: Grain) -> Bool {
     }
 }
 
-pub spec fn Grounds.has_all_papers(self) -> Bool {
-  (every job in @jobs { job.papers }) and every leave in @leaves { leave.papers }
-}
-
-// Every entry that the researcher has the papers for.
-pub spec fn Grounds.unmarked(self) -> Grounds {
-  Grounds {
-    ..self,
-    jobs: @jobs.filter(job => job.papers),
-    leaves: @leaves.filter(leave => @has_papers_for(leave)),
-  }
-}
-
 // The claims about a researcher start from this, and not from `offered`, so that they don't share
 // its reading of the policy.
 pub spec fn recognized(researcher: Researcher, fellowship: Fellowship, round: Date) -> Grounds {
@@ -201,18 +185,6 @@ pub spec fn extension_due(
   is_in_time = child.born <= round and (rule.before_doctorate or doctorate <= child.born)
   if not is_in_time { return none }
   Extension { child: child.name, length, days: length.days(child.born) }
-}
-
-// Copies are of one kind, so a policy that recognizes a leave recognizes its marked copy too.
-pub proof fn no_mark_is_missed(researcher: Researcher, fellowship: Fellowship, round: Date) {
-  require researcher.doctorate <= round
-  claim every leave in recognized(researcher, fellowship, round).leaves {
-    if recognized(researcher, fellowship, round).has_papers_for(leave) {
-      every listed in researcher.leaves { listed.papers or not listed.is_same_as(leave) }
-    }
-  }
-
-  unfold recognized(researcher, fellowship, round)
 }
 
 // Putting the children in order neither loses an extension nor repeats one.

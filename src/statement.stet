@@ -103,10 +103,6 @@ pub spec fn needs_an_illness(offered: Grounds, fellowship: Fellowship) -> Bool {
   not qualifies(evidence.without_illness(offered), fellowship, 0, offered.grain())
 }
 
-pub spec fn leaves_out_a_job(offered: Grounds, whole: Grounds) -> Bool {
-  any job in whole.jobs { job.papers and not offered.jobs.has(job) }
-}
-
 // Whether `days` is the fewest whole days that would have to come off the best age from these.
 pub spec fn is_missed_by(days: Int, offered: Grounds, fellowship: Fellowship) -> Bool {
   opaque
@@ -153,10 +149,12 @@ pub fn prepare(
   // while a job is left out. It's chosen from just what's on paper.
   claim if is_valid
       and researcher.doctorate <= round
-      and evidence.on_paper(grounds.recognized(researcher, fellowship, round)) returns offered {
+      and grounds.on_paper(grounds.recognized(researcher, fellowship, round)) returns offered {
     can_be_won = qualifies(offered, fellowship, 0, offered.grain())
-    is_withheld = leaves_out_a_job(offered, grounds.recognized(researcher, fellowship, round))
-      and needs_an_illness(offered, fellowship)
+    is_withheld = grounds.leaves_out_a_job(
+      offered,
+      grounds.recognized(researcher, fellowship, round),
+    ) and needs_an_illness(offered, fellowship)
     succeeds == (can_be_won and not is_withheld)
       and (fails Refusal.illness_with_job_left_out) == (can_be_won and is_withheld)
       and (if succeeds { result.is_right(offered, fellowship, spare) })
@@ -181,7 +179,7 @@ pub fn prepare(
   wanted = Spare.of(spare) else fail Refusal.spare_out_of_range
   if not fellowship.rounds.has(round) { fail Refusal.unlisted_round }
   whole = grounds.offered(researcher, fellowship, round) else fail Refusal.before_doctorate
-  offered = evidence.on_paper(whole)
+  offered = grounds.on_paper(whole)
   best = age.on_grounds(offered, fellowship)
   margin = best.margin(fellowship)
   proof age.eligible_if_it_wins(best, fellowship)
@@ -190,7 +188,7 @@ pub fn prepare(
     fail if reported.is_eligible { Refusal.want_of_papers(-margin) } else { :missed_by(-margin) }
   }
 
-  if not left_out_of(offered, whole).is_empty()
+  if not grounds.jobs_kept_out(offered, whole).is_empty()
       and not evidence.can_win_with([], offered, fellowship) {
     proof if age.at_round(researcher, fellowship, round) returns some(reported) {
       the_report_wins_too(best, reported, offered, whole, fellowship)
@@ -218,7 +216,7 @@ pub fn prepare(
 pub fn jobs_left_out(researcher: Researcher, fellowship: Fellowship, round: Date) -> List<LeftOut> {
   claim if fellowship.rounds.has(round)
       and researcher.doctorate <= round
-      and evidence.on_paper(grounds.recognized(researcher, fellowship, round)) returns offered {
+      and grounds.on_paper(grounds.recognized(researcher, fellowship, round)) returns offered {
     result
       == grounds.recognized(researcher, fellowship, round).jobs
         .filter(job => job.papers and not offered.jobs.has(job))
@@ -227,13 +225,7 @@ pub fn jobs_left_out(researcher: Researcher, fellowship: Fellowship, round: Date
 
   if not fellowship.rounds.has(round) { return [] }
   whole = grounds.offered(researcher, fellowship, round) else return []
-  left_out_of(evidence.on_paper(whole), whole).map(job => LeftOut { job })
-}
-
-fn left_out_of(offered: Grounds, whole: Grounds) -> List<Job> {
-  claim result.is_empty() == not leaves_out_a_job(offered, whole)
-
-  whole.jobs.filter(job => job.papers and not offered.jobs.has(job))
+  grounds.jobs_kept_out(grounds.on_paper(whole), whole).map(job => LeftOut { job })
 }
 
 fn written(name: Str, offered: Grounds, fellowship: Fellowship, wanted: Spare) -> Statement {
