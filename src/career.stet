@@ -79,5 +79,5 @@ pub fn assess(researcher: Researcher, fellowship: Fellowship) -> Outlook {
 
 fn evidence_for(researcher: Researcher, fellowship: Fellowship, eligible: Date) -> List<Evidence> {
   offered = grounds.offered(researcher, fellowship, eligible) else panic("that round has an age")
-  evidence.needed(offered, fellowship)
+  evidence.for_report(offered, fellowship)
 }

@@ -3,6 +3,7 @@
 import time { Date }
 import ./age { CareerAge, qualifies }
 import ./children
+import ./claiming { is_well_chosen }
 import ./clock
 import ./evidence { Evidence }
 import ./fraction { Grain }
@@ -69,29 +70,7 @@ pub spec fn Statement.adds_up(self, fellowship: Fellowship) -> Bool {
 pub spec fn Statement.is_right(self, offered: Grounds, fellowship: Fellowship, spare: Int) -> Bool {
   @adds_up(fellowship)
     and is_well_chosen(@age.claimed, offered, fellowship, spare, min(spare, @days_to_spare))
-    and evidence.names_one_if_one_will_do(@age.claimed.leaves, offered, fellowship)
-}
-
-// These entries are just enough for `room` days to spare. That's all that was `wanted`, unless more
-// would take another illness. Each of their illnesses is needed to win the round at all.
-pub spec fn is_well_chosen(
-  claimed: Grounds,
-  offered: Grounds,
-  fellowship: Fellowship,
-  wanted: Int,
-  room: Int,
-) -> Bool {
-  opaque
-
-  grain = offered.grain()
-  fullest = evidence.with_illnesses(claimed.leaves, offered)
-  0 <= room <= wanted
-    and evidence.is_just_enough(claimed, offered, fellowship, room, grain)
-    and (fellowship.child_extension.adds_to_leave or children.never_both(claimed))
-    and (room == wanted or not qualifies(fullest, fellowship, room + 1, grain))
-    and every leave in claimed.leaves {
-      not evidence.is_needless_illness(leave, claimed.leaves, offered, fellowship, 0, grain)
-    }
+    and claiming.names_one_if_one_will_do(@age.claimed.leaves, offered, fellowship)
 }
 
 // These are all in the history, and on no day do they show less work than it does.
@@ -100,7 +79,7 @@ pub spec fn is_honest(claimed: Grounds, whole: Grounds) -> Bool {
 }
 
 pub spec fn needs_an_illness(offered: Grounds, fellowship: Fellowship) -> Bool {
-  not qualifies(evidence.without_illness(offered), fellowship, 0, offered.grain())
+  not qualifies(claiming.without_illness(offered), fellowship, 0, offered.grain())
 }
 
 // Whether `days` is the fewest whole days that would have to come off the best age from these.
@@ -139,10 +118,10 @@ pub fn prepare(
 
   // An illness is only named if the round is lost on all of the researcher's other papers, and a
   // second only if none wins with them alone.
-  claim if succeeds and evidence.has_illness(result.age.claimed.leaves) {
+  claim if succeeds and claiming.has_illness(result.age.claimed.leaves) {
     papers = grounds.recognized(researcher, fellowship, round).unmarked()
     needs_an_illness(papers, fellowship)
-      and evidence.names_one_if_one_will_do(result.age.claimed.leaves, papers, fellowship)
+      and claiming.names_one_if_one_will_do(result.age.claimed.leaves, papers, fellowship)
   }
 
   // There's a statement for every round that can be won on paper, unless that takes an illness
@@ -189,7 +168,7 @@ pub fn prepare(
   }
 
   if not grounds.jobs_kept_out(offered, whole).is_empty()
-      and not evidence.can_win_with([], offered, fellowship) {
+      and not claiming.can_win_with([], offered, fellowship) {
     proof if age.at_round(researcher, fellowship, round) returns some(reported) {
       the_report_wins_too(best, reported, offered, whole, fellowship)
     }
@@ -232,7 +211,7 @@ fn written(name: Str, offered: Grounds, fellowship: Fellowship, wanted: Spare) -
   proved require qualifies(offered, fellowship, 0, offered.grain())
   claim result.is_right(offered, fellowship, wanted)
 
-  kept = entries_to_claim(offered, fellowship, wanted)
+  kept = claiming.to_win_with_room(offered, fellowship, wanted)
   found = age.as_claimed(in_listed_order(kept, offered), fellowship)
   days_to_spare = found.margin(fellowship)
   documents = evidence.for_grounds(kept, fellowship)
@@ -247,30 +226,6 @@ fn written(name: Str, offered: Grounds, fellowship: Fellowship, wanted: Spare) -
     days_to_spare,
     evidence: documents,
   }
-}
-
-fn entries_to_claim(offered: Grounds, fellowship: Fellowship, wanted: Spare) -> Grounds {
-  spec grain = offered.grain()
-  proved require qualifies(offered, fellowship, 0, grain)
-  claim any room: Int { is_well_chosen(result, offered, fellowship, wanted, room) }
-  claim evidence.names_one_if_one_will_do(result.leaves, offered, fellowship)
-
-  barest = evidence.barest(offered, fellowship)
-  if wanted == 0 {
-    proof evidence.no_child_is_shown_twice(barest, offered, fellowship, 0, grain)
-    return barest
-  }
-
-  // Room is never bought with an illness. The round needs each of these, so none is left out later.
-  start = evidence.disclosing(barest.leaves, offered)
-  proof the_start_will_do(barest, offered, fellowship)
-  prove start.fits(grain)  // Shortens the search.
-  fullest = age.on_grounds(start, fellowship)
-  room = min(wanted, fullest.margin(fellowship))
-  proof age.wins_if_qualified(fullest, start, fellowship, room + 1, grain)
-  kept = evidence.essential(start, fellowship, room)
-  proof room_is_well_chosen(kept, barest, offered, fellowship, wanted, room)
-  kept
 }
 
 // The workings name overlapping leaves in the history's order.

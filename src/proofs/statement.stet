@@ -1,48 +1,5 @@
-// Why a second pass, for room, names no needless illness: it only has those that the first needed.
+// Why what's claimed of the chosen entries also holds of the statement, and of the whole history.
 part of statement
-
-proof fn the_start_will_do(barest: Grounds, offered: Grounds, fellowship: Fellowship) {
-  spec grain = offered.grain()
-  spec start = evidence.with_illnesses(barest.leaves, offered)
-
-  require evidence.is_just_enough(barest, offered, fellowship, 0, grain)
-
-  claim qualifies(start, fellowship, 0, grain)
-
-  age.qualifies_on_more(barest, start, fellowship, 0, grain)
-}
-
-proof fn room_is_well_chosen(
-  kept: Grounds,
-  barest: Grounds,
-  offered: Grounds,
-  fellowship: Fellowship,
-  wanted: Int,
-  room: Int,
-) {
-  spec grain = offered.grain()
-  spec start = evidence.with_illnesses(barest.leaves, offered)
-
-  require every leave in barest.leaves {
-    not evidence.is_needless_illness(leave, barest.leaves, offered, fellowship, 0, grain)
-  }
-
-  require 0 <= room <= wanted, room == wanted or not qualifies(start, fellowship, room + 1, grain)
-  require evidence.is_just_enough(kept, start, fellowship, room, grain)
-
-  claim is_well_chosen(kept, offered, fellowship, wanted, room)
-
-  evidence.illness_is_still_needed(kept.leaves, barest.leaves, offered, fellowship, 0, grain)
-  evidence.no_child_is_shown_twice(kept, start, fellowship, room, grain)
-  age.qualifies_on_more(
-    evidence.with_illnesses(kept.leaves, offered),
-    start,
-    fellowship,
-    room + 1,
-    grain,
-  )
-  evidence.other_illnesses_are_ignored(kept, barest.leaves, offered, fellowship, room)
-}
 
 spec fn is_reordered(shown: Grounds, kept: Grounds) -> Bool {
   shown == Grounds { ..kept, leaves: shown.leaves } and is_permutation(shown.leaves, kept.leaves)
@@ -84,11 +41,11 @@ proof fn order_is_ignored(
   claim is_well_chosen(shown, offered, fellowship, wanted, room)
 
   grain = offered.grain()
-  evidence.can_stand_in(shown, kept, offered, fellowship, room, grain)
-  evidence.illness_is_still_needed(shown.leaves, kept.leaves, offered, fellowship, 0, grain)
+  claiming.can_stand_in(shown, kept, offered, fellowship, room, grain)
+  claiming.illness_is_still_needed(shown.leaves, kept.leaves, offered, fellowship, 0, grain)
   age.qualifies_on_more(
-    evidence.with_illnesses(shown.leaves, offered),
-    evidence.with_illnesses(kept.leaves, offered),
+    claiming.with_illnesses(shown.leaves, offered),
+    claiming.with_illnesses(kept.leaves, offered),
     fellowship,
     room + 1,
     grain,
@@ -114,7 +71,7 @@ proof fn room_is_the_margin(
 
   // If these entries had a day more to spare, so would the fullest claim.
   age.wins_as_claimed(found, fellowship, room + 1, grain)
-  fullest = evidence.with_illnesses(found.claimed.leaves, offered)
+  fullest = claiming.with_illnesses(found.claimed.leaves, offered)
   age.qualifies_on_more(found.claimed, fullest, fellowship, room + 1, grain)
 }
 
@@ -154,8 +111,8 @@ proof fn illness_is_a_last_resort(
   claim every leave in claimed.leaves {
     if leave.kind is :illness { needs_an_illness(offered, fellowship) }
   } by {
-    rest = evidence.without_leave(evidence.with_illnesses(claimed.leaves, offered), leave)
-    age.qualifies_on_more(evidence.without_illness(offered), rest, fellowship, 0, offered.grain())
+    rest = claiming.without_leave(claiming.with_illnesses(claimed.leaves, offered), leave)
+    age.qualifies_on_more(claiming.without_illness(offered), rest, fellowship, 0, offered.grain())
   }
 }
 

@@ -1,6 +1,6 @@
 // Why one pass leaves just enough. A ground that was needed when it was tried is still needed once
 // others have gone, by `age.qualifies_on_more`.
-part of evidence
+part of claiming
 
 spec fn is_tried(
   before: Grounds,
@@ -298,7 +298,7 @@ proof fn illness_has_no_fraction(leaves: [Leave], named: [Leave]) {
 }
 
 // What's just enough of some illnesses and everything else is just enough of all that's offered.
-pub proof fn other_illnesses_are_ignored(
+proof fn other_illnesses_are_ignored(
   kept: Grounds,
   named: [Leave],
   offered: Grounds,
@@ -325,20 +325,6 @@ pub proof fn other_illnesses_are_ignored(
   }
 
   age.qualifies_on_more(without_illness(offered), without_illness(start), fellowship, spare, grain)
-}
-
-spec fn lists(
-  evidence: [Evidence],
-  leaves: [Leave],
-  jobs: [Job],
-  extensions: [Extension],
-  fellowship: Fellowship,
-) -> Bool {
-  evidence.first()?.subject == :application
-    and (every item in evidence { item.has_its_documents(fellowship) })
-    and evidence.filter_map(item => item.leave()) == leaves
-    and evidence.filter_map(item => item.job()) == jobs
-    and evidence.filter_map(item => item.extension()) == extensions
 }
 
 pub proof fn can_stand_in(
@@ -417,4 +403,42 @@ proof fn one_is_spare(
       age.qualifies_by(claimed, without_extension(shown, extension), fellowship, spare, grain)
     }
   }
+}
+
+// A second trimming, for room, names no needless illness: it only has those that the first needed.
+proof fn the_start_will_do(for_winning: Grounds, offered: Grounds, fellowship: Fellowship) {
+  spec grain = offered.grain()
+  spec start = with_illnesses(for_winning.leaves, offered)
+
+  require is_just_enough(for_winning, offered, fellowship, 0, grain)
+
+  claim qualifies(start, fellowship, 0, grain)
+
+  age.qualifies_on_more(for_winning, start, fellowship, 0, grain)
+}
+
+proof fn room_is_well_chosen(
+  kept: Grounds,
+  for_winning: Grounds,
+  offered: Grounds,
+  fellowship: Fellowship,
+  wanted: Int,
+  room: Int,
+) {
+  spec grain = offered.grain()
+  spec start = with_illnesses(for_winning.leaves, offered)
+
+  require every leave in for_winning.leaves {
+    not is_needless_illness(leave, for_winning.leaves, offered, fellowship, 0, grain)
+  }
+
+  require 0 <= room <= wanted, room == wanted or not qualifies(start, fellowship, room + 1, grain)
+  require is_just_enough(kept, start, fellowship, room, grain)
+
+  claim is_well_chosen(kept, offered, fellowship, wanted, room)
+
+  illness_is_still_needed(kept.leaves, for_winning.leaves, offered, fellowship, 0, grain)
+  no_child_is_shown_twice(kept, start, fellowship, room, grain)
+  age.qualifies_on_more(with_illnesses(kept.leaves, offered), start, fellowship, room + 1, grain)
+  other_illnesses_are_ignored(kept, for_winning.leaves, offered, fellowship, room)
 }
