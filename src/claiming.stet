@@ -76,8 +76,9 @@ fn sole_illness(offered: Grounds, fellowship: Fellowship) -> Leave? {
   longest
 }
 
-// Drops each ground if the round is won with `spare` days to spare without it, starting with the
-// most private. One pass is enough, since dropping a ground never makes another one less needed.
+// Drops each entry if the round is won with `spare` days to spare without it, starting with the
+// most private. Each is only tried once, since dropping an entry never makes another one less
+// needed.
 fn trimmed(offered: Grounds, fellowship: Fellowship, spare: Size) -> Grounds {
   spec grain = offered.grain()
   proved require offered.fits(grain), qualifies(offered, fellowship, spare, grain)
@@ -86,62 +87,45 @@ fn trimmed(offered: Grounds, fellowship: Fellowship, spare: Size) -> Grounds {
     not is_needless_illness(leave, result.leaves, offered, fellowship, spare, grain)
   }
 
-  var kept = copy offered
+  after_leaves = with_fewer_leaves(offered, fellowship, spare, proof_only(grain))
+  after_jobs = with_fewer_jobs(after_leaves, fellowship, spare, proof_only(grain))
+  kept = with_fewer_extensions(after_jobs, fellowship, spare, proof_only(grain))
+  proof all_is_settled(offered, after_leaves, after_jobs, kept, fellowship, spare, grain)
+  kept
+}
 
-  // This loop runs backward, so illness goes first, and then short leave before long.
-  kept.leaves.sort_by(leave => (leave.kind is :illness, -compared_length(leave, offered)))
+// Illness goes first, and then short leave before long.
+fn with_fewer_leaves(
+  start: Grounds,
+  fellowship: Fellowship,
+  spare: Size,
+  grain: ProofOnly<Grain>,
+) -> Grounds {
+  proved require start.fits(grain), qualifies(start, fellowship, spare, grain)
+  claim result.fits(grain), has_leaves_settled(result, 0, start, fellowship, spare, grain)
+  claim has_illnesses_settled(result.leaves, 0, start, fellowship, spare, grain)
+
+  var kept = copy start
+  kept.leaves.sort_by(leave => (leave.kind is :illness, -compared_length(leave, start)))
   spec sorted = kept.leaves
   prove has_illness_last(sorted)
-  proof age.qualifies_on_more(offered, kept, fellowship, spare, grain)
+  proof age.qualifies_on_more(start, kept, fellowship, spare, grain)
   for at in reverse 0..kept.leaves.size {
     invariant at <= kept.leaves.size and kept.leaves[..at] == sorted[..at]
-    invariant has_leaves_settled(kept, at, offered, fellowship, spare, grain)
+    invariant has_leaves_settled(kept, at, start, fellowship, spare, grain)
 
     // Each illness is tried while everything else is still there.
-    invariant has_illnesses_settled(kept.leaves, at, offered, fellowship, spare, grain)
+    invariant has_illnesses_settled(kept.leaves, at, start, fellowship, spare, grain)
 
     spec before = kept
-    prove Grounds { ..kept, leaves: kept.leaves.without(at) }.fits(grain)  // Shortens the search.
-    drop_if_spare(edit kept, fellowship, spare, trial => _ = trial.leaves.remove(at))
-    proof a_leave_is_settled(before, kept, at, sorted, offered, fellowship, spare, grain)
-    proof an_illness_is_settled(before, kept, at, sorted, offered, fellowship, spare, grain)
+    var trial = copy kept
+    _ = trial.leaves.remove(at)
+    prove trial.fits(grain)
+    if is_enough(trial, fellowship, spare) { kept = trial }
+    proof a_leave_is_settled(before, kept, at, sorted, start, fellowship, spare, grain)
+    proof an_illness_is_settled(before, kept, at, sorted, start, fellowship, spare, grain)
   }
 
-  spec after_leaves = kept
-
-  // Short jobs go before long ones.
-  jobs = kept.jobs.sorted_by(job => time.days_between(job.from, job.to else offered.round))
-  for at, job in jobs {
-    invariant has_jobs_settled(kept, jobs[..at], after_leaves, fellowship, spare, grain)
-
-    spec before = kept
-    fewer = grounds.leaving_out(kept, [job])
-    spec trial = fewer
-    prove fewer.fits(grain)
-    if is_enough(fewer, fellowship, spare) { kept = fewer }
-    proof a_job_is_settled(
-      before,
-      trial,
-      kept,
-      jobs[..at + 1],
-      after_leaves,
-      fellowship,
-      spare,
-      grain,
-    )
-  }
-
-  spec after_jobs = kept
-  for at in reverse 0..kept.extensions.size {
-    invariant has_extensions_settled(kept, at, after_jobs, fellowship, spare, grain)
-
-    spec before = kept
-    prove Grounds { ..kept, extensions: kept.extensions.without(at) }.fits(grain)  // As above.
-    drop_if_spare(edit kept, fellowship, spare, trial => _ = trial.extensions.remove(at))
-    proof an_extension_is_settled(before, kept, at, after_jobs, fellowship, spare, grain)
-  }
-
-  proof all_is_settled(offered, after_leaves, after_jobs, kept, fellowship, spare, grain)
   kept
 }
 
@@ -150,10 +134,55 @@ fn compared_length(leave: Leave, offered: Grounds) -> Int {
   time.days_between(leave.from, leave.to) + 1
 }
 
-fn drop_if_spare(edit kept: Grounds, fellowship: Fellowship, spare: Size, drop: fn(edit Grounds)) {
-  var trial = copy kept
-  drop(edit trial)
-  if is_enough(trial, fellowship, spare) { kept = trial }
+// Short jobs go before long ones, each with any others that would hide its work.
+fn with_fewer_jobs(
+  start: Grounds,
+  fellowship: Fellowship,
+  spare: Size,
+  grain: ProofOnly<Grain>,
+) -> Grounds {
+  proved require start.fits(grain), qualifies(start, fellowship, spare, grain)
+  claim result.fits(grain), has_jobs_settled(result, start.jobs, start, fellowship, spare, grain)
+
+  var kept = copy start
+  jobs = start.jobs.sorted_by(job => time.days_between(job.from, job.to else start.round))
+  for at, job in jobs {
+    invariant has_jobs_settled(kept, jobs[..at], start, fellowship, spare, grain)
+
+    spec before = kept
+    trial = grounds.leaving_out(kept, [job])
+    spec fewer = trial
+    prove trial.fits(grain)
+    if is_enough(trial, fellowship, spare) { kept = trial }
+    proof a_job_is_settled(before, fewer, kept, jobs[..at + 1], start, fellowship, spare, grain)
+  }
+
+  kept
+}
+
+// The youngest child's goes first.
+fn with_fewer_extensions(
+  start: Grounds,
+  fellowship: Fellowship,
+  spare: Size,
+  grain: ProofOnly<Grain>,
+) -> Grounds {
+  proved require start.fits(grain), qualifies(start, fellowship, spare, grain)
+  claim has_extensions_settled(result, 0, start, fellowship, spare, grain)
+
+  var kept = copy start
+  for at in reverse 0..kept.extensions.size {
+    invariant has_extensions_settled(kept, at, start, fellowship, spare, grain)
+
+    spec before = kept
+    var trial = copy kept
+    _ = trial.extensions.remove(at)
+    prove trial.fits(grain)
+    if is_enough(trial, fellowship, spare) { kept = trial }
+    proof an_extension_is_settled(before, kept, at, start, fellowship, spare, grain)
+  }
+
+  kept
 }
 
 pub fn is_enough(offered: Grounds, fellowship: Fellowship, spare: Size) -> Bool {
@@ -213,13 +242,13 @@ pub spec fn is_just_enough(
       and qualifies(without_illness(offered), fellowship, spare, grain))
 }
 
-pub spec fn without_jobs(shown: Grounds) -> Grounds { Grounds { ..shown, jobs: [] } }
+spec fn without_jobs(shown: Grounds) -> Grounds { Grounds { ..shown, jobs: [] } }
 
 pub spec fn without_leave(shown: Grounds, leave: Leave) -> Grounds {
   Grounds { ..shown, leaves: shown.leaves.filter(each => each != leave) }
 }
 
-pub spec fn without_extension(shown: Grounds, extension: Extension) -> Grounds {
+spec fn without_extension(shown: Grounds, extension: Extension) -> Grounds {
   Grounds { ..shown, extensions: shown.extensions.filter(each => each != extension) }
 }
 

@@ -113,10 +113,9 @@ fn check_documents(case: Case) {
   round = outlook.last_eligible?.date else return
   expect as_documented(case, outlook.evidence).is_eligible(round)
 
-  for spare in outlook.evidence {
-    if spare.subject is :application | :part_time(_) { continue }
-    expect not as_documented(case, outlook.evidence.filter(each => each != spare))
-      .is_eligible(round)
+  for item in outlook.evidence {
+    if item.subject is :application | :part_time(_) { continue }
+    expect not as_documented(case, outlook.evidence.filter(each => each != item)).is_eligible(round)
   }
 }
 

@@ -1,5 +1,5 @@
-// Why one pass leaves just enough. A ground that was needed when it was tried is still needed once
-// others have gone, by `age.qualifies_on_more`.
+// Why trying each entry once leaves just enough. One that was needed when it was tried is still
+// needed once others have gone, by `age.qualifies_on_more`.
 part of claiming
 
 spec fn is_tried(
@@ -350,7 +350,7 @@ pub proof fn can_stand_in(
   still_needed(shown, kept, fellowship, spare, grain)
 }
 
-// Any choice does without a child's leave or their extension, so one of the two would be spare.
+// Any choice does without a child's leave or their extension, so one of the two would be needless.
 pub proof fn no_child_is_shown_twice(
   shown: Grounds,
   offered: Grounds,
@@ -365,11 +365,11 @@ pub proof fn no_child_is_shown_twice(
   prove every extension in shown.extensions {
     every leave in shown.leaves { leave.child != extension.child }
   } by {
-    one_is_spare(shown, leave, extension, fellowship, spare, grain)
+    one_is_needless(shown, leave, extension, fellowship, spare, grain)
   }
 }
 
-proof fn one_is_spare(
+proof fn one_is_needless(
   shown: Grounds,
   leave: Leave,
   extension: Extension,
@@ -377,17 +377,17 @@ proof fn one_is_spare(
   spare: Int,
   grain: Grain,
 ) {
-  spec is_one_spare = qualifies(without_leave(shown, leave), fellowship, spare, grain)
+  spec is_one_needless = qualifies(without_leave(shown, leave), fellowship, spare, grain)
     or qualifies(without_extension(shown, extension), fellowship, spare, grain)
 
   require qualifies(shown, fellowship, spare, grain), leave.child == extension.child
   require not fellowship.child_extension.adds_to_leave
 
-  claim is_one_spare
+  claim is_one_needless
 
   prove every choice: Choice {
     if age.meets_limit(age.allowed(shown, choice, fellowship), fellowship, spare, grain) {
-      is_one_spare
+      is_one_needless
     }
   } by {
     claimed = age.allowed(shown, choice, fellowship)
