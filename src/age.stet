@@ -117,7 +117,7 @@ pub fn at_round(researcher: Researcher, fellowship: Fellowship, round: Date) -> 
     age.is_right(grounds.recognized(researcher, fellowship, round), fellowship)
   }
 
-  on_grounds(try grounds.offered(researcher, fellowship, round), fellowship)
+  on_grounds(try grounds.for_round(researcher, fellowship, round), fellowship)
 }
 
 // Reporting more leave or more children, in any order, never makes a researcher older, and never

@@ -84,7 +84,7 @@ test "another leave or child never makes a researcher older over many years" (se
 
 test "extensions can add up to more days than a Size holds" {
   offered =
-    grounds.offered(ines(), aurora(), date("2025-01-01")) else panic("that's after the doctorate")
+    grounds.for_round(ines(), aurora(), date("2025-01-01")) else panic("that's after the doctorate")
   length = length_of("4294967295 years")
   days = length.days_from(offered.doctorate)
   extensions = List.filled_by(50_000, at => Extension { child: "child {at}", length, days })

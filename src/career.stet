@@ -78,6 +78,6 @@ pub fn assess(researcher: Researcher, fellowship: Fellowship) -> Outlook {
 }
 
 fn evidence_for(researcher: Researcher, fellowship: Fellowship, eligible: Date) -> List<Evidence> {
-  offered = grounds.offered(researcher, fellowship, eligible) else panic("that round has an age")
-  evidence.for_report(offered, fellowship)
+  whole = grounds.for_round(researcher, fellowship, eligible) else panic("that round has an age")
+  evidence.for_report(whole, fellowship)
 }

@@ -115,7 +115,7 @@ test "a child only takes the leave if the extension would earn less" (seed: u64)
     }
   }
 
-  offered = grounds.offered(researcher, fellowship, date("2025-01-01"))
+  offered = grounds.for_round(researcher, fellowship, date("2025-01-01"))
     else panic("that's after the doctorate")
   best = best_plan(offered)
   for name in best.on_leave {

@@ -32,15 +32,15 @@ pub fn to_win(offered: Grounds, fellowship: Fellowship) -> Grounds {
   kept
 }
 
-// Just enough to win with `wanted` days to spare, or with as many as `to_win`'s illnesses allow.
-pub fn to_win_with_room(offered: Grounds, fellowship: Fellowship, wanted: Size) -> Grounds {
+// Just enough to win with `spare` days to spare, or with as many as `to_win`'s illnesses allow.
+pub fn to_win_with_room(offered: Grounds, fellowship: Fellowship, spare: Size) -> Grounds {
   spec grain = offered.grain()
   proved require qualifies(offered, fellowship, 0, grain)
-  claim any room: Int { is_well_chosen(result, offered, fellowship, wanted, room) }
+  claim any room: Int { is_well_chosen(result, offered, fellowship, spare, room) }
   claim names_one_if_one_will_do(result.leaves, offered, fellowship)
 
   for_winning = to_win(offered, fellowship)
-  if wanted == 0 {
+  if spare == 0 {
     proof no_child_is_shown_twice(for_winning, offered, fellowship, 0, grain)
     return for_winning
   }
@@ -50,10 +50,10 @@ pub fn to_win_with_room(offered: Grounds, fellowship: Fellowship, wanted: Size) 
   proof the_start_will_do(for_winning, offered, fellowship)
   prove start.fits(grain)  // Shortens the search.
   fullest = age.on_grounds(start, fellowship)
-  room = min(wanted, fullest.margin(fellowship))
+  room = min(spare, fullest.margin(fellowship))
   proof age.wins_if_qualified(fullest, start, fellowship, room + 1, grain)
   kept = trimmed(start, fellowship, room)
-  proof room_is_well_chosen(kept, for_winning, offered, fellowship, wanted, room)
+  proof room_is_well_chosen(kept, for_winning, offered, fellowship, spare, room)
   kept
 }
 
@@ -306,23 +306,23 @@ pub spec fn has_illness(leaves: [Leave]) -> Bool {
   any leave in leaves { leave.kind is :illness }
 }
 
-// These entries are just enough for `room` days to spare. That's all that was `wanted`, unless more
+// These entries are just enough for `room` days to spare. That's `spare`, unless so many
 // would take another illness. Each of their illnesses is needed to win the round at all.
 pub spec fn is_well_chosen(
   claimed: Grounds,
   offered: Grounds,
   fellowship: Fellowship,
-  wanted: Int,
+  spare: Int,
   room: Int,
 ) -> Bool {
   opaque
 
   grain = offered.grain()
   fullest = with_illnesses(claimed.leaves, offered)
-  0 <= room <= wanted
+  0 <= room <= spare
     and is_just_enough(claimed, offered, fellowship, room, grain)
     and (fellowship.child_extension.adds_to_leave or children.never_both(claimed))
-    and (room == wanted or not qualifies(fullest, fellowship, room + 1, grain))
+    and (room == spare or not qualifies(fullest, fellowship, room + 1, grain))
     and every leave in claimed.leaves {
       not is_needless_illness(leave, claimed.leaves, offered, fellowship, 0, grain)
     }

@@ -1,4 +1,10 @@
 // What a researcher can put forward at one round, under one funder's policy.
+//
+// Grounds go by these names, here and in other modules:
+// - `whole` is all of a history that the policy recognizes. A report chooses from that.
+// - `on_paper` is what the marks leave of the whole. A statement chooses from that.
+// - `offered` is whatever a function is given to choose from, which may be either, or less.
+// - `claimed` or `kept` is what was chosen.
 import time { Date }
 import ./clock { Span, Timeline }
 import ./fraction { Fraction, Grain }
@@ -22,7 +28,7 @@ pub data Grounds {
 } where doctorate.day_number() <= round.day_number()
 
 // The parts of a history that the policy recognizes, or none if the round is before the doctorate.
-pub fn offered(researcher: Researcher, fellowship: Fellowship, round: Date) -> Grounds? {
+pub fn for_round(researcher: Researcher, fellowship: Fellowship, round: Date) -> Grounds? {
   claim (result is none) == (round < researcher.doctorate)
   claim if result is some(found) { found == recognized(researcher, fellowship, round) }
 
@@ -149,7 +155,7 @@ pub spec fn Grounds.is_within(self, more: Grounds, grain: Grain) -> Bool {
     }
 }
 
-// The claims about a researcher start from this, and not from `offered`, so that they don't share
+// The claims about a researcher start from this, and not from `for_round`, so that they don't share
 // its reading of the policy.
 pub spec fn recognized(researcher: Researcher, fellowship: Fellowship, round: Date) -> Grounds {
   opaque

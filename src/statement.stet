@@ -1,5 +1,11 @@
 // A statement of career age at one round, to send to the funder. It's worked out from just the
 // entries that it claims, so it shows no trace of any other.
+//
+// Days are counted in three ways:
+// - `spare` is how many the researcher asks to have to spare.
+// - `room` is how many the entries are chosen to leave. It's `spare`, or all that can be had.
+// - A `margin` is how many some entries really leave, and is negative if they miss the round. That
+//   of the claimed entries is the statement's `days_to_spare`, which is at least its room.
 import time { Date }
 import ./age { CareerAge, qualifies }
 import ./children
@@ -128,17 +134,17 @@ pub fn prepare(
   // while a job is left out. It's chosen from just what's on paper.
   claim if is_valid
       and researcher.doctorate <= round
-      and grounds.on_paper(grounds.recognized(researcher, fellowship, round)) returns offered {
-    can_be_won = qualifies(offered, fellowship, 0, offered.grain())
+      and grounds.on_paper(grounds.recognized(researcher, fellowship, round)) returns on_paper {
+    can_be_won = qualifies(on_paper, fellowship, 0, on_paper.grain())
     is_withheld = grounds.leaves_out_a_job(
-      offered,
+      on_paper,
       grounds.recognized(researcher, fellowship, round),
-    ) and needs_an_illness(offered, fellowship)
+    ) and needs_an_illness(on_paper, fellowship)
     succeeds == (can_be_won and not is_withheld)
       and (fails Refusal.illness_with_job_left_out) == (can_be_won and is_withheld)
-      and (if succeeds { result.is_right(offered, fellowship, spare) })
-      and (if fails Refusal.missed_by(days) { is_missed_by(days, offered, fellowship) })
-      and (if fails Refusal.want_of_papers(days) { is_missed_by(days, offered, fellowship) })
+      and (if succeeds { result.is_right(on_paper, fellowship, spare) })
+      and (if fails Refusal.missed_by(days) { is_missed_by(days, on_paper, fellowship) })
+      and (if fails Refusal.want_of_papers(days) { is_missed_by(days, on_paper, fellowship) })
   }
 
   // It's never younger than the report, and only a mark can cost a round that the report wins.
@@ -155,11 +161,11 @@ pub fn prepare(
       }
   }
 
-  wanted = Spare.of(spare) else fail Refusal.spare_out_of_range
+  if Spare.of(spare) is none { fail Refusal.spare_out_of_range }
   if not fellowship.rounds.has(round) { fail Refusal.unlisted_round }
-  whole = grounds.offered(researcher, fellowship, round) else fail Refusal.before_doctorate
-  offered = grounds.on_paper(whole)
-  best = age.on_grounds(offered, fellowship)
+  whole = grounds.for_round(researcher, fellowship, round) else fail Refusal.before_doctorate
+  on_paper = grounds.on_paper(whole)
+  best = age.on_grounds(on_paper, fellowship)
   margin = best.margin(fellowship)
   proof age.eligible_if_it_wins(best, fellowship)
   if margin < 0 {
@@ -167,22 +173,22 @@ pub fn prepare(
     fail if reported.is_eligible { Refusal.want_of_papers(-margin) } else { :missed_by(-margin) }
   }
 
-  if not grounds.jobs_kept_out(offered, whole).is_empty()
-      and not claiming.can_win_with([], offered, fellowship) {
+  if not grounds.jobs_kept_out(on_paper, whole).is_empty()
+      and not claiming.can_win_with([], on_paper, fellowship) {
     proof if age.at_round(researcher, fellowship, round) returns some(reported) {
-      the_report_wins_too(best, reported, offered, whole, fellowship)
+      the_report_wins_too(best, reported, on_paper, whole, fellowship)
     }
 
     fail Refusal.illness_with_job_left_out
   }
 
-  statement = written(researcher.name, offered, fellowship, wanted)
+  statement = written(researcher.name, on_paper, fellowship, spare)
   proof {
-    room = min(wanted, statement.days_to_spare)
-    holds_of_the_whole(statement.age.claimed, offered, whole, fellowship, wanted, room)
+    room = min(spare, statement.days_to_spare)
+    holds_of_the_whole(statement.age.claimed, on_paper, whole, fellowship, spare, room)
     grounds.no_mark_is_missed(researcher, fellowship, round)
-    prove every leave in statement.age.claimed.leaves { offered.leaves.has(leave) }
-    illness_is_a_last_resort(statement.age.claimed, offered, fellowship, wanted, room)
+    prove every leave in statement.age.claimed.leaves { on_paper.leaves.has(leave) }
+    illness_is_a_last_resort(statement.age.claimed, on_paper, fellowship, spare, room)
     if age.at_round(researcher, fellowship, round) returns some(reported) {
       age.no_younger_on_less(statement.age, reported, whole, fellowship, whole.grain())
     }
@@ -195,29 +201,29 @@ pub fn prepare(
 pub fn jobs_left_out(researcher: Researcher, fellowship: Fellowship, round: Date) -> List<LeftOut> {
   claim if fellowship.rounds.has(round)
       and researcher.doctorate <= round
-      and grounds.on_paper(grounds.recognized(researcher, fellowship, round)) returns offered {
+      and grounds.on_paper(grounds.recognized(researcher, fellowship, round)) returns on_paper {
     result
       == grounds.recognized(researcher, fellowship, round).jobs
-        .filter(job => job.papers and not offered.jobs.has(job))
+        .filter(job => job.papers and not on_paper.jobs.has(job))
         .map(job => LeftOut { job })
   }
 
   if not fellowship.rounds.has(round) { return [] }
-  whole = grounds.offered(researcher, fellowship, round) else return []
+  whole = grounds.for_round(researcher, fellowship, round) else return []
   grounds.jobs_kept_out(grounds.on_paper(whole), whole).map(job => LeftOut { job })
 }
 
-fn written(name: Str, offered: Grounds, fellowship: Fellowship, wanted: Spare) -> Statement {
-  proved require qualifies(offered, fellowship, 0, offered.grain())
-  claim result.is_right(offered, fellowship, wanted)
+fn written(name: Str, on_paper: Grounds, fellowship: Fellowship, spare: Spare) -> Statement {
+  proved require qualifies(on_paper, fellowship, 0, on_paper.grain())
+  claim result.is_right(on_paper, fellowship, spare)
 
-  kept = claiming.to_win_with_room(offered, fellowship, wanted)
-  found = age.as_claimed(in_listed_order(kept, offered), fellowship)
+  kept = claiming.to_win_with_room(on_paper, fellowship, spare)
+  found = age.as_claimed(in_listed_order(kept, on_paper), fellowship)
   days_to_spare = found.margin(fellowship)
   documents = evidence.for_grounds(kept, fellowship)
   proof {
     age.eligible_if_it_wins(found, fellowship)
-    the_choice_is_stated(found, days_to_spare, kept, offered, fellowship, wanted)
+    the_choice_is_stated(found, days_to_spare, kept, on_paper, fellowship, spare)
   }
 
   Statement {
@@ -229,13 +235,13 @@ fn written(name: Str, offered: Grounds, fellowship: Fellowship, wanted: Spare) -
 }
 
 // The workings name overlapping leaves in the history's order.
-fn in_listed_order(kept: Grounds, offered: Grounds) -> Grounds {
+fn in_listed_order(kept: Grounds, on_paper: Grounds) -> Grounds {
   claim is_reordered(result, kept)
 
   Grounds {
     ..kept,
     leaves: kept.leaves.sorted_by(
-      leave => offered.leaves.find(leave) else panic("only what's offered is kept")
+      leave => on_paper.leaves.find(leave) else panic("only what's on paper is kept")
     ),
   }
 }

@@ -422,7 +422,7 @@ proof fn room_is_well_chosen(
   for_winning: Grounds,
   offered: Grounds,
   fellowship: Fellowship,
-  wanted: Int,
+  spare: Int,
   room: Int,
 ) {
   spec grain = offered.grain()
@@ -432,10 +432,10 @@ proof fn room_is_well_chosen(
     not is_needless_illness(leave, for_winning.leaves, offered, fellowship, 0, grain)
   }
 
-  require 0 <= room <= wanted, room == wanted or not qualifies(start, fellowship, room + 1, grain)
+  require 0 <= room <= spare, room == spare or not qualifies(start, fellowship, room + 1, grain)
   require is_just_enough(kept, start, fellowship, room, grain)
 
-  claim is_well_chosen(kept, offered, fellowship, wanted, room)
+  claim is_well_chosen(kept, offered, fellowship, spare, room)
 
   illness_is_still_needed(kept.leaves, for_winning.leaves, offered, fellowship, 0, grain)
   no_child_is_shown_twice(kept, start, fellowship, room, grain)

@@ -11,21 +11,21 @@ proof fn the_choice_is_stated(
   kept: Grounds,
   offered: Grounds,
   fellowship: Fellowship,
-  wanted: Int,
+  spare: Int,
 ) {
-  spec is_stated = is_well_chosen(found.claimed, offered, fellowship, wanted, min(wanted, margin))
+  spec is_stated = is_well_chosen(found.claimed, offered, fellowship, spare, min(spare, margin))
 
-  require any room: Int { is_well_chosen(kept, offered, fellowship, wanted, room) }
+  require any room: Int { is_well_chosen(kept, offered, fellowship, spare, room) }
   require found.adds_up(fellowship), is_reordered(found.claimed, kept)
   require every added: Int { (added <= margin) == found.wins_with(fellowship, added) }
 
   claim is_stated, margin >= 0
 
   prove every room: Int {
-    if is_well_chosen(kept, offered, fellowship, wanted, room) { is_stated }
+    if is_well_chosen(kept, offered, fellowship, spare, room) { is_stated }
   } by {
-    order_is_ignored(found.claimed, kept, offered, fellowship, wanted, room)
-    room_is_the_margin(found, margin, offered, fellowship, wanted, room)
+    order_is_ignored(found.claimed, kept, offered, fellowship, spare, room)
+    room_is_the_margin(found, margin, offered, fellowship, spare, room)
   }
 }
 
@@ -34,11 +34,11 @@ proof fn order_is_ignored(
   kept: Grounds,
   offered: Grounds,
   fellowship: Fellowship,
-  wanted: Int,
+  spare: Int,
   room: Int,
 ) {
-  require is_well_chosen(kept, offered, fellowship, wanted, room), is_reordered(shown, kept)
-  claim is_well_chosen(shown, offered, fellowship, wanted, room)
+  require is_well_chosen(kept, offered, fellowship, spare, room), is_reordered(shown, kept)
+  claim is_well_chosen(shown, offered, fellowship, spare, room)
 
   grain = offered.grain()
   claiming.can_stand_in(shown, kept, offered, fellowship, room, grain)
@@ -57,16 +57,15 @@ proof fn room_is_the_margin(
   margin: Int,
   offered: Grounds,
   fellowship: Fellowship,
-  wanted: Int,
+  spare: Int,
   room: Int,
 ) {
-  require is_well_chosen(found.claimed, offered, fellowship, wanted, room),
-    found.adds_up(fellowship)
+  require is_well_chosen(found.claimed, offered, fellowship, spare, room), found.adds_up(fellowship)
   require every added: Int { (added <= margin) == found.wins_with(fellowship, added) }
-  claim room == min(wanted, margin)
+  claim room == min(spare, margin)
 
   grain = offered.grain()
-  unfold is_well_chosen(found.claimed, offered, fellowship, wanted, room)
+  unfold is_well_chosen(found.claimed, offered, fellowship, spare, room)
   age.wins_as_claimed(found, fellowship, room, grain)
 
   // If these entries had a day more to spare, so would the fullest claim.
@@ -78,53 +77,53 @@ proof fn room_is_the_margin(
 // What's fair to claim from the entries on paper is fair to claim from the whole history.
 proof fn holds_of_the_whole(
   claimed: Grounds,
-  offered: Grounds,
+  on_paper: Grounds,
   whole: Grounds,
   fellowship: Fellowship,
-  wanted: Int,
+  spare: Int,
   room: Int,
 ) {
   spec grain = whole.grain()
 
-  require is_well_chosen(claimed, offered, fellowship, wanted, room)
-  require offered.has_all_papers(), is_honest(offered, whole)
+  require is_well_chosen(claimed, on_paper, fellowship, spare, room)
+  require on_paper.has_all_papers(), is_honest(on_paper, whole)
 
   claim claimed.has_all_papers(), is_honest(claimed, whole), claimed.fits(grain)
   claim age.is_fair(claimed, whole, fellowship, grain)
 
-  unfold is_well_chosen(claimed, offered, fellowship, wanted, room)
+  unfold is_well_chosen(claimed, on_paper, fellowship, spare, room)
   prove every day in whole.doctorate.day_number()..whole.round.day_number() {
-    clock.shortfall_on(day, claimed.jobs, grain) <= clock.shortfall_on(day, offered.jobs, grain)
+    clock.shortfall_on(day, claimed.jobs, grain) <= clock.shortfall_on(day, on_paper.jobs, grain)
   } by {
-    clock.shortfalls_compare_alike(day, claimed.jobs, offered.jobs, offered.grain(), grain)
+    clock.shortfalls_compare_alike(day, claimed.jobs, on_paper.jobs, on_paper.grain(), grain)
   }
 }
 
 proof fn illness_is_a_last_resort(
   claimed: Grounds,
-  offered: Grounds,
+  on_paper: Grounds,
   fellowship: Fellowship,
-  wanted: Int,
+  spare: Int,
   room: Int,
 ) {
-  require is_well_chosen(claimed, offered, fellowship, wanted, room)
+  require is_well_chosen(claimed, on_paper, fellowship, spare, room)
   claim every leave in claimed.leaves {
-    if leave.kind is :illness { needs_an_illness(offered, fellowship) }
+    if leave.kind is :illness { needs_an_illness(on_paper, fellowship) }
   } by {
-    rest = claiming.without_leave(claiming.with_illnesses(claimed.leaves, offered), leave)
-    age.qualifies_on_more(claiming.without_illness(offered), rest, fellowship, 0, offered.grain())
+    rest = claiming.without_leave(claiming.with_illnesses(claimed.leaves, on_paper), leave)
+    age.qualifies_on_more(claiming.without_illness(on_paper), rest, fellowship, 0, on_paper.grain())
   }
 }
 
 proof fn the_report_wins_too(
   best: CareerAge,
   reported: CareerAge,
-  offered: Grounds,
+  on_paper: Grounds,
   whole: Grounds,
   fellowship: Fellowship,
 ) {
-  require best.is_right(offered, fellowship), reported.is_right(whole, fellowship)
-  require is_honest(offered, whole), best.is_eligible
+  require best.is_right(on_paper, fellowship), reported.is_right(whole, fellowship)
+  require is_honest(on_paper, whole), best.is_eligible
   claim reported.is_eligible
 
   age.no_younger_on_less(best, reported, whole, fellowship, whole.grain())
