@@ -105,17 +105,51 @@ pub fn prepare(
   round: Date,
   spare: Int = 0,
 ) -> Statement {
-  spec is_valid = 0 <= spare <= 3650 and fellowship.rounds.has(round)
+  spec is_valid =
+    0 <= spare <= 3650 and fellowship.rounds.has(round) and researcher.doctorate <= round
+  spec recognized = grounds.recognized(researcher, fellowship, round)
 
-  // It claims no marked entry, and never shows less work than the whole history does.
-  claim if succeeds {
-    is_valid
-      and researcher.doctorate <= round
-      and result.age.claimed.has_all_papers()
-      and is_honest(result.age.claimed, grounds.recognized(researcher, fellowship, round))
+  // There's a statement for every round that can be won on paper, unless that takes an illness
+  // while a job is left out. So only a mark can cost a round that the report wins.
+  claim if succeeds { is_valid }
+  claim if is_valid and grounds.on_paper(recognized) returns on_paper {
+    can_be_won = qualifies(on_paper, fellowship, 0, on_paper.grain())
+    is_withheld =
+      grounds.leaves_out_a_job(on_paper, recognized) and needs_an_illness(on_paper, fellowship)
+    succeeds == (can_be_won and not is_withheld)
+      and (fails Refusal.illness_with_job_left_out) == (can_be_won and is_withheld)
   }
 
-  // Nor does it claim any copy of a marked leave.
+  claim if is_valid and age.at_round(researcher, fellowship, round) returns some(reported) {
+    if recognized.has_all_papers() { succeeds == reported.is_eligible }
+  }
+
+  // A refusal blames papers just if the report wins the round, and counts the days missed on paper.
+  claim if is_valid and age.at_round(researcher, fellowship, round) returns some(reported) {
+    (fails Refusal.missed_by(_)) == not reported.is_eligible
+      and (succeeds or fails Refusal.want_of_papers(_) or fails Refusal.illness_with_job_left_out)
+        == reported.is_eligible
+  }
+
+  claim if is_valid and grounds.on_paper(recognized) returns on_paper {
+    (if fails Refusal.missed_by(days) { is_missed_by(days, on_paper, fellowship) })
+      and (if fails Refusal.want_of_papers(days) { is_missed_by(days, on_paper, fellowship) })
+  }
+
+  // A statement is chosen from just what's on paper. It never shows less work than the whole
+  // history does, and is never younger than the report.
+  claim if succeeds and grounds.on_paper(recognized) returns on_paper {
+    result.is_right(on_paper, fellowship, spare)
+  }
+
+  claim if succeeds { is_honest(result.age.claimed, recognized) }
+  claim if succeeds and age.at_round(researcher, fellowship, round) returns some(reported) {
+    not reported.days.exceeds(result.age.days)
+      and reported.rounded.count <= result.age.rounded.count
+  }
+
+  // It claims no marked entry, nor any copy of a marked leave.
+  claim if succeeds { result.age.claimed.has_all_papers() }
   claim if succeeds {
     every leave in result.age.claimed.leaves {
       every listed in researcher.leaves { listed.papers or not listed.is_same_as(leave) }
@@ -125,40 +159,9 @@ pub fn prepare(
   // An illness is only named if the round is lost on all of the researcher's other papers, and a
   // second only if none wins with them alone.
   claim if succeeds and claiming.has_illness(result.age.claimed.leaves) {
-    papers = grounds.recognized(researcher, fellowship, round).unmarked()
-    needs_an_illness(papers, fellowship)
-      and claiming.names_one_if_one_will_do(result.age.claimed.leaves, papers, fellowship)
-  }
-
-  // There's a statement for every round that can be won on paper, unless that takes an illness
-  // while a job is left out. It's chosen from just what's on paper.
-  claim if is_valid
-      and researcher.doctorate <= round
-      and grounds.on_paper(grounds.recognized(researcher, fellowship, round)) returns on_paper {
-    can_be_won = qualifies(on_paper, fellowship, 0, on_paper.grain())
-    is_withheld = grounds.leaves_out_a_job(
-      on_paper,
-      grounds.recognized(researcher, fellowship, round),
-    ) and needs_an_illness(on_paper, fellowship)
-    succeeds == (can_be_won and not is_withheld)
-      and (fails Refusal.illness_with_job_left_out) == (can_be_won and is_withheld)
-      and (if succeeds { result.is_right(on_paper, fellowship, spare) })
-      and (if fails Refusal.missed_by(days) { is_missed_by(days, on_paper, fellowship) })
-      and (if fails Refusal.want_of_papers(days) { is_missed_by(days, on_paper, fellowship) })
-  }
-
-  // It's never younger than the report, and only a mark can cost a round that the report wins.
-  claim if is_valid and age.at_round(researcher, fellowship, round) returns some(reported) {
-    (fails Refusal.missed_by(_)) == not reported.is_eligible
-      and (succeeds or fails Refusal.want_of_papers(_) or fails Refusal.illness_with_job_left_out)
-        == reported.is_eligible
-      and (if grounds.recognized(researcher, fellowship, round).has_all_papers() {
-        succeeds == reported.is_eligible
-      })
-      and if succeeds {
-        not reported.days.exceeds(result.age.days)
-          and reported.rounded.count <= result.age.rounded.count
-      }
+    unmarked = recognized.unmarked()
+    needs_an_illness(unmarked, fellowship)
+      and claiming.names_one_if_one_will_do(result.age.claimed.leaves, unmarked, fellowship)
   }
 
   if Spare.of(spare) is none { fail Refusal.spare_out_of_range }
@@ -167,34 +170,29 @@ pub fn prepare(
   on_paper = grounds.on_paper(whole)
   best = age.on_grounds(on_paper, fellowship)
   margin = best.margin(fellowship)
-  proof age.eligible_if_it_wins(best, fellowship)
-  if margin < 0 {
-    reported = age.at_round(researcher, fellowship, round) else panic("that round has an age")
-    fail if reported.is_eligible { Refusal.want_of_papers(-margin) } else { :missed_by(-margin) }
-  }
+  proof the_report_wins_too(best, on_paper, researcher, fellowship, round)
 
-  if not grounds.jobs_kept_out(on_paper, whole).is_empty()
-      and not claiming.can_win_with([], on_paper, fellowship) {
-    proof if age.at_round(researcher, fellowship, round) returns some(reported) {
-      the_report_wins_too(best, reported, on_paper, whole, fellowship)
-    }
-
-    fail Refusal.illness_with_job_left_out
-  }
+  if margin < 0 { fail missed(researcher, fellowship, round, -margin) }
+  if must_withhold(on_paper, whole, fellowship) { fail Refusal.illness_with_job_left_out }
 
   statement = written(researcher.name, on_paper, fellowship, spare)
-  proof {
-    room = min(spare, statement.days_to_spare)
-    holds_of_the_whole(statement.age.claimed, on_paper, whole, fellowship, spare, room)
-    grounds.no_mark_is_missed(researcher, fellowship, round)
-    prove every leave in statement.age.claimed.leaves { on_paper.leaves.has(leave) }
-    illness_is_a_last_resort(statement.age.claimed, on_paper, fellowship, spare, room)
-    if age.at_round(researcher, fellowship, round) returns some(reported) {
-      age.no_younger_on_less(statement.age, reported, whole, fellowship, whole.grain())
-    }
-  }
-
+  proof holds_of_the_history(statement, on_paper, researcher, fellowship, round, spare)
   statement
+}
+
+// The refusal for a round that's missed on paper by so many days.
+fn missed(researcher: Researcher, fellowship: Fellowship, round: Date, days: Size) -> Refusal {
+  reported = age.at_round(researcher, fellowship, round) else panic("that round has an age")
+  if reported.is_eligible { :want_of_papers(days) } else { :missed_by(days) }
+}
+
+// Whether the round takes an illness, though a job that a mark keeps out might do instead.
+fn must_withhold(on_paper: Grounds, whole: Grounds, fellowship: Fellowship) -> Bool {
+  claim result
+    == (grounds.leaves_out_a_job(on_paper, whole) and needs_an_illness(on_paper, fellowship))
+
+  not grounds.jobs_kept_out(on_paper, whole).is_empty()
+    and not claiming.can_win_with([], on_paper, fellowship)
 }
 
 // The unmarked jobs that `prepare` can't claim because of a marked one, in the history's order.

@@ -115,16 +115,65 @@ proof fn illness_is_a_last_resort(
   }
 }
 
+// A round that's won on paper is won in the report.
 proof fn the_report_wins_too(
   best: CareerAge,
-  reported: CareerAge,
   on_paper: Grounds,
-  whole: Grounds,
+  researcher: Researcher,
   fellowship: Fellowship,
+  round: Date,
 ) {
-  require best.is_right(on_paper, fellowship), reported.is_right(whole, fellowship)
-  require is_honest(on_paper, whole), best.is_eligible
-  claim reported.is_eligible
+  spec whole = grounds.recognized(researcher, fellowship, round)
 
-  age.no_younger_on_less(best, reported, whole, fellowship, whole.grain())
+  require researcher.doctorate <= round
+  require best.is_right(on_paper, fellowship), is_honest(on_paper, whole)
+
+  claim best.is_eligible == best.wins_with(fellowship, 0)
+  claim if age.at_round(researcher, fellowship, round) returns some(reported) {
+    reported.is_eligible or not best.is_eligible
+  }
+
+  age.eligible_if_it_wins(best, fellowship)
+  if age.at_round(researcher, fellowship, round) returns some(reported) {
+    age.no_younger_on_less(best, reported, whole, fellowship, whole.grain())
+  }
+}
+
+// What follows for the researcher, from a statement that's right for the entries on paper.
+proof fn holds_of_the_history(
+  statement: Statement,
+  on_paper: Grounds,
+  researcher: Researcher,
+  fellowship: Fellowship,
+  round: Date,
+  spare: Int,
+) {
+  spec whole = grounds.recognized(researcher, fellowship, round)
+  spec claimed = statement.age.claimed
+
+  require researcher.doctorate <= round, statement.is_right(on_paper, fellowship, spare)
+  require on_paper.has_all_papers(), is_honest(on_paper, whole)
+  require on_paper.leaves == whole.leaves.filter(leave => whole.has_papers_for(leave))
+
+  claim claimed.has_all_papers(), is_honest(claimed, whole)
+  claim every leave in claimed.leaves {
+    every listed in researcher.leaves { listed.papers or not listed.is_same_as(leave) }
+  }
+
+  claim if claiming.has_illness(claimed.leaves) { needs_an_illness(on_paper, fellowship) }
+  claim if age.at_round(researcher, fellowship, round) returns some(reported) {
+    reported.days.top() * statement.age.days.bottom()
+        <= statement.age.days.top() * reported.days.bottom()
+      and reported.rounded.count <= statement.age.rounded.count
+      and reported.is_eligible
+  }
+
+  room = min(spare, statement.days_to_spare)
+  holds_of_the_whole(claimed, on_paper, whole, fellowship, spare, room)
+  grounds.no_mark_is_missed(researcher, fellowship, round)
+  prove every leave in claimed.leaves { on_paper.leaves.has(leave) }
+  illness_is_a_last_resort(claimed, on_paper, fellowship, spare, room)
+  if age.at_round(researcher, fellowship, round) returns some(reported) {
+    age.no_younger_on_less(statement.age, reported, whole, fellowship, whole.grain())
+  }
 }
