@@ -6,8 +6,12 @@ import ./age { CareerAge }
 import ./career { Outlook, Round }
 import ./clock { Span }
 import ./evidence { Evidence }
+import ./grounds { Grounds }
 import ./history { Job, Researcher }
 import ./policy { Fellowship }
+
+// The cells of one line of a table.
+type Row = List<Text>
 
 pub fn text(researcher: Researcher, fellowship: Fellowship, outlook: Outlook) -> Text {
   var lines = heading(researcher, fellowship) + [""] + round_table(outlook.rounds) + [""]
@@ -16,7 +20,7 @@ pub fn text(researcher: Researcher, fellowship: Fellowship, outlook: Outlook) ->
     lines.push(
       "Last eligible round: {date}{if is_final { " (no later round is listed)" } else { "" }}"
     )
-    lines.append(workings(found, fellowship, []))
+    lines.append(report_workings(found, fellowship))
     lines.append(["", "Documents needed, for just the time that this round depends on:"])
     lines.append(document_list(outlook.evidence))
   } else {
@@ -39,7 +43,7 @@ pub fn statement_text(
     terms(found.claimed.doctorate, fellowship),
     "",
   ]
-  lines.append(workings(found, fellowship, unnamed_jobs(found)))
+  lines.append(statement_workings(found, fellowship))
   lines.append([
     "",
     "Career age claimed: {found.rounded}",
@@ -79,7 +83,7 @@ fn terms(doctorate: Date, fellowship: Fellowship) -> Text {
 }
 
 fn round_table(rounds: [Round]) -> List<Text> {
-  var rows: List<List<Text>> = [["Round", "Career age", "Exact days", "Eligible"]]
+  var rows: List<Row> = [["Round", "Career age", "Exact days", "Eligible"]]
   for round in rounds {
     rows.push(match round.age {
       some(found) => [
@@ -95,9 +99,21 @@ fn round_table(rounds: [Round]) -> List<Text> {
   indented(rows, [:left, :right])
 }
 
-// The sum that leads from the calendar to the exact career age, with a line for each `unnamed` job.
-fn workings(found: CareerAge, fellowship: Fellowship, unnamed: [Job]) -> List<Text> {
-  var rows: List<List<Text>> = [["{found.claimed.calendar_days()}", "days since the doctorate"]]
+// The sum that leads from the calendar to the exact career age.
+fn report_workings(found: CareerAge, fellowship: Fellowship) -> List<Text> {
+  indented(calendar_rows(found) + closing_rows(found, fellowship), [:right])
+}
+
+// The same sum, with a `0` line for each job that it doesn't name, so that it names all that's
+// claimed.
+fn statement_workings(found: CareerAge, fellowship: Fellowship) -> List<Text> {
+  zero_rows = unnamed_jobs(found).map(job => zero_row(job, found.claimed))
+  indented(calendar_rows(found) + zero_rows + closing_rows(found, fellowship), [:right])
+}
+
+// The days since the doctorate, and each span that takes some off.
+fn calendar_rows(found: CareerAge) -> List<Row> {
+  var rows: List<Row> = [["{found.claimed.calendar_days()}", "days since the doctorate"]]
   for span in found.timeline.spans {
     if span.days_away().is_zero() { continue }
     rows.push([
@@ -106,12 +122,12 @@ fn workings(found: CareerAge, fellowship: Fellowship, unnamed: [Job]) -> List<Te
     ])
   }
 
-  for job in unnamed {
-    eve = Date.from_day_number(found.claimed.round.day_number() - 1)
-    days = "{max(job.from, found.claimed.doctorate)} to {min(job.to else eve, eve)}"
-    rows.push(["0", "{days}, {job.description()}, which takes nothing off"])
-  }
+  rows
+}
 
+// The extensions, any bound on what's taken off, and the total.
+fn closing_rows(found: CareerAge, fellowship: Fellowship) -> List<Row> {
+  var rows = List<Row>()
   for extension in found.claimed.extensions {
     rows.push(["-{extension.days}", extension.description()])
   }
@@ -128,7 +144,7 @@ fn workings(found: CareerAge, fellowship: Fellowship, unnamed: [Job]) -> List<Te
   }
 
   rows.push(["= {found.days.mixed_text()}", "days of career age"])
-  indented(rows, [:right])
+  rows
 }
 
 fn cause(span: Span) -> Text {
@@ -149,6 +165,17 @@ fn unnamed_jobs(found: CareerAge) -> List<Job> {
     .sorted_by(job => job.from)
 }
 
+fn zero_row(job: Job, claimed: Grounds) -> Row {
+  (first, last) = days_on_the_clock(job, claimed)
+  ["0", "{first} to {last}, {job.description()}, which takes nothing off"]
+}
+
+// The job's first and last days between the doctorate and the round's eve.
+fn days_on_the_clock(job: Job, claimed: Grounds) -> (Date, Date) {
+  eve = Date.from_day_number(claimed.round.day_number() - 1)
+  (max(job.from, claimed.doctorate), min(job.to else eve, eve))
+}
+
 fn document_list(evidence: [Evidence]) -> List<Text> {
   lines = evidence.flat_map(
     item => item.documents.map(name => "  - {name} ({item.subject.description()})")
@@ -156,6 +183,6 @@ fn document_list(evidence: [Evidence]) -> List<Text> {
   if lines.is_empty() { ["  none that the policy lists"] } else { lines }
 }
 
-fn indented(rows: [List<Text>], alignments: [unicode.Align]) -> List<Text> {
+fn indented(rows: [Row], alignments: [unicode.Align]) -> List<Text> {
   unicode.format_table(rows, alignments).lines().map(line => "  {line}")
 }
