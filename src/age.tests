@@ -1,5 +1,6 @@
+import ./cases { crowded_case, long_case }
 import ./length { Rounding }
-import ./model { Case, crowded_case, long_case }
+import ./model { Case }
 import ./policy { Discounts }
 import ./samples { aurora, date, exactly, ines, job, leave, length_of }
 

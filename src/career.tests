@@ -1,4 +1,5 @@
-import ./model { Case, crowded_case, long_case }
+import ./cases { crowded_case, long_case }
+import ./model { Case }
 import ./samples { aurora, child, date, ines }
 
 fn with_rounds(dates: [Str]) -> Fellowship { Fellowship { ..aurora(), rounds: dates.map(date) } }

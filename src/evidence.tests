@@ -1,6 +1,7 @@
 import ./career
+import ./cases { case_of_many_illnesses, case_of_many_jobs, crowded_case, long_case, with_marks }
 import ./history { Child, Researcher }
-import ./model { Case, case_of_many_illnesses, case_of_many_jobs, crowded_case, long_case }
+import ./model { Case }
 import ./samples { aurora, child, date, ines, job, leave, parental }
 
 // Without any discount, Ines is eligible until 2025-01-01.
@@ -166,7 +167,7 @@ test "an illness is only disclosed if it's needed, over many years" (seed: u64) 
 }
 
 test "the documents have the model's illnesses, whatever is marked" (seed: u64) {
-  case = case_of_many_illnesses(seed).with_marks(seed)
+  case = with_marks(case_of_many_illnesses(seed), seed)
   outlook = career.assess(case.researcher, case.fellowship)
   round = outlook.last_eligible?.date else return
   expect as_documented(case, outlook.evidence).researcher.leaves

@@ -1,11 +1,10 @@
-// Random cases, and a slow model of the rules that walks the calendar a day at a time and tries
-// every choice for the children. The model calls none of the library's code.
-import random { Rng }
+// A slow model of the rules, which walks the calendar a day at a time and tries every choice for
+// the children. It calls none of the library's code. The cases that it's tried on are in
+// cases.tests.
 import time { Date }
-import ./history { Child, Job, Leave, LeaveKind, Researcher, Role, Workload }
-import ./length { Direction, Length, Rounding, Unit }
-import ./policy { ChildExtension, Discount, Discounts, Fellowship }
-import ./samples { date, exactly }
+import ./history { Job, Leave, Researcher }
+import ./length { Unit }
+import ./policy { Fellowship }
 
 // Every fraction in a case is a whole number of these.
 pub const parts_per_day = 60
@@ -14,243 +13,6 @@ pub data Case {
   researcher: Researcher,
   fellowship: Fellowship,
   unclaimed_extensions: List<Text> = [],  // The children who can only earn their leave.
-}
-
-// Where a case lies on the calendar, and how many times longer than a crowded one it is.
-data Setting { start: Date, stretch: Int }
-
-// This is crowded into a few months around a leap day, so that its entries often overlap.
-pub fn crowded_case(seed: u64) -> Case {
-  var rng = random.new(seed)
-  random_case(edit rng, Setting { start: date("2020-01-20"), stretch: 1 })
-}
-
-// This takes up to ten years, and its policy is mostly in years and months. It may lie at either
-// end of the calendar, or cross the turn of a century, with or without its leap day.
-pub fn long_case(seed: u64) -> Case {
-  var rng = random.new(seed)
-  year = [0, 1896, 1996, 2020, 2023, 2096, 2396, 9988][rng.below(8)]
-  start = date("{year.zero_pad(4)}-01-01")
-  var case = random_case(edit rng, Setting { start, stretch: 26 })
-
-  // The last days of January and February have no like day in some later months and years.
-  case.researcher.doctorate = after(start, [30, 59, rng.below(700)][rng.below(3)])
-
-  edit fellowship = case.fellowship
-  fellowship.rounding.unit = Unit.all[rng.below(3)]
-  fellowship.limit = long_length(edit rng, 6)
-  if fellowship.max_discount is not none { fellowship.max_discount = long_length(edit rng, 3) }
-
-  edit extension = fellowship.child_extension
-  if extension.birth_parent is not none { extension.birth_parent = long_length(edit rng, 2) }
-  if extension.other_parent is not none { extension.other_parent = long_length(edit rng, 1) }
-  case
-}
-
-// This has many short jobs, which overlap in chains, and one round that needs a drawn share of all
-// that can be taken off.
-pub fn case_of_many_jobs(seed: u64) -> Case {
-  var case = crowded_case(seed), rng = random.new(seed +% 1)
-  doctorate = case.researcher.doctorate
-  jobs = List.filled_by(2 + rng.below(5), number => {
-    from = after(doctorate, rng.below(40) - 5)
-    fraction = exactly(["1/4", "1/3", "1/2", "2/3", "1"][rng.below(5)])
-    Job { title: "job {number}", from, to: after(from, rng.below(15)), fraction }
-  })
-
-  case.researcher.leaves = consistent_with(jobs, case.researcher.leaves)
-  case.researcher.jobs = jobs
-
-  calendar_days = 35
-  round = after(doctorate, calendar_days)
-  case.fellowship.discounts.part_time = Discount { documents: ["part-time"] }
-  case.fellowship.rounding = Rounding { direction: :up, unit: :days }
-  case.fellowship.rounds = [round]
-
-  age = case.rounded_age(round)
-  limit = age + rng.below((calendar_days - age) / 2 + 1)
-  case.fellowship.limit = Length { count: u32(limit), unit: :days }
-  case
-}
-
-// This has several illnesses, which a part-time job or either end of the clock makes worth less
-// than their dates, and one round that often needs some of them.
-pub fn case_of_many_illnesses(seed: u64) -> Case {
-  var case = crowded_case(seed), rng = random.new(seed +% 5)
-  doctorate = case.researcher.doctorate
-  case.researcher.leaves.retain(leave => leave.kind is :parental)
-  for _ in 0..3 + rng.below(4) {
-    from = after(doctorate, rng.below(70) - 12)
-    to = after(from, 6 + 2 * rng.below(5))
-    case.researcher.leaves.push(Leave { kind: :illness, from, to, child: none })
-  }
-
-  case.researcher.jobs = [
-    Job { title: "job 0", from: doctorate, to: after(doctorate, 30), fraction: exactly("1/2") },
-  ]
-  case.fellowship.discounts.illness = Discount { documents: ["illness"] }
-  case.fellowship.rounding = Rounding { direction: :up, unit: :days }
-
-  round = after(doctorate, 60)
-  case.fellowship.rounds = [round]
-  limit = max(Int(case.with_illnesses([]).rounded_age(round)) - rng.below(20), 0)
-  case.fellowship.limit = Length { count: u32(limit), unit: :days }
-  case
-}
-
-// Keeps just the last round, and moves the limit so that it needs a drawn share of all that can be
-// taken off. Few rounds need anything otherwise.
-pub fn Case.with_close_round(take self, seed: u64) -> Case {
-  round = @fellowship.rounds.max() else panic("a fellowship has a round")
-  @fellowship.rounds = [round]
-  if round < @researcher.doctorate { return self }
-
-  var rng = random.new(seed +% 2)
-  age = @age(round) / parts_per_day
-  limit = age + rng.below(time.days_between(@researcher.doctorate, round) - age + 1)
-  @fellowship.limit = Length { count: u32(limit), unit: :days }
-  self
-}
-
-// Lists each leave again: as it is, with its share spelled out, or with one thing changed.
-pub fn Case.with_near_copies(take self, seed: u64) -> Case {
-  var rng = random.new(seed +% 6), copies = copy @researcher.leaves
-  for edit leave in copies {
-    is_parental = leave.kind is :parental
-    match rng.below(7) {
-      0 => leave.from = leave.to
-      1 => leave.to = leave.from
-      2 if not is_parental => leave.kind = :illness
-      3 if is_parental => leave.child = @researcher.children[0].name
-      4 if is_parental => leave.fraction = random_fraction(edit rng)
-      5 if is_parental => leave.fraction = leave.fraction else exactly("1")
-      else => {}
-    }
-  }
-
-  @researcher.leaves.append(copies)
-  self
-}
-
-// Marks about a third of the jobs and leaves as having no papers.
-pub fn Case.with_marks(take self, seed: u64) -> Case {
-  var rng = random.new(seed +% 4)
-  @researcher.jobs = @researcher.jobs.map(job => Job { ..job, papers: rng.below(3) > 0 })
-  @researcher.leaves = @researcher.leaves.map(leave => Leave { ..leave, papers: rng.below(3) > 0 })
-  self
-}
-
-fn random_case(edit rng: Rng, setting: Setting) -> Case {
-  Case {
-    researcher: random_researcher(edit rng, setting),
-    fellowship: random_fellowship(edit rng, setting),
-  }
-}
-
-fn random_researcher(edit rng: Rng, setting: Setting) -> Researcher {
-  var jobs = List<Job>(), leaves = List<Leave>(), children = List<Child>()
-  for number in 0..rng.below(4) {
-    from = random_date(edit rng, setting)
-    to: Date? = if rng.below(4) == 0 { none } else { after(from, rng.below(50 * setting.stretch)) }
-    jobs.push(Job { title: "job {number}", from, to, fraction: random_fraction(edit rng) })
-  }
-
-  for number in 0..rng.below(5) {
-    name = "child {number}"
-    var child = Child { name, born: random_date(edit rng, setting), role: Role.all[rng.below(2)] }
-    for _ in 0..rng.below(3) {
-      leave = random_leave(edit rng, setting, :parental, name)
-      child.born = min(child.born, after(leave.from, 365))  // A later birth is refused.
-      leaves.push(leave)
-    }
-
-    children.push(child)
-  }
-
-  for _ in 0..rng.below(4) {
-    leaves.push(random_leave(edit rng, setting, LeaveKind.all[1 + rng.below(3)], none))
-  }
-
-  rng.shuffle(edit leaves)
-  Researcher {
-    name: "Ines",
-    doctorate: after(date("2020-01-28"), rng.below(5)),
-    jobs,
-    leaves: consistent_with(jobs, leaves),
-    children,
-  }
-}
-
-// Unemployment during a job is refused, so it becomes another kind of leave.
-fn consistent_with(jobs: [Job], leaves: [Leave]) -> List<Leave> {
-  leaves.map(leave => {
-    has_job = jobs.any(job => job.from <= leave.to and leave.from <= (job.to else leave.from))
-    kind: LeaveKind = if has_job and leave.kind is :unemployment { :caregiving } else { leave.kind }
-    Leave { ..leave, kind }
-  })
-}
-
-fn random_leave(edit rng: Rng, setting: Setting, kind: LeaveKind, take child: Text?) -> Leave {
-  from = random_date(edit rng, setting)
-  var leave = Leave { kind, from, to: after(from, rng.below(30 * setting.stretch)), child }
-  if kind is :parental and rng.below(2) == 0 { leave.fraction = random_fraction(edit rng) }
-  leave
-}
-
-fn random_fraction(edit rng: Rng) -> Workload {
-  exactly("{1 + rng.below(parts_per_day)}/{parts_per_day}")
-}
-
-fn random_fellowship(edit rng: Rng, setting: Setting) -> Fellowship {
-  Fellowship {
-    name: "Aurora",
-    limit: random_length(edit rng, 70),
-    rounding: Rounding { direction: Direction.all[rng.below(3)], unit: Unit.all[rng.below(2)] },
-    rounds: List.filled_by(
-      1 + rng.below(4),
-      _ => after(random_date(edit rng, setting), rng.below(50 * setting.stretch)),
-    ),
-    discounts: Discounts {
-      parental: random_discount(edit rng, "parental"),
-      illness: random_discount(edit rng, "illness"),
-      caregiving: random_discount(edit rng, "caregiving"),
-      unemployment: random_discount(edit rng, "unemployment"),
-      part_time: random_discount(edit rng, "part-time"),
-    },
-    child_extension: ChildExtension {
-      birth_parent: if rng.below(5) == 0 { none } else { random_length(edit rng, 15) },
-      other_parent: if rng.below(5) == 0 { none } else { random_length(edit rng, 8) },
-      before_doctorate: rng.below(2) == 0,
-      adds_to_leave: rng.below(4) == 0,
-      documents: ["child"],
-    },
-    max_discount: if rng.below(4) == 0 { random_length(edit rng, 60) } else { none },
-  }
-}
-
-fn random_discount(edit rng: Rng, document: Str) -> Discount? {
-  if rng.below(5) == 0 { none } else { Discount { documents: [document] } }
-}
-
-fn random_length(edit rng: Rng, days: Int) -> Length {
-  if rng.below(8) == 0 { return Length { count: 1, unit: :months } }
-  Length { count: u32(rng.below(days)), unit: :days }
-}
-
-fn long_length(edit rng: Rng, years: Int) -> Length {
-  match rng.below(4) {
-    0 => Length { count: u32(rng.below(366 * years)), unit: :days }
-    1 => Length { count: u32(1 + rng.below(12 * years)), unit: :months }
-    else => Length { count: u32(1 + rng.below(years)), unit: :years }
-  }
-}
-
-fn random_date(edit rng: Rng, setting: Setting) -> Date {
-  after(setting.start, rng.below(90 * setting.stretch))
-}
-
-pub fn after(start: Date, days: Int) -> Date {
-  start.plus_days(days) else panic("a case fits in the calendar")
 }
 
 // The exact career age, in parts of a day.
@@ -380,7 +142,7 @@ pub fn Case.as_stated(self, round: Date, spare: Int) -> Case {
 }
 
 // The case with no other illnesses than these.
-fn Case.with_illnesses(take self, named: [Leave]) -> Case {
+pub fn Case.with_illnesses(take self, named: [Leave]) -> Case {
   @researcher.leaves.retain(leave => leave.kind is not :illness or named.has(leave))
   self
 }

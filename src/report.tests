@@ -1,8 +1,9 @@
 // These tests read the printed report back, as a person with a calculator would.
 import time
 import ./career
+import ./cases { case_of_many_jobs, crowded_case, long_case, with_close_round, with_marks }
 import ./history { Job }
-import ./model { Case, case_of_many_jobs, crowded_case, long_case, parts_in, parts_per_day }
+import ./model { Case, parts_in, parts_per_day }
 import ./samples { aurora, date, ines }
 import ./statement
 
@@ -126,7 +127,7 @@ fn own_line(job: Job, days: [Date]) -> List<Text> {
 }
 
 test "a statement's workings add up to the age of its entries alone" (seed: u64, spare: u8) {
-  check_statement(crowded_case(seed).with_close_round(seed), spare)
+  check_statement(with_close_round(crowded_case(seed), seed), spare)
 }
 
 test "a statement's workings name each of the overlapping jobs that it claims" (
@@ -191,10 +192,10 @@ test "every document is printed, in order" (seed: u64) {
 }
 
 test "marking entries changes nothing in a report" (seed: u64) {
-  var repeated = crowded_case(seed).with_close_round(seed)
+  var repeated = with_close_round(crowded_case(seed), seed)
   repeated.researcher.leaves += copy repeated.researcher.leaves
   for case in [crowded_case(seed), long_case(seed), case_of_many_jobs(seed), repeated] {
-    marked = case.with_marks(seed)
+    marked = with_marks(case, seed)
     expect printed(marked.researcher, marked.fellowship)
       == printed(case.researcher, case.fellowship)
   }

@@ -10,6 +10,10 @@ pub fn date(text: Str) -> Date { Date.read(text) else panic("that's a date") }
 pub fn exactly(text: Str) -> Fraction { Fraction.read(text) else panic("that's a fraction") }
 pub fn length_of(text: Str) -> Length { Length.read(text) else panic("that's a length") }
 
+pub fn after(start: Date, days: Int) -> Date {
+  start.plus_days(days) else panic("that's in the calendar")
+}
+
 pub fn job(from: Str, to: Str, fraction: Str, title: Str = "Postdoc") -> Job {
   Job { title, from: date(from), to: date(to), fraction: exactly(fraction) }
 }

@@ -6,8 +6,7 @@ import tasks
 import time { Date }
 import ./career
 import ./history { Job, Leave, LeaveKind, Researcher }
-import ./model { after }
-import ./samples { Draft, child, date, exactly, ines, job, leave, parental, polaris }
+import ./samples { Draft, after, child, date, exactly, ines, job, leave, parental, polaris }
 
 const repeated_job = "has a job entered twice, with the same title and start"
 const unemployed_in_job = "has unemployment during a job"

@@ -1,14 +1,18 @@
 // The rules that a statement must always keep, on drawn cases and against the slow model.
-import random
 import ./career
-import ./history { Job, Leave, Researcher }
-import ./model {
-  Case, after, case_of_many_illnesses, case_of_many_jobs, crowded_case, long_case, parts_in,
+import ./cases {
+  case_of_an_illness_among_jobs, case_of_many_illnesses, case_of_many_jobs,
+  case_of_repeated_illnesses, crowded_case, drawn_spare, long_case, with_close_round, with_marks,
+  with_near_copies,
 }
+import ./history { Job, Leave, Researcher }
+import ./model { Case, parts_in }
+import ./policy { Fellowship }
+import ./samples { aurora, date, ines, job, length_of }
 import ./statement { Statement }
 
 test "a statement keeps its rules" (seed: u64) {
-  check(crowded_case(seed).with_close_round(seed), drawn_spare(seed, 30))
+  check(with_close_round(crowded_case(seed), seed), drawn_spare(seed, 30))
 }
 
 test "a statement keeps its rules at any round" (seed: u64) {
@@ -16,11 +20,25 @@ test "a statement keeps its rules at any round" (seed: u64) {
 }
 
 test "a statement keeps its rules over many years" (seed: u64) {
-  check(long_case(seed).with_close_round(seed), drawn_spare(seed, 800))
+  check(with_close_round(long_case(seed), seed), drawn_spare(seed, 800))
 }
 
 test "a statement's days to spare can run past the end of the calendar" {
-  check(long_case(366).with_close_round(366), 3650)
+  spare = 3650
+  round = date("9997-05-19")
+  jobs = [
+    job("9990-06-06", "9992-01-25", "9/20", "job 0"),
+    job("9993-10-15", "9994-09-18", "3/4", "job 1"),
+  ]
+  case = Case {
+    researcher: Researcher { ..ines(jobs), doctorate: date("9988-01-14") },
+    fellowship: Fellowship { ..aurora(), limit: length_of("3085 days"), rounds: [round] },
+  }
+
+  // The round is won, at an age that has no date once those days are added.
+  expect case.is_eligible(round)
+  expect case.researcher.doctorate.plus_days(Int(case.rounded_age(round)) + spare) is none
+  check(case, spare)
 }
 
 test "a statement keeps its rules among overlapping jobs" (seed: u64) {
@@ -31,7 +49,7 @@ test "a statement keeps its rules among illnesses that are worth less than their
   seed: u64,
 ) {
   check(case_of_many_illnesses(seed), drawn_spare(seed, 10))
-  check(case_of_many_illnesses(seed).with_marks(seed), drawn_spare(seed, 10))
+  check(with_marks(case_of_many_illnesses(seed), seed), drawn_spare(seed, 10))
 }
 
 test "a statement keeps its rules with several illnesses, each listed twice" (seed: u64) {
@@ -39,44 +57,25 @@ test "a statement keeps its rules with several illnesses, each listed twice" (se
 }
 
 test "a statement keeps its rules when entries are marked" (seed: u64) {
-  check(crowded_case(seed).with_close_round(seed).with_marks(seed), drawn_spare(seed, 30))
-  check(crowded_case(seed).with_marks(seed), drawn_spare(seed, 60))
+  check(with_marks(with_close_round(crowded_case(seed), seed), seed), drawn_spare(seed, 30))
+  check(with_marks(crowded_case(seed), seed), drawn_spare(seed, 60))
 }
 
 test "a statement keeps its rules when some overlapping jobs are marked" (seed: u64) {
-  check(case_of_many_jobs(seed).with_marks(seed), drawn_spare(seed, 10))
+  check(with_marks(case_of_many_jobs(seed), seed), drawn_spare(seed, 10))
 }
 
 test "a statement keeps its rules when some repeated illnesses are marked" (seed: u64) {
-  check(case_of_repeated_illnesses(seed).with_marks(seed), drawn_spare(seed, 30))
+  check(with_marks(case_of_repeated_illnesses(seed), seed), drawn_spare(seed, 30))
 }
 
 test "a statement keeps its rules when marked leaves have copies, or near ones" (seed: u64) {
-  case = crowded_case(seed).with_near_copies(seed).with_close_round(seed)
-  check(case.with_marks(seed), drawn_spare(seed, 30))
+  case = with_close_round(with_near_copies(crowded_case(seed), seed), seed)
+  check(with_marks(case, seed), drawn_spare(seed, 30))
 }
 
 test "a statement keeps its rules when an illness could stand in for a job" (seed: u64) {
-  var case = case_of_many_jobs(seed).with_marks(seed)
-  from = case.researcher.doctorate
-  case.researcher.leaves.push(Leave { kind: :illness, from, to: after(from, 30), child: none })
-  check(case, drawn_spare(seed, 10))
-}
-
-fn case_of_repeated_illnesses(seed: u64) -> Case {
-  var case = crowded_case(seed)
-  leaves = case.researcher.leaves.map(leave => Leave {
-    ..leave,
-    kind: if leave.child is none { :illness } else { :parental },
-  })
-
-  case.researcher.leaves = leaves + leaves
-  case.with_close_round(seed)
-}
-
-fn drawn_spare(seed: u64, most: Int) -> Int {
-  var rng = random.new(seed +% 3)
-  [0, 3650, rng.below(most), rng.below(most / 4)][rng.below(4)]
+  check(case_of_an_illness_among_jobs(seed), drawn_spare(seed, 10))
 }
 
 fn check(case: Case, spare: Int) {
