@@ -1,5 +1,5 @@
-// The library's way in: a researcher's career age at each round of a fellowship, the last round
-// that they can enter, and the documents that it takes.
+// A researcher's career age at each round of a fellowship, the last round that they can enter, and
+// the documents that it takes.
 import time { Date }
 import ./age { CareerAge }
 import ./evidence { Evidence }
@@ -37,7 +37,6 @@ pub fn assess(researcher: Researcher, fellowship: Fellowship) -> Outlook {
   claim result.rounds.map(round => round.date) == fellowship.rounds.sorted()
   claim every round in result.rounds { round.is_right(researcher, fellowship) }
   claim if result.last_eligible is some(last) { result.rounds.has(last) }
-  claim every date in fellowship.rounds { result.rounds.any(round => round.date == date) }
   claim (result.last_eligible is none) == result.rounds.all(round => not round.is_eligible())
   claim if result.last_eligible is some(last) {
     last.is_eligible()

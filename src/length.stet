@@ -73,7 +73,6 @@ fn Unit.days_from(self, count: Size, start: Date) -> Size {
 }
 
 fn Length.next(self) -> Length { Length { ..self, count: @count + 1 } }
-fn Length.previous(self) -> Length { Length { ..self, count: @count - 1 } }
 
 // This counts in the calendar's first cycles, so that a length can run past the year 9999.
 fn days_in_months(start: Date, months: Size) -> Size {
@@ -141,18 +140,6 @@ pub spec fn Rounding.meets(self, limit: Length, top: Int, bottom: Int, start: Da
 // Lays `days` out on the calendar from `start`, and rounds them to whole units.
 pub fn Rounding.apply(self, days: Fraction, start: Date) -> Length {
   require not days.exceeds(Fraction.whole(days_in_calendar))
-  claim result.unit == @unit
-  claim if @direction is :down {
-    days.is_at_least(result.days_from(start))
-      and not days.is_at_least(result.next().days_from(start))
-  }
-
-  claim if @direction is :up and not days.equals(result.days_from(start), 1) {
-    result.count > 0
-      and days.is_at_most(result.days_from(start))
-      and not days.is_at_most(result.previous().days_from(start))
-  }
-
   claim @gives(result, days, start)
 
   whole_days = days.floor() else panic("an age fits in the calendar")

@@ -1,6 +1,6 @@
 #!/bin/sh
-# Runs the built program, $PROGRAM, on a history far longer than a real one, and on a whole
-# institute. It starts in an empty folder.
+# Runs the built program, $PROGRAM, on a history far longer than a real one, on a whole institute,
+# and with no room for its output. It starts in an empty folder.
 set -eu
 
 cat > fellowships.json <<'END'
