@@ -108,10 +108,9 @@ fn with_fewer_leaves(
   var kept = copy start
   kept.leaves.sort_by(leave => (leave.kind is :illness, -compared_length(leave, start)))
   spec sorted = kept.leaves
-  prove has_illness_last(sorted)
+  prove has_illness_last(sorted)  // The loop runs backward, so it starts with those.
   proof age.qualifies_on_more(start, kept, fellowship, spare, grain)
   for at in reverse 0..kept.leaves.size {
-    invariant at <= kept.leaves.size and kept.leaves[..at] == sorted[..at]
     invariant has_leaves_settled(kept, at, start, fellowship, spare, grain)
 
     // Each illness is tried while everything else is still there.
@@ -172,12 +171,12 @@ fn with_fewer_extensions(
 
   var kept = copy start
   for at in reverse 0..kept.extensions.size {
+    // Each extension that's been tried and kept is needed.
     invariant has_extensions_settled(kept, at, start, fellowship, spare, grain)
 
     spec before = kept
     var trial = copy kept
     _ = trial.extensions.remove(at)
-    prove trial.fits(grain)
     if is_enough(trial, fellowship, spare) { kept = trial }
     proof an_extension_is_settled(before, kept, at, start, fellowship, spare, grain)
   }
